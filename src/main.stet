@@ -1,0 +1,38 @@
+// dispatch --listen HOST:PORT [--data DIR]
+//
+// Hands build jobs to the runners whose labels match. README.md describes the protocol.
+
+import cli
+import net
+import system
+import tasks
+import server/config
+import server/listener
+import server/state_machine
+import ./engine { Engine }
+import ./talk
+
+data Options is cli.Cli {
+  listen: net.Address,  // where clients connect
+  data: cli.File?,      // the folder that holds the queues (data by default)
+}
+
+fn serve(address: net.Address) {
+  has_listened = listener.serve(
+    address.host,
+    address.port,
+    talk.options,
+    port => Console.line("listening on {address.line_with_port(port)}"),
+    connection => talk.handle_connection(edit connection),
+    talk.send_goodbye,
+  )
+  if not has_listened { tasks.quit(1) }
+}
+
+fn main() {
+  system.private_file_modes()  // so that this machine's other users can't read the payloads
+  options = cli.read<Options>("dispatch")
+  folder: Path = options.data?.path() else "data"
+  config.reserve_port(options.listen.host, options.listen.port)
+  with Engine = state_machine.new() { engine.run(folder, () => serve(options.listen)) }
+}

@@ -1,0 +1,102 @@
+// These tests run the real main on a simulated network, disk and clock.
+import tasks
+import server/scenarios {
+  checkpoint, kill, power_loss, send_sigterm, set_disk_fault, start, write_bytes,
+}
+
+with scenarios
+
+fn with_server(scenario: fn()) {
+  scenarios.run(main, settings: ["--listen", "127.0.0.1:8090"], scenario)
+}
+
+// Sends a request on the named connection, which stays open. Returns what arrives within a second.
+fn send(connection: Str, request: Str) -> Text {
+  write_bytes(connection, "{request}\n", 1s).bytes().utf8_lossy().trim_end()
+}
+
+type Stop = sigterm | kill | power_loss
+
+fn restart(stop: Stop) {
+  match stop {
+    :sigterm => send_sigterm()
+    :kill => kill()
+    :power_loss => power_loss()
+  }
+
+  start([])
+}
+
+// ## Submitting
+
+test "a submitted job is queued" {
+  with_server(() => {
+    expect send("ci", "SUBMIT linux, x64 | make test") == "OK 1"
+    expect send("ci", "SUBMIT | ls | wc") == "OK 2"
+    expect send("ci", "STATUS 2") == "OK queued"
+    expect send("ci", "STATUS 3") == "ERR no_such_job"
+  })
+}
+
+test "a bad argument is refused, and the connection stays open" {
+  with_server(() => {
+    too_large = "SUBMIT | {"x".repeat(4_097)}"
+    for request in ["SUBMIT linux", "SUBMIT linux |", "SUBMIT | a\rb", too_large, "STATUS -1"] {
+      expect send("ci", request) == "ERR bad_argument"
+    }
+
+    expect send("ci", "SUBMIT linux,,x64 | make") == "ERR bad_labels"
+    expect send("ci", "SUBMIT | {"x".repeat(4_096)}") == "OK 1"
+  })
+}
+
+test "a line that isn't a command closes the connection, and the lines after it aren't run" {
+  with_server(() => {
+    expect send("stranger", "HELLO\nSUBMIT | make") == "ERR unknown_command"
+    expect send("windbag", "SUBMIT | {"x".repeat(9_000)}\nSUBMIT | make") == "ERR too_long"
+    expect send("ci", "STATUS 1") == "ERR no_such_job"
+  })
+}
+
+test "pipelines that submit at once each get a different id" {
+  with_server(() => {
+    replies = simulate(only: [], () => tasks.map_index(3, i => send("ci-{i}", "SUBMIT | make")))
+    expect replies.sorted() == ["OK 1", "OK 2", "OK 3"]
+  })
+}
+
+// ## Restarts and failures
+
+test "the queues survive a restart" {
+  with_server(() => {
+    expect send("ci", "SUBMIT linux | make") == "OK 1"
+    restart(each(Stop.all))
+    expect send("ci again", "STATUS 1") == "OK queued"
+    expect send("ci again", "SUBMIT linux | make") == "OK 2"
+  })
+}
+
+test "a job that can't be saved is refused" {
+  with_server(() => {
+    set_disk_fault(:full)
+    expect send("ci", "SUBMIT | make") == "ERR full"
+    expect send("ci", "STATUS 1") == "ERR no_such_job"
+  })
+}
+
+test "whatever fails, a confirmed job is kept" {
+  with_server(() => {
+    reply = simulate(() => send("ci", "SUBMIT | make"))
+    if reply == "OK 1" { expect send("reader", "STATUS 1") == "OK queued" }
+  })
+}
+
+test "a shutdown doesn't wait for an idle client" {
+  with_server(() => {
+    expect send("ci", "SUBMIT | make") == "OK 1"
+    since = checkpoint()
+    send_sigterm()
+    expect since.exit_codes() == [0]
+    expect checkpoint().at - since.at < 1000
+  })
+}

@@ -1,0 +1,50 @@
+// Reads requests and writes replies. README.md describes both.
+import ./engine { Answer, Command, Query }
+import ./jobs { JobId, Payload, Status }
+import ./labels { Labels }
+import ./refusal { Refusal }
+
+pub type Request = execute(Command) | look_up(Query)
+
+pub fn parse_request(line: [u8]) -> Request {
+  match first_word(line.utf8() else fail Refusal.unknown_command) {
+    ("SUBMIT", rest) => :execute(parse_submit(rest))
+    ("STATUS", id) => :look_up(:status(parse_id(id)))
+    else => fail Refusal.unknown_command
+  }
+}
+
+// Returns the first word and the rest of the text.
+fn first_word(text: Str) -> (Str, Str) {
+  (word, rest) = text.trim().cut(' ')
+  (word, (rest else "").trim())
+}
+
+fn parse_submit(text: Str) -> Command {
+  (labels, rest) = text.cut('|')
+  payload = (rest else fail Refusal.bad_argument).trim()
+
+  // With a control character, such as CR, a payload could pass for another line to its runner.
+  if payload.bytes.any(byte => byte < ' ' and byte != '\t') { fail Refusal.bad_argument }
+  :submit(parse_labels(labels), Payload.of(payload) else fail Refusal.bad_argument)
+}
+
+fn parse_labels(text: Str) -> Labels { Labels.parse(text) else fail Refusal.bad_labels }
+
+fn parse_id(word: Str) -> JobId { word.parse_digits(10) else fail Refusal.bad_argument }
+
+pub fn format_answer(answer: Answer) -> Text {
+  match answer {
+    :submitted(id) => "OK {id}\n"
+    :status(some(status)) => "OK {format_status(status)}\n"
+    :status(none) => format_refusal(:no_such_job)
+  }
+}
+
+pub fn format_refusal(refusal: Refusal) -> Text { "ERR {refusal.name}\n" }
+
+fn format_status(status: Status) -> Text {
+  match status {
+    :queued => "queued"
+  }
+}

@@ -1,0 +1,7 @@
+// Why a request was refused. The client gets `ERR` and the case's name, and nothing has changed.
+pub type Refusal =
+  | unknown_command
+  | bad_argument
+  | bad_labels
+  | no_such_job
+  | full  // A quota has been reached, or the server is short of disk or memory.
