@@ -22,7 +22,10 @@ pub fn run(folder: Path, serve: concurrent fn() fails error.Error) {
   state_machine.run(Engine, folder, Farm.new, execute: apply, look_up: answer, serve: serve)
 }
 
-pub fn execute(command: Command) -> Answer { state_machine.execute(Engine, command) }
+// After an `error.Error`, the command may or may not have been saved.
+pub fn execute(command: Command) -> Answer {
+  state_machine.execute(Engine, command) catch error.Error { status: 507, .. } { fail Refusal.full }
+}
 
 pub fn look_up(query: Query) -> Answer { state_machine.look_up(Engine, query) }
 

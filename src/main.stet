@@ -9,6 +9,7 @@ import tasks
 import server/config
 import server/listener
 import server/state_machine
+import ./access { Tokens }
 import ./engine { Engine }
 import ./talk
 
@@ -17,13 +18,13 @@ data Options is cli.Cli {
   data: cli.File?,      // the folder that holds the queues (data by default)
 }
 
-fn serve(address: net.Address) {
+fn serve(address: net.Address, tokens: Tokens) {
   has_listened = listener.serve(
     address.host,
     address.port,
     talk.options,
     port => Console.line("listening on {address.line_with_port(port)}"),
-    connection => talk.handle_connection(edit connection),
+    connection => talk.handle_connection(edit connection, tokens),
     talk.send_goodbye,
   )
   if not has_listened { tasks.quit(1) }
@@ -33,6 +34,7 @@ fn main() {
   system.private_file_modes()  // so that this machine's other users can't read the payloads
   options = cli.read<Options>("dispatch")
   folder: Path = options.data?.path() else "data"
+  tokens = Tokens.from_env()
   config.reserve_port(options.listen.host, options.listen.port)
-  with Engine = state_machine.new() { engine.run(folder, () => serve(options.listen)) }
+  with Engine = state_machine.new() { engine.run(folder, () => serve(options.listen, tokens)) }
 }

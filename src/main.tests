@@ -1,13 +1,37 @@
 // These tests run the real main on a simulated network, disk and clock.
 import tasks
 import server/scenarios {
-  checkpoint, kill, power_loss, send_sigterm, set_disk_fault, start, write_bytes,
+  checkpoint, close, kill, power_loss, send_sigterm, set_disk_fault, start, write_bytes,
 }
 
 with scenarios
 
+const pipeline_token = "pipeline-0123456789"
+const admin_token = "admin-0123456789abc"
+
+const server_settings: List<Text> = [
+  "--listen",
+  "127.0.0.1:8090",
+  "PIPELINE_TOKEN={pipeline_token}",
+  "ADMIN_TOKEN={admin_token}",
+]
+
+// Starts the server, and signs in a pipeline as "ci" and an administrator as "admin".
 fn with_server(scenario: fn()) {
-  scenarios.run(main, settings: ["--listen", "127.0.0.1:8090"], scenario)
+  scenarios.run(main, settings: server_settings.map(setting => setting[..]), () => {
+    sign_in_staff()
+    scenario()
+  })
+}
+
+fn sign_in_staff() {
+  expect send("ci", "PIPELINE {pipeline_token}") == "OK"
+  expect send("admin", "ADMIN {admin_token}") == "OK"
+}
+
+fn reconnect_staff() {
+  for connection in ["ci", "admin"] { close(connection) }
+  sign_in_staff()
 }
 
 // Sends a request on the named connection, which stays open. Returns what arrives within a second.
@@ -25,6 +49,34 @@ fn restart(stop: Stop) {
   }
 
   start([])
+  reconnect_staff()
+}
+
+// ## Signing in
+
+test "a client without its role's token is turned away" {
+  with_server(() => {
+    first_line =
+      each("PIPELINE", "PIPELINE guess", "PIPELINE {admin_token}", "ADMIN {pipeline_token}")
+    expect send("stranger", "{first_line}\nSTATUS 1") == "ERR bad_token"
+  })
+}
+
+test "a client has to sign in first, and only has its role's commands" {
+  with_server(() => {
+    expect send("stranger", "SUBMIT | make") == "ERR unknown_command"
+    expect send("admin", "SUBMIT | make") == "ERR unknown_command"
+    expect send("ci", "STATUS 1") == "ERR no_such_job"
+  })
+}
+
+test "the server doesn't start if two roles share a token" {
+  with_server(() => {
+    send_sigterm()
+    since = checkpoint()
+    start(["ADMIN_TOKEN={pipeline_token}"])
+    expect since.exit_codes() == [2]
+  })
 }
 
 // ## Submitting
@@ -52,14 +104,17 @@ test "a bad argument is refused, and the connection stays open" {
 
 test "a line that isn't a command closes the connection, and the lines after it aren't run" {
   with_server(() => {
-    expect send("stranger", "HELLO\nSUBMIT | make") == "ERR unknown_command"
-    expect send("windbag", "SUBMIT | {"x".repeat(9_000)}\nSUBMIT | make") == "ERR too_long"
-    expect send("ci", "STATUS 1") == "ERR no_such_job"
+    expect send("ci", "HELLO\nSUBMIT | make") == "ERR unknown_command"
+    reconnect_staff()
+    expect send("ci", "SUBMIT | {"x".repeat(9_000)}\nSUBMIT | make") == "ERR too_long"
+    expect send("admin", "STATUS 1") == "ERR no_such_job"
   })
 }
 
 test "pipelines that submit at once each get a different id" {
   with_server(() => {
+    for i in 0..3 { expect send("ci-{i}", "PIPELINE {pipeline_token}") == "OK" }
+
     replies = simulate(only: [], () => tasks.map_index(3, i => send("ci-{i}", "SUBMIT | make")))
     expect replies.sorted() == ["OK 1", "OK 2", "OK 3"]
   })
@@ -71,8 +126,8 @@ test "the queues survive a restart" {
   with_server(() => {
     expect send("ci", "SUBMIT linux | make") == "OK 1"
     restart(each(Stop.all))
-    expect send("ci again", "STATUS 1") == "OK queued"
-    expect send("ci again", "SUBMIT linux | make") == "OK 2"
+    expect send("ci", "STATUS 1") == "OK queued"
+    expect send("ci", "SUBMIT linux | make") == "OK 2"
   })
 }
 
@@ -87,7 +142,8 @@ test "a job that can't be saved is refused" {
 test "whatever fails, a confirmed job is kept" {
   with_server(() => {
     reply = simulate(() => send("ci", "SUBMIT | make"))
-    if reply == "OK 1" { expect send("reader", "STATUS 1") == "OK queued" }
+    reconnect_staff()
+    if reply == "OK 1" { expect send("ci", "STATUS 1") == "OK queued" }
   })
 }
 

@@ -1,15 +1,29 @@
 // Reads requests and writes replies. README.md describes both.
+import ./access { Role }
 import ./engine { Answer, Command, Query }
 import ./jobs { JobId, Payload, Status }
 import ./labels { Labels }
 import ./refusal { Refusal }
 
+// A connection's first line.
+pub data SignIn { role: Role, token: Text }
+
 pub type Request = execute(Command) | look_up(Query)
 
-pub fn parse_request(line: [u8]) -> Request {
+pub fn parse_sign_in(line: [u8]) -> SignIn {
   match first_word(line.utf8() else fail Refusal.unknown_command) {
-    ("SUBMIT", rest) => :execute(parse_submit(rest))
-    ("STATUS", id) => :look_up(:status(parse_id(id)))
+    ("PIPELINE", token) => SignIn { role: :pipeline, token }
+    ("ADMIN", token) => SignIn { role: :admin, token }
+    else => fail Refusal.unknown_command
+  }
+}
+
+// This is the one place that decides what each role may ask for.
+pub fn parse_request(role: Role, line: [u8]) -> Request {
+  (command, rest) = first_word(line.utf8() else fail Refusal.unknown_command)
+  match (role, command) {
+    (_, "STATUS") => :look_up(:status(parse_id(rest)))
+    (:pipeline, "SUBMIT") => :execute(parse_submit(rest))
     else => fail Refusal.unknown_command
   }
 }

@@ -1,6 +1,8 @@
 // Why a request was refused. The client gets `ERR` and the case's name, and nothing has changed.
 pub type Refusal =
-  | unknown_command
+  | unknown_command  // It isn't a command of the role that the client signed in with.
+  | bad_token
+  | try_later  // The client's address has sent too many wrong tokens.
   | bad_argument
   | bad_labels
   | no_such_job

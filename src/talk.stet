@@ -1,8 +1,8 @@
 // Handles one connection: it reads each line, parses it, and sends the reply.
 import error
 import net
-import tasks
 import server/listener
+import ./access { Role, Tokens }
 import ./engine { Answer }
 import ./protocol
 import ./refusal { Refusal }
@@ -16,30 +16,47 @@ pub const options: listener.Options = listener.Options {
   shutdown_timeout: 4s,
 }
 
-pub fn handle_connection(edit connection: listener.Connection) {
-  loop {
-    connection.mark_idle()  // A shutdown doesn't wait for a connection that is between requests.
-    line = connection.read_line(max_line_size)
-    reply = protocol.format_answer(respond(line)) catch e {
-      match e {
-        // The client may be speaking another protocol, so its later lines mustn't run as commands.
-        Refusal(:unknown_command) =>
-          return connection.send(protocol.format_refusal(:unknown_command))
-        Refusal(refusal) => protocol.format_refusal(refusal)
-        error.Error { status: 507, .. } => protocol.format_refusal(:full)
-        error.Error(failure) => {
-          Log.line("can't answer a request: {failure}")
-          return connection.send("ERR down\n")
-        }
+pub fn handle_connection(edit connection: listener.Connection, tokens: Tokens) {
+  run_session(edit connection, tokens) catch e {
+    match e {
+      listener.EndReason(reason) => fail reason
+      Refusal(refusal) => connection.send(protocol.format_refusal(refusal))
+      error.Error(failure) => {
+        Log.line("can't answer a request: {failure}")
+        connection.send("ERR down\n")
       }
+    }
+  }
+}
+
+// Any failure that leaves this function ends the connection.
+fn run_session(edit connection: listener.Connection, tokens: Tokens) {
+  sign_in = protocol.parse_sign_in(next_line(edit connection))
+  tokens.verify(connection, sign_in.role, sign_in.token)
+  connection.send("OK\n")
+  serve_requests(edit connection, sign_in.role)
+}
+
+fn serve_requests(edit connection: listener.Connection, role: Role) {
+  loop {
+    line = next_line(edit connection)
+    reply = protocol.format_answer(respond(role, line)) catch Refusal(refusal) {
+      // The client may be speaking another protocol, so its later lines mustn't run as commands.
+      if refusal is :unknown_command { fail refusal }
+      protocol.format_refusal(refusal)
     }
 
     connection.send(reply)
   }
 }
 
-fn respond(line: [u8]) -> Answer {
-  match protocol.parse_request(line) {
+fn next_line(edit connection: listener.Connection) -> List<u8> {
+  connection.mark_idle()  // A shutdown doesn't wait for a connection that is between requests.
+  connection.read_line(max_line_size)
+}
+
+fn respond(role: Role, line: [u8]) -> Answer {
+  match protocol.parse_request(role, line) {
     :execute(command) => engine.execute(command)
     :look_up(query) => engine.look_up(query)
   }
