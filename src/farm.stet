@@ -4,23 +4,26 @@ import bytes { Bytes }
 import server/state_machine
 import ./jobs { Job, JobId, Payload, Status }
 import ./labels { Labels }
+import ./line { Line }
 import ./refusal { Refusal }
 
 const max_queued_jobs = 100_000
+const max_label_sets = 1_000  // Each search for a job looks at all of them.
 
-pub type Farm { queued: Map<JobId, Job> = Map(), last_id: JobId = 0 }
+pub type Farm { line: Line = Line.new(), last_id: JobId = 0 }
 
 pub fn Farm.new() -> Farm { Farm {} }
 
 pub fn Farm.submit(edit self, labels: Labels, payload: Payload) -> JobId {
-  if @queued.size >= max_queued_jobs { fail Refusal.full }
+  if @line.jobs.size >= max_queued_jobs { fail Refusal.full }
+  if @line.queue_count() >= max_label_sets and not @line.has_queue(labels) { fail Refusal.full }
   @last_id += 1
-  @queued[@last_id] = Job { id: @last_id, labels, payload }
+  @line.add(Job { id: @last_id, labels, payload })
   @last_id
 }
 
 pub fn Farm.status(self, id: JobId) -> Status? {
-  if @queued.has(id) { :queued } else { none }
+  if @line.jobs.has(id) { :queued } else { none }
 }
 
 // ## Snapshots
@@ -34,13 +37,13 @@ pub Farm is state_machine.InRows {
 
   fn each_row(self, save: fn(take SavedRow)) {
     save(:last_id(@last_id))
-    for _, job in @queued { save(:queued(job)) }
+    for _, job in @line.jobs { save(:queued(job)) }
   }
 
   fn restore(edit self, row: SavedRow) {
     match row {
       :last_id(id) => @last_id = id
-      :queued(job) => @queued[job.id] = job
+      :queued(job) => @line.add(job)
     }
   }
 }

@@ -22,6 +22,9 @@ pub fn Labels.parse(text: Str) -> Labels? {
 
 pub fn Labels.text(self) -> Text { @items.join(",") }
 
+// Returns whether a runner with these labels can run a job that requires the others.
+pub fn Labels.satisfies(self, required: Labels) -> Bool { is_subset(required.items, @items) }
+
 // The protocol ends a list with `|`. Only ASCII is allowed, so that lowercasing has one meaning.
 fn is_label(label: Str) -> Bool {
   1 <= label.size <= max_label_size and label.bytes.all(byte => byte is ' '..='~' and byte != '|')
@@ -32,4 +35,8 @@ pub fn normalise(labels: [Text]) -> List<Text> {
   items.sort()
   items.dedup()
   items
+}
+
+pub fn is_subset(required: [Text], offered: [Text]) -> Bool {
+  required.all(label => offered.has(label))
 }

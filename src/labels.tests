@@ -18,3 +18,21 @@ test "the limits apply to the normalised list" {
 test "normalising twice is the same as normalising once" (labels: List<Text>) {
   expect normalise(normalise(labels)) == normalise(labels)
 }
+
+test "a runner needs every required label, and may have more" {
+  expect is_subset(["gpu", "linux"], ["gpu", "linux", "x64"])
+  expect is_subset([], [])
+  expect not is_subset(["gpu", "linux"], ["linux", "x64"])
+  expect not is_subset(["gpu"], ["gpus"])
+}
+
+// With only three, two generated lists often overlap.
+type Word = gpu | linux | x64
+
+test "the subset test ignores order and repetition" (needs: List<Word>, has: List<Word>) {
+  required = needs.map(word => Text(word.name))
+  offered = has.map(word => Text(word.name))
+  answer = is_subset(required, offered)
+  expect is_subset(required.reversed() + required, offered.sorted() + offered) == answer
+  expect is_subset(normalise(required), normalise(offered)) == answer
+}

@@ -1,0 +1,8 @@
+fn labels_of(text: Str) -> Labels { Labels.parse(text) else panic("bad labels") }
+
+test "with the most label sets queued, only a job that needs another is refused" {
+  var farm = Farm.new()
+  for i in 0..1_000 { _ = farm.submit(labels_of("host-{i}"), "make") }
+  expect farm.submit(labels_of("linux"), "make") fails :full
+  expect farm.submit(labels_of("host-7"), "make") == 1_001
+}

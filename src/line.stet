@@ -1,0 +1,44 @@
+// The jobs that are waiting for a runner. Those that require the same labels share a queue, so a
+// search only looks at the front of each queue, however many jobs there are.
+import sorted { SortedMap }
+import ./jobs { Job, JobId }
+import ./labels { Labels }
+
+pub type Line {
+  pub readonly jobs: Map<JobId, Job> = Map(),
+  queues: Map<Labels, SortedMap<JobId, ()>> = Map(),
+}
+
+pub fn Line.new() -> Line { Line {} }
+
+// A job's place depends only on its id, so one that comes back is where it was before.
+pub fn Line.add(edit self, take job: Job) {
+  require not @jobs.has(job.id)
+
+  _ = @queues.get_or_insert(job.labels, SortedMap.new()).put(job.id, ())
+  @jobs[job.id] = job
+}
+
+pub fn Line.remove(edit self, id: JobId) -> Job? {
+  job = try @jobs.swap_remove(id)
+  edit queue = @queues.get(job.labels) else panic("every job is in a queue")
+  _ = queue.remove(id)
+  if queue.is_empty() { @queues.swap_remove(job.labels) }
+  job
+}
+
+// Returns the oldest job that a runner with these labels can run.
+pub fn Line.oldest_for(self, runner_labels: Labels) -> JobId? {
+  var oldest: JobId? = none
+  for required, queue in @queues {
+    front = queue.first() else continue
+    if oldest is some(id) and id < front.key { continue }
+    if runner_labels.satisfies(required) { oldest = front.key }
+  }
+
+  oldest
+}
+
+pub fn Line.queue_count(self) -> Size { @queues.size }
+
+pub fn Line.has_queue(self, required: Labels) -> Bool { @queues.has(required) }
