@@ -3,23 +3,41 @@ import bytes { Bytes }
 import error
 import server/state_machine
 import ./farm { Farm }
-import ./jobs { JobId, Payload, Status }
+import ./jobs { Job, JobId, Payload, Status }
 import ./labels { Labels }
 import ./refusal { Refusal }
+import ./runners { RunnerName, Session }
 
-pub type Command = submit(labels: Labels, payload: Payload)
+pub type Command =
+  | submit(labels: Labels, payload: Payload)
+  | join(runner: RunnerName, labels: Labels)
+  | leave(runner: RunnerName, session: Session, now: Moment)
+  | offer(runner: RunnerName)
 
 pub Command is Bytes
 
-pub type Query = status(JobId)
+pub type Query = status(JobId) | sessions
 
-pub type Answer = submitted(JobId) | status(Status?)
+pub type Answer =
+  | done
+  | submitted(JobId)
+  | offered(Job)
+  | status(Status?)
+  | sessions(List<(RunnerName, Session)>)
 
 pub shared port Engine = state_machine.Machine<Farm, Command, Query, Answer, Refusal, Answer>
 
 // Loads the farm from `folder`, and answers calls for as long as `serve` runs.
 pub fn run(folder: Path, serve: concurrent fn() fails error.Error) {
-  state_machine.run(Engine, folder, Farm.new, execute: apply, look_up: answer, serve: serve)
+  state_machine.run(
+    Engine,
+    folder,
+    Farm.new,
+    execute: apply,
+    look_up: answer,
+    serve: serve,
+    precheck: precheck,
+  )
 }
 
 // After an `error.Error`, the command may or may not have been saved.
@@ -27,16 +45,37 @@ pub fn execute(command: Command) -> Answer {
   state_machine.execute(Engine, command) catch error.Error { status: 507, .. } { fail Refusal.full }
 }
 
+// Runs the commands with one wait for the disk, and returns whether all of them were saved.
+pub fn execute_all(commands: [Command]) -> Bool {
+  calls = commands.map(command => state_machine.Call<Command, Query>.execute(command))
+  state_machine.call_all(Engine, calls).all(reply => reply is :answered(_))
+}
+
 pub fn look_up(query: Query) -> Answer { state_machine.look_up(Engine, query) }
+
+// Runners often ask when there's nothing for them, and a command that's refused here isn't logged.
+fn precheck(farm: Farm, command: Command) {
+  if command is :offer(name) { _ = farm.next_for(name) }
+}
 
 fn apply(edit farm: Farm, command: Command) -> Answer {
   match command {
     :submit(labels, payload) => :submitted(farm.submit(labels, payload))
+    :join(name, labels) => {
+      farm.join(name, labels)
+      :done
+    }
+    :leave(name, session, now) => {
+      farm.leave(name, session, now)
+      :done
+    }
+    :offer(name) => :offered(farm.offer(name))
   }
 }
 
 fn answer(farm: Farm, query: Query) -> Answer {
   match query {
     :status(id) => :status(farm.status(id))
+    :sessions => :sessions(farm.sessions())
   }
 }

@@ -6,13 +6,22 @@ import ./jobs { Job, JobId, Payload, Status }
 import ./labels { Labels }
 import ./line { Line }
 import ./refusal { Refusal }
+import ./runners { Runner, RunnerName, Session }
 
 const max_queued_jobs = 100_000
 const max_label_sets = 1_000  // Each search for a job looks at all of them.
 
-pub type Farm { line: Line = Line.new(), last_id: JobId = 0 }
+pub type Farm {
+  line: Line = Line.new(),
+  runners: Map<RunnerName, Runner> = Map(),
+  holders: Map<JobId, RunnerName> = Map(),  // An index of the jobs that runners hold.
+  last_id: JobId = 0,
+  last_session: Session = 0,
+}
 
 pub fn Farm.new() -> Farm { Farm {} }
+
+// ## Pipelines
 
 pub fn Farm.submit(edit self, labels: Labels, payload: Payload) -> JobId {
   if @line.jobs.size >= max_queued_jobs { fail Refusal.full }
@@ -23,12 +32,65 @@ pub fn Farm.submit(edit self, labels: Labels, payload: Payload) -> JobId {
 }
 
 pub fn Farm.status(self, id: JobId) -> Status? {
-  if @line.jobs.has(id) { :queued } else { none }
+  if @line.jobs.has(id) { return :queued }
+  :offered(try @holders.get(id))
+}
+
+// ## Runners
+
+// Starts a new session, in place of any earlier one of that name.
+pub fn Farm.join(edit self, name: RunnerName, labels: Labels) {
+  @take_back_offer(name)
+  @last_session += 1
+  arrival = Runner { labels, presence: :connected(@last_session) }
+  edit runner = @runners.get_or_insert(name, arrival)
+  runner.labels = labels
+  runner.presence = arrival.presence
+}
+
+// Ends a session, unless it has already ended.
+pub fn Farm.leave(edit self, name: RunnerName, session: Session, now: Moment) {
+  if @runners.get(name)?.presence != :connected(session) { return }
+  @take_back_offer(name)
+  @runners[name].presence = :left_at(now)
+}
+
+fn Farm.take_back_offer(edit self, name: RunnerName) {
+  edit runner = @runners.get(name) else return
+  :offered(job) = runner.work else return
+  @holders.swap_remove(job.id)
+  @line.add(job)
+  runner.work = :idle
+}
+
+pub fn Farm.sessions(self) -> List<(RunnerName, Session)> {
+  @runners.filter_map((name, runner) => {
+    if runner.presence is :connected(session) { (name, session) } else { none }
+  })
+}
+
+// Returns the job that `offer` would give this runner.
+pub fn Farm.next_for(self, name: RunnerName) -> JobId {
+  runner = @runners.get(name) else fail Refusal.no_such_runner
+  if runner.presence is not :connected(_) { fail Refusal.no_such_runner }
+  if runner.work is not :idle { fail Refusal.busy }
+  @line.oldest_for(runner.labels) else fail Refusal.no_job
+}
+
+// Gives the runner the oldest job that it can run, to hold until it acknowledges it or leaves.
+pub fn Farm.offer(edit self, name: RunnerName) -> Job {
+  job = @line.remove(@next_for(name)) else panic("the next job is in line")
+  @holders[job.id] = name
+  @runners[name].work = :offered(job)
+  job
 }
 
 // ## Snapshots
 
-pub type SavedRow = last_id(JobId) | queued(Job)
+pub type SavedRow =
+  | counters(last_id: JobId, last_session: Session)
+  | queued(Job)
+  | runner(name: RunnerName, runner: Runner)
 
 pub SavedRow is Bytes
 
@@ -36,14 +98,22 @@ pub Farm is state_machine.InRows {
   Row = SavedRow
 
   fn each_row(self, save: fn(take SavedRow)) {
-    save(:last_id(@last_id))
+    save(:counters(@last_id, @last_session))
     for _, job in @line.jobs { save(:queued(job)) }
+    for name, runner in @runners { save(:runner(name, runner)) }
   }
 
   fn restore(edit self, row: SavedRow) {
     match row {
-      :last_id(id) => @last_id = id
+      :counters(last_id, last_session) => {
+        @last_id = last_id
+        @last_session = last_session
+      }
       :queued(job) => @line.add(job)
+      :runner(name, runner) => {
+        if runner.work is :offered(job) { @holders[job.id] = name }
+        @runners[name] = runner
+      }
     }
   }
 }

@@ -6,3 +6,14 @@ test "with the most label sets queued, only a job that needs another is refused"
   expect farm.submit(labels_of("linux"), "make") fails :full
   expect farm.submit(labels_of("host-7"), "make") == 1_001
 }
+
+test "late news that an old connection ended doesn't affect the new one" {
+  var farm = Farm.new()
+  id = farm.submit(labels_of(""), "make")
+  farm.join("ann", labels_of(""))
+  [(_, old_session)] = farm.sessions() else panic("ann is connected")
+  farm.join("ann", labels_of(""))
+  _ = farm.offer("ann")
+  farm.leave("ann", old_session, Moment.epoch())
+  expect farm.status(id) == :offered("ann")
+}

@@ -1,5 +1,6 @@
 // What a job is.
 import ./labels { Labels }
+import ./runners { RunnerName }
 
 const max_payload_size = 4_096
 
@@ -11,4 +12,4 @@ pub type Payload = Text where 1 <= it.size <= max_payload_size
 
 pub data Job { id: JobId, labels: Labels, payload: Payload }
 
-pub type Status = queued
+pub type Status = queued | offered(runner: RunnerName)

@@ -11,7 +11,9 @@ import server/listener
 import server/state_machine
 import ./access { Tokens }
 import ./engine { Engine }
+import ./lobby { Lobby, Room }
 import ./talk
+import ./upkeep
 
 data Options is cli.Cli {
   listen: net.Address,  // where clients connect
@@ -19,6 +21,10 @@ data Options is cli.Cli {
 }
 
 fn serve(address: net.Address, tokens: Tokens) {
+  // The last run's connections have all ended, so their offers go back in line before any new one
+  // is made. If the disk is full, the background work tries again.
+  _ = upkeep.record_departures()
+
   has_listened = listener.serve(
     address.host,
     address.port,
@@ -26,6 +32,7 @@ fn serve(address: net.Address, tokens: Tokens) {
     port => Console.line("listening on {address.line_with_port(port)}"),
     connection => talk.handle_connection(edit connection, tokens),
     talk.send_goodbye,
+    background: upkeep.run,
   )
   if not has_listened { tasks.quit(1) }
 }
@@ -36,5 +43,7 @@ fn main() {
   folder: Path = options.data?.path() else "data"
   tokens = Tokens.from_env()
   config.reserve_port(options.listen.host, options.listen.port)
-  with Engine = state_machine.new() { engine.run(folder, () => serve(options.listen, tokens)) }
+  with Engine = state_machine.new(), Lobby = Room.new() {
+    engine.run(folder, () => serve(options.listen, tokens))
+  }
 }

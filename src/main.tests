@@ -1,18 +1,20 @@
 // These tests run the real main on a simulated network, disk and clock.
 import tasks
 import server/scenarios {
-  checkpoint, close, kill, power_loss, send_sigterm, set_disk_fault, start, write_bytes,
+  checkpoint, close, kill, power_loss, send_sigterm, set_disk_fault, start, wait, write_bytes,
 }
 
 with scenarios
 
 const pipeline_token = "pipeline-0123456789"
+const runner_token = "runner-0123456789ab"
 const admin_token = "admin-0123456789abc"
 
 const server_settings: List<Text> = [
   "--listen",
   "127.0.0.1:8090",
   "PIPELINE_TOKEN={pipeline_token}",
+  "RUNNER_TOKEN={runner_token}",
   "ADMIN_TOKEN={admin_token}",
 ]
 
@@ -39,6 +41,18 @@ fn send(connection: Str, request: Str) -> Text {
   write_bytes(connection, "{request}\n", 1s).bytes().utf8_lossy().trim_end()
 }
 
+// Signs in a runner, on a connection that has its name.
+fn join(name: Str, labels: Str) {
+  expect send(name, "RUNNER {runner_token} {name} {labels}") == "OK"
+}
+
+// Submits a job for each list of labels.
+fn submit(requirements: [Str]) {
+  for labels in requirements {
+    expect send("ci", "SUBMIT {labels} | make").starts_with("OK ")
+  }
+}
+
 type Stop = sigterm | kill | power_loss
 
 fn restart(stop: Stop) {
@@ -56,8 +70,14 @@ fn restart(stop: Stop) {
 
 test "a client without its role's token is turned away" {
   with_server(() => {
-    first_line =
-      each("PIPELINE", "PIPELINE guess", "PIPELINE {admin_token}", "ADMIN {pipeline_token}")
+    first_line = each(
+      "PIPELINE",
+      "PIPELINE guess",
+      "PIPELINE {admin_token}",
+      "ADMIN {pipeline_token}",
+      "ADMIN {runner_token}",
+      "RUNNER {pipeline_token} ann linux",
+    )
     expect send("stranger", "{first_line}\nSTATUS 1") == "ERR bad_token"
   })
 }
@@ -120,6 +140,66 @@ test "pipelines that submit at once each get a different id" {
   })
 }
 
+// ## Taking jobs
+
+test "a runner takes the oldest job whose labels it has" {
+  with_server(() => {
+    submit(["Linux, GPU", "mac", "x64, linux, x64", "linux"])
+    join("ann", " X64 ,linux, large disk")
+    join("bo", "gpu")
+    expect send("ann", "NEXT") == "JOB 3 linux,x64|make"
+    expect send("ann", "NEXT") == "ERR busy"
+    expect send("bo", "NEXT") == "NONE"
+    expect send("ci", "STATUS 3") == "OK offered ann"
+  })
+}
+
+test "a job returns to its place when its runner disconnects without acknowledging it" {
+  with_server(() => {
+    submit(["linux", "linux", "linux"])
+    for name in ["ann", "bo", "cy"] { join(name, "linux") }
+    expect send("ann", "NEXT") == "JOB 1 linux|make"
+    expect send("bo", "NEXT") == "JOB 2 linux|make"
+    close("bo")
+    wait(10ms)
+    expect send("ci", "STATUS 2") == "OK queued"
+    expect send("cy", "NEXT") == "JOB 2 linux|make"
+  })
+}
+
+test "a runner that goes silent loses its offer after a minute" {
+  with_server(() => {
+    submit(["linux"])
+    join("ann", "linux")
+    expect send("ann", "NEXT") == "JOB 1 linux|make"
+    wait(55s)
+    expect send("ci", "STATUS 1") == "OK offered ann"
+    wait(10s)
+    expect send("ci", "STATUS 1") == "OK queued"
+  })
+}
+
+test "a name can't be used by two connections, but is free once its connection ends" {
+  with_server(() => {
+    join("ann", "linux")
+    _ = send("twin", "RUNNER {runner_token} ann linux")
+    wait(2s)
+    expect write_bytes("twin", "", 1s).bytes() == "ERR name_taken\n"
+    close("ann")
+    join("ann", "mac")
+  })
+}
+
+test "runners that ask at once each get a different job" {
+  with_server(() => {
+    submit(["linux", "linux"])
+    names = ["ann", "bo", "cy"]
+    for name in names { join(name, "linux") }
+    replies = simulate(only: [], () => tasks.map(names, name => send(name, "NEXT")))
+    expect replies.sorted() == ["JOB 1 linux|make", "JOB 2 linux|make", "NONE"]
+  })
+}
+
 // ## Restarts and failures
 
 test "the queues survive a restart" {
@@ -128,6 +208,32 @@ test "the queues survive a restart" {
     restart(each(Stop.all))
     expect send("ci", "STATUS 1") == "OK queued"
     expect send("ci", "SUBMIT linux | make") == "OK 2"
+  })
+}
+
+test "a job that wasn't acknowledged is first in line after a restart" {
+  with_server(() => {
+    submit(["linux", "linux"])
+    join("ann", "linux")
+    expect send("ann", "NEXT") == "JOB 1 linux|make"
+    restart(each(Stop.all))
+    join("bo", "linux")
+    expect send("bo", "NEXT") == "JOB 1 linux|make"
+  })
+}
+
+test "a job whose runner left while the disk was full returns once there's room" {
+  with_server(() => {
+    submit(["linux"])
+    join("ann", "linux")
+    expect send("ann", "NEXT") == "JOB 1 linux|make"
+    set_disk_fault(:full)
+    close("ann")
+    wait(10s)
+    expect send("ci", "STATUS 1") == "OK offered ann"
+    set_disk_fault(:ok)
+    wait(5s)
+    expect send("ci", "STATUS 1") == "OK queued"
   })
 }
 

@@ -4,6 +4,7 @@ import ./engine { Answer, Command, Query }
 import ./jobs { JobId, Payload, Status }
 import ./labels { Labels }
 import ./refusal { Refusal }
+import ./runners { RunnerName }
 
 // A connection's first line.
 pub data SignIn { role: Role, token: Text }
@@ -13,6 +14,11 @@ pub type Request = execute(Command) | look_up(Query)
 pub fn parse_sign_in(line: [u8]) -> SignIn {
   match first_word(line.utf8() else fail Refusal.unknown_command) {
     ("PIPELINE", token) => SignIn { role: :pipeline, token }
+    ("RUNNER", rest) => {
+      (token, description) = first_word(rest)
+      (name, labels) = first_word(description)
+      SignIn { role: :runner(parse_name(name), parse_labels(labels)), token }
+    }
     ("ADMIN", token) => SignIn { role: :admin, token }
     else => fail Refusal.unknown_command
   }
@@ -24,6 +30,7 @@ pub fn parse_request(role: Role, line: [u8]) -> Request {
   match (role, command) {
     (_, "STATUS") => :look_up(:status(parse_id(rest)))
     (:pipeline, "SUBMIT") => :execute(parse_submit(rest))
+    (:runner(name, _), "NEXT") => :execute(:offer(name))
     else => fail Refusal.unknown_command
   }
 }
@@ -45,20 +52,28 @@ fn parse_submit(text: Str) -> Command {
 
 fn parse_labels(text: Str) -> Labels { Labels.parse(text) else fail Refusal.bad_labels }
 
+fn parse_name(word: Str) -> RunnerName { RunnerName.of(word) else fail Refusal.bad_argument }
+
 fn parse_id(word: Str) -> JobId { word.parse_digits(10) else fail Refusal.bad_argument }
 
 pub fn format_answer(answer: Answer) -> Text {
   match answer {
+    :done => "OK\n"
     :submitted(id) => "OK {id}\n"
+    :offered(job) => "JOB {job.id} {job.labels.text()}|{job.payload}\n"
     :status(some(status)) => "OK {format_status(status)}\n"
     :status(none) => format_refusal(:no_such_job)
+    :sessions(_) => panic("no request asks for this")
   }
 }
 
-pub fn format_refusal(refusal: Refusal) -> Text { "ERR {refusal.name}\n" }
+pub fn format_refusal(refusal: Refusal) -> Text {
+  if refusal is :no_job { "NONE\n" } else { "ERR {refusal.name}\n" }
+}
 
 fn format_status(status: Status) -> Text {
   match status {
     :queued => "queued"
+    :offered(runner) => "offered {runner}"
   }
 }

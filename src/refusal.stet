@@ -6,4 +6,8 @@ pub type Refusal =
   | bad_argument
   | bad_labels
   | no_such_job
-  | full  // A quota has been reached, or the server is short of disk or memory.
+  | no_such_runner
+  | name_taken  // Another connection has that runner's name.
+  | busy        // The runner already holds a job.
+  | no_job      // Nothing is queued that the runner can run.
+  | full        // A quota has been reached, or the server is short of disk or memory.

@@ -4,6 +4,7 @@ import net
 import server/listener
 import ./access { Role, Tokens }
 import ./engine { Answer }
+import ./lobby
 import ./protocol
 import ./refusal { Refusal }
 
@@ -33,7 +34,13 @@ pub fn handle_connection(edit connection: listener.Connection, tokens: Tokens) {
 fn run_session(edit connection: listener.Connection, tokens: Tokens) {
   sign_in = protocol.parse_sign_in(next_line(edit connection))
   tokens.verify(connection, sign_in.role, sign_in.token)
-  connection.send("OK\n")
+  if sign_in.role is :runner(name, labels) {
+    seat = lobby.take_seat(name) else fail Refusal.name_taken
+    connection.send(protocol.format_answer(engine.execute(:join(seat.name, labels))))
+    return serve_requests(edit connection, sign_in.role)
+  }
+
+  connection.send(protocol.format_answer(:done))
   serve_requests(edit connection, sign_in.role)
 }
 

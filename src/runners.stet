@@ -1,0 +1,18 @@
+// What the farm knows about a runner.
+import ./jobs { Job, JobId }
+import ./labels { Labels }
+
+const max_name_size = 128
+
+pub type RunnerName = Text
+  where 1 <= it.size <= max_name_size and it.bytes.all(byte => byte is '!'..='~')
+
+// Each connection of a runner gets a new number, so late news of one can't affect the next.
+pub type Session = Int
+
+pub type Presence = connected(Session) | left_at(Moment)
+
+// A runner holds at most one job.
+pub type Work = idle | offered(Job)
+
+pub data Runner { labels: Labels, presence: Presence, work: Work = :idle }

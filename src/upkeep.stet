@@ -1,0 +1,28 @@
+// Background work that keeps the saved farm and the lobby in step. Each pass compares the two, so
+// it makes up for any earlier pass that failed, and for a crash.
+import tasks
+import ./engine { Command }
+import ./lobby { Lobby }
+
+const retry_delay = 1s
+
+pub fn run() { repeat_on(lobby.runner_left, record_departures) }
+
+// Tells the farm about each runner whose connection has ended. Returns false if that wasn't saved.
+pub fn record_departures() -> Bool {
+  answer = engine.look_up(:sessions) catch _ { return false }
+  :sessions(sessions) = answer else panic("that's the answer to :sessions")
+  now = Clock.now()
+  gone = sessions.filter(((name, _)) => not Lobby.has(name))
+  gone.is_empty()
+    or engine.execute_all(gone.map(((name, session)) => Command.leave(name, session, now)))
+}
+
+// Runs `pass` now, after each wake of `key`, and a little while after each time that it fails.
+fn repeat_on(key: tasks.Notify, pass: fn() -> Bool) {
+  while not tasks.is_canceled() {
+    key.watch(watch => {
+      _ = if pass() { watch.wait() } else { tasks.sleep(retry_delay) }
+    })
+  }
+}
