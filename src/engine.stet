@@ -3,7 +3,7 @@ import bytes { Bytes }
 import error
 import server/state_machine
 import ./farm { Farm }
-import ./jobs { Job, JobId, Payload, Status }
+import ./jobs { Job, JobId, Outcome, Payload, Status }
 import ./labels { Labels }
 import ./refusal { Refusal }
 import ./runners { RunnerName, Session }
@@ -13,6 +13,8 @@ pub type Command =
   | join(runner: RunnerName, labels: Labels)
   | leave(runner: RunnerName, session: Session, now: Moment)
   | offer(runner: RunnerName)
+  | acknowledge(runner: RunnerName, id: JobId)
+  | finish(runner: RunnerName, id: JobId, outcome: Outcome)
 
 pub Command is Bytes
 
@@ -21,6 +23,7 @@ pub type Query = status(JobId) | sessions
 pub type Answer =
   | done
   | submitted(JobId)
+  | joined(running: JobId?)
   | offered(Job)
   | status(Status?)
   | sessions(List<(RunnerName, Session)>)
@@ -60,17 +63,15 @@ fn precheck(farm: Farm, command: Command) {
 
 fn apply(edit farm: Farm, command: Command) -> Answer {
   match command {
-    :submit(labels, payload) => :submitted(farm.submit(labels, payload))
-    :join(name, labels) => {
-      farm.join(name, labels)
-      :done
-    }
-    :leave(name, session, now) => {
-      farm.leave(name, session, now)
-      :done
-    }
-    :offer(name) => :offered(farm.offer(name))
+    :submit(labels, payload) => return :submitted(farm.submit(labels, payload))
+    :join(name, labels) => return :joined(farm.join(name, labels))
+    :offer(name) => return :offered(farm.offer(name))
+    :leave(name, session, now) => farm.leave(name, session, now)
+    :acknowledge(name, id) => farm.acknowledge(name, id)
+    :finish(name, id, outcome) => farm.finish(name, id, outcome)
   }
+
+  :done
 }
 
 fn answer(farm: Farm, query: Query) -> Answer {

@@ -2,7 +2,8 @@
 // refusal, so each method makes all of its checks before its first edit.
 import bytes { Bytes }
 import server/state_machine
-import ./jobs { Job, JobId, Payload, Status }
+import ./history { History }
+import ./jobs { Job, JobId, Outcome, Payload, Status }
 import ./labels { Labels }
 import ./line { Line }
 import ./refusal { Refusal }
@@ -15,6 +16,7 @@ pub type Farm {
   line: Line = Line.new(),
   runners: Map<RunnerName, Runner> = Map(),
   holders: Map<JobId, RunnerName> = Map(),  // An index of the jobs that runners hold.
+  history: History = History.new(),
   last_id: JobId = 0,
   last_session: Session = 0,
 }
@@ -33,22 +35,26 @@ pub fn Farm.submit(edit self, labels: Labels, payload: Payload) -> JobId {
 
 pub fn Farm.status(self, id: JobId) -> Status? {
   if @line.jobs.has(id) { return :queued }
-  :offered(try @holders.get(id))
+  name = @holders.get(id) else return :ended(try @history.outcomes.get(id))
+  if @runners[name].work is :running(_) { :running(name) } else { :offered(name) }
 }
 
 // ## Runners
 
-// Starts a new session, in place of any earlier one of that name.
-pub fn Farm.join(edit self, name: RunnerName, labels: Labels) {
+// Starts a new session, in place of any earlier one of that name. Returns the job that the runner
+// acknowledged earlier, if it hasn't ended.
+pub fn Farm.join(edit self, name: RunnerName, labels: Labels) -> JobId? {
   @take_back_offer(name)
   @last_session += 1
   arrival = Runner { labels, presence: :connected(@last_session) }
   edit runner = @runners.get_or_insert(name, arrival)
   runner.labels = labels
   runner.presence = arrival.presence
+  runner.work.job_id()
 }
 
-// Ends a session, unless it has already ended.
+// Ends a session, unless it has already ended. A job that has started stays with its runner, which
+// may still be working on it.
 pub fn Farm.leave(edit self, name: RunnerName, session: Session, now: Moment) {
   if @runners.get(name)?.presence != :connected(session) { return }
   @take_back_offer(name)
@@ -85,12 +91,32 @@ pub fn Farm.offer(edit self, name: RunnerName) -> Job {
   job
 }
 
+// Repeating this does no harm.
+pub fn Farm.acknowledge(edit self, name: RunnerName, id: JobId) {
+  @check_holder(name, id)
+  edit runner = @runners[name]
+  if runner.work is :offered(job) { runner.work = :running(job) }
+}
+
+pub fn Farm.finish(edit self, name: RunnerName, id: JobId, outcome: Outcome) {
+  @check_holder(name, id)
+  if @runners[name].work is not :running(_) { fail Refusal.not_started }
+  @runners[name].work = :idle
+  @holders.swap_remove(id)
+  @history.record(id, outcome)
+}
+
+fn Farm.check_holder(self, name: RunnerName, id: JobId) {
+  if @holders.get(id) != name { fail Refusal.not_yours }
+}
+
 // ## Snapshots
 
 pub type SavedRow =
   | counters(last_id: JobId, last_session: Session)
   | queued(Job)
   | runner(name: RunnerName, runner: Runner)
+  | ended(id: JobId, outcome: Outcome)
 
 pub SavedRow is Bytes
 
@@ -101,6 +127,7 @@ pub Farm is state_machine.InRows {
     save(:counters(@last_id, @last_session))
     for _, job in @line.jobs { save(:queued(job)) }
     for name, runner in @runners { save(:runner(name, runner)) }
+    for id in @history.order { save(:ended(id, @history.outcomes[id])) }
   }
 
   fn restore(edit self, row: SavedRow) {
@@ -111,9 +138,10 @@ pub Farm is state_machine.InRows {
       }
       :queued(job) => @line.add(job)
       :runner(name, runner) => {
-        if runner.work is :offered(job) { @holders[job.id] = name }
+        if runner.work.job_id() is some(id) { @holders[id] = name }
         @runners[name] = runner
       }
+      :ended(id, outcome) => @history.record(id, outcome)
     }
   }
 }

@@ -10,9 +10,9 @@ test "with the most label sets queued, only a job that needs another is refused"
 test "late news that an old connection ended doesn't affect the new one" {
   var farm = Farm.new()
   id = farm.submit(labels_of(""), "make")
-  farm.join("ann", labels_of(""))
+  _ = farm.join("ann", labels_of(""))
   [(_, old_session)] = farm.sessions() else panic("ann is connected")
-  farm.join("ann", labels_of(""))
+  _ = farm.join("ann", labels_of(""))
   _ = farm.offer("ann")
   farm.leave("ann", old_session, Moment.epoch())
   expect farm.status(id) == :offered("ann")

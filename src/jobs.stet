@@ -12,4 +12,10 @@ pub type Payload = Text where 1 <= it.size <= max_payload_size
 
 pub data Job { id: JobId, labels: Labels, payload: Payload }
 
-pub type Status = queued | offered(runner: RunnerName)
+pub type Outcome = succeeded | failed
+
+pub type Status =
+  | queued
+  | offered(runner: RunnerName)
+  | running(runner: RunnerName)
+  | ended(Outcome)

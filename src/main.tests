@@ -41,9 +41,17 @@ fn send(connection: Str, request: Str) -> Text {
   write_bytes(connection, "{request}\n", 1s).bytes().utf8_lossy().trim_end()
 }
 
-// Signs in a runner, on a connection that has its name.
-fn join(name: Str, labels: Str) {
-  expect send(name, "RUNNER {runner_token} {name} {labels}") == "OK"
+// Signs in a runner, on a connection that has its name, and returns the reply.
+fn sign_in_runner(name: Str, labels: Str) -> Text {
+  send(name, "RUNNER {runner_token} {name} {labels}")
+}
+
+fn join(name: Str, labels: Str) { expect sign_in_runner(name, labels) == "OK idle" }
+
+// Has a runner take the next job, which has to be this one, and acknowledge it.
+fn start_job(name: Str, id: Int) {
+  expect send(name, "NEXT").starts_with("JOB {id} ")
+  expect send(name, "ACK {id}") == "OK"
 }
 
 // Submits a job for each list of labels.
@@ -200,6 +208,54 @@ test "runners that ask at once each get a different job" {
   })
 }
 
+// ## Running jobs
+
+test "a runner acknowledges its job, reports its end, and can then take another" {
+  with_server(() => {
+    submit(["linux", "linux"])
+    join("ann", "linux")
+    expect send("ann", "NEXT") == "JOB 1 linux|make"
+    expect send("ann", "DONE 1 succeeded") == "ERR not_started"
+    expect send("ann", "ACK 1\nACK 1") == "OK\nOK"
+    expect send("ci", "STATUS 1") == "OK running ann"
+    expect send("ann", "NEXT") == "ERR busy"
+    expect send("ann", "DONE 1 maybe") == "ERR bad_argument"
+
+    outcome = each("succeeded", "failed")
+    expect send("ann", "DONE 1 {outcome}") == "OK"
+    expect send("ci", "STATUS 1") == "OK {outcome}"
+    expect send("ann", "NEXT") == "JOB 2 linux|make"
+  })
+}
+
+test "a runner can't acknowledge or end a job that it has lost to another" {
+  with_server(() => {
+    submit(["linux"])
+    for name in ["ann", "bo"] { join(name, "linux") }
+    expect send("ann", "NEXT") == "JOB 1 linux|make"
+    close("ann")
+    join("ann", "linux")
+    expect send("ann", "ACK 1") == "ERR not_yours"
+    start_job("bo", 1)
+    expect send("ann", "ACK 1") == "ERR not_yours"
+    expect send("ann", "DONE 1 failed") == "ERR not_yours"
+    expect send("ci", "STATUS 1") == "OK running bo"
+  })
+}
+
+test "an acknowledged job stays with its runner through a disconnect" {
+  with_server(() => {
+    submit(["linux"])
+    for name in ["ann", "bo"] { join(name, "linux") }
+    start_job("ann", 1)
+    close("ann")
+    wait(10s)
+    expect send("bo", "NEXT") == "NONE"
+    expect sign_in_runner("ann", "linux") == "OK running 1"
+    expect send("ann", "DONE 1 succeeded") == "OK"
+  })
+}
+
 // ## Restarts and failures
 
 test "the queues survive a restart" {
@@ -237,6 +293,21 @@ test "a job whose runner left while the disk was full returns once there's room"
   })
 }
 
+test "running and ended jobs survive a restart" {
+  with_server(() => {
+    submit(["linux", "linux"])
+    join("ann", "linux")
+    start_job("ann", 1)
+    expect send("ann", "DONE 1 failed") == "OK"
+    start_job("ann", 2)
+    restart(each(Stop.all))
+    expect send("ci", "STATUS 1\nSTATUS 2") == "OK failed\nOK running ann"
+    close("ann")
+    expect sign_in_runner("ann", "linux") == "OK running 2"
+    expect send("ann", "DONE 2 succeeded") == "OK"
+  })
+}
+
 test "a job that can't be saved is refused" {
   with_server(() => {
     set_disk_fault(:full)
@@ -250,6 +321,23 @@ test "whatever fails, a confirmed job is kept" {
     reply = simulate(() => send("ci", "SUBMIT | make"))
     reconnect_staff()
     if reply == "OK 1" { expect send("ci", "STATUS 1") == "OK queued" }
+  })
+}
+
+test "whatever fails, a job is either its runner's or back in line, and the runner can tell which" {
+  with_server(() => {
+    submit(["linux"])
+    join("ann", "linux")
+    replies = simulate(() => send("ann", "NEXT\nACK 1"))
+    close("ann")
+    greeting = sign_in_runner("ann", "linux")
+    join("bo", "linux")
+    if greeting == "OK running 1" {
+      expect send("bo", "NEXT") == "NONE"
+    } else {
+      expect greeting == "OK idle" and not replies.ends_with("OK")
+      expect send("bo", "NEXT") == "JOB 1 linux|make"
+    }
   })
 }
 

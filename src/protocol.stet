@@ -1,7 +1,7 @@
 // Reads requests and writes replies. README.md describes both.
 import ./access { Role }
 import ./engine { Answer, Command, Query }
-import ./jobs { JobId, Payload, Status }
+import ./jobs { JobId, Outcome, Payload, Status }
 import ./labels { Labels }
 import ./refusal { Refusal }
 import ./runners { RunnerName }
@@ -31,6 +31,11 @@ pub fn parse_request(role: Role, line: [u8]) -> Request {
     (_, "STATUS") => :look_up(:status(parse_id(rest)))
     (:pipeline, "SUBMIT") => :execute(parse_submit(rest))
     (:runner(name, _), "NEXT") => :execute(:offer(name))
+    (:runner(name, _), "ACK") => :execute(:acknowledge(name, parse_id(rest)))
+    (:runner(name, _), "DONE") => {
+      (id, outcome) = first_word(rest)
+      :execute(:finish(name, parse_id(id), parse_outcome(outcome)))
+    }
     else => fail Refusal.unknown_command
   }
 }
@@ -56,10 +61,20 @@ fn parse_name(word: Str) -> RunnerName { RunnerName.of(word) else fail Refusal.b
 
 fn parse_id(word: Str) -> JobId { word.parse_digits(10) else fail Refusal.bad_argument }
 
+fn parse_outcome(word: Str) -> Outcome {
+  match word {
+    "succeeded" => :succeeded
+    "failed" => :failed
+    else => fail Refusal.bad_argument
+  }
+}
+
 pub fn format_answer(answer: Answer) -> Text {
   match answer {
     :done => "OK\n"
     :submitted(id) => "OK {id}\n"
+    :joined(none) => "OK idle\n"
+    :joined(some(id)) => "OK running {id}\n"
     :offered(job) => "JOB {job.id} {job.labels.text()}|{job.payload}\n"
     :status(some(status)) => "OK {format_status(status)}\n"
     :status(none) => format_refusal(:no_such_job)
@@ -75,5 +90,7 @@ fn format_status(status: Status) -> Text {
   match status {
     :queued => "queued"
     :offered(runner) => "offered {runner}"
+    :running(runner) => "running {runner}"
+    :ended(outcome) => outcome.name
   }
 }

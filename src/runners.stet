@@ -13,6 +13,13 @@ pub type Session = Int
 pub type Presence = connected(Session) | left_at(Moment)
 
 // A runner holds at most one job.
-pub type Work = idle | offered(Job)
+pub type Work = idle | offered(Job) | running(Job)
+
+pub fn Work.job_id(self) -> JobId? {
+  match self {
+    :idle => none
+    :offered(job) | :running(job) => job.id
+  }
+}
 
 pub data Runner { labels: Labels, presence: Presence, work: Work = :idle }
