@@ -5,6 +5,7 @@ import server/state_machine
 import ./farm { Farm }
 import ./jobs { Job, JobId, Outcome, Payload, Status }
 import ./labels { Labels }
+import ./line { QueueSize }
 import ./refusal { Refusal }
 import ./runners { RunnerName, Session }
 
@@ -18,7 +19,7 @@ pub type Command =
 
 pub Command is Bytes
 
-pub type Query = status(JobId) | sessions
+pub type Query = status(JobId) | sessions | queue_sizes
 
 pub type Answer =
   | done
@@ -27,6 +28,7 @@ pub type Answer =
   | offered(Job)
   | status(Status?)
   | sessions(List<(RunnerName, Session)>)
+  | queue_sizes(List<QueueSize>)
 
 pub shared port Engine = state_machine.Machine<Farm, Command, Query, Answer, Refusal, Answer>
 
@@ -78,5 +80,6 @@ fn answer(farm: Farm, query: Query) -> Answer {
   match query {
     :status(id) => :status(farm.status(id))
     :sessions => :sessions(farm.sessions())
+    :queue_sizes => :queue_sizes(farm.queue_sizes())
   }
 }

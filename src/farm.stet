@@ -5,7 +5,7 @@ import server/state_machine
 import ./history { History }
 import ./jobs { Job, JobId, Outcome, Payload, Status }
 import ./labels { Labels }
-import ./line { Line }
+import ./line { Line, QueueSize }
 import ./refusal { Refusal }
 import ./runners { Runner, RunnerName, Session }
 
@@ -74,6 +74,8 @@ pub fn Farm.sessions(self) -> List<(RunnerName, Session)> {
     if runner.presence is :connected(session) { (name, session) } else { none }
   })
 }
+
+pub fn Farm.queue_sizes(self) -> List<QueueSize> { @line.queue_sizes() }
 
 // Returns the job that `offer` would give this runner.
 pub fn Farm.next_for(self, name: RunnerName) -> JobId {

@@ -39,6 +39,12 @@ pub fn Line.oldest_for(self, runner_labels: Labels) -> JobId? {
   oldest
 }
 
+pub data QueueSize { required: Labels, size: Size }
+
+pub fn Line.queue_sizes(self) -> List<QueueSize> {
+  @queues.map((required, queue) => QueueSize { required, size: queue.size })
+}
+
 pub fn Line.queue_count(self) -> Size { @queues.size }
 
 pub fn Line.has_queue(self, required: Labels) -> Bool { @queues.has(required) }

@@ -1,34 +1,105 @@
-// The runners that are connected right now. This isn't saved, and upkeep.stet keeps the farm in
-// step with it.
+// The runners that are connected right now, and those of them that are waiting for a job. This
+// isn't saved, and upkeep.stet keeps it in step with the farm.
+//
+// A runner waits on one key for each known label set that it satisfies, so a new job wakes one
+// runner and not all of them. It also waits on a key of its own, which tells it to look again, as
+// when a label set turns up that it didn't know to wait on. The lobby only decides who wakes up.
+// Which job a runner gets is always decided by the farm.
 import tasks
+import server/waiters { Waiters }
+import ./labels { Labels }
+import ./line { QueueSize }
 import ./runners { RunnerName }
+
+// An empty queue stays known, so that runners are already waiting on it when its next job comes.
+const max_empty_queues = 256
 
 pub const runner_left = tasks.Notify.new()
 
-pub shared port Lobby = Room { enter, leave, has }
+pub shared port Lobby = Room { enter, leave, has, keys_to_wait_on, update_queues, answer_waiter }
 
-pub type Room { present: Set<RunnerName> = Set() }
+pub type WaitKey = List<u8>
+
+data Guest { labels: Labels, should_look_again: Bool = false }
+
+pub type Room {
+  guests: Map<WaitKey, Guest> = Map(),
+  queues: Map<WaitKey, QueueSize> = Map(),
+  waiting: Waiters = Waiters.new(),
+}
 
 pub fn Room.new() -> Room { Room {} }
+
+fn queue_key(required: Labels) -> WaitKey { required.text().into_bytes() }
+
+// No label has a `|`, so this can't be a queue's key.
+pub fn own_key(name: RunnerName) -> WaitKey { concat(["|", name]) }
+
+// ## Connecting
 
 // However a runner's connection ends, even in a panic, its Seat is dropped and the cleanup runs.
 pub unique type Seat { pub readonly name: RunnerName } cleanup Lobby.leave(name)
 
+// A runner that reconnects at once may arrive before its old connection's end has been noticed, so
+// this waits a moment for the name to be free.
+pub fn take_seat(name: RunnerName, labels: Labels) -> Seat? {
+  _ = runner_left.wait_until(2s, () => not Lobby.has(name))
+  Lobby.enter(name, labels)
+}
+
 // Returns none if another connection has this name.
-fn Room.enter(edit self, name: RunnerName) -> Seat? {
-  if @present.add(name) { Seat { name } } else { none }
+fn Room.enter(edit self, name: RunnerName, labels: Labels) -> Seat? {
+  if @has(name) { return none }
+  @guests[own_key(name)] = Guest { labels }
+  Seat { name }
 }
 
 fn Room.leave(edit self, name: RunnerName) {
-  @present.swap_remove(name)
+  @guests.swap_remove(own_key(name))
   runner_left.wake_all()
 }
 
-fn Room.has(self, name: RunnerName) -> Bool { @present.has(name) }
+fn Room.has(self, name: RunnerName) -> Bool { @guests.has(own_key(name)) }
 
-// A runner that reconnects at once may arrive before its old connection's end has been noticed, so
-// this waits a moment for the name to be free.
-pub fn take_seat(name: RunnerName) -> Seat? {
-  _ = runner_left.wait_until(2s, () => not Lobby.has(name))
-  Lobby.enter(name)
+// ## Waiting
+
+// Call this before asking the farm for a job. Whatever happens after that then ends the wait.
+fn Room.keys_to_wait_on(edit self, name: RunnerName) -> List<WaitKey> {
+  var keys: List<WaitKey> = [own_key(name)]
+  edit guest = @guests.get(own_key(name)) else panic("a runner waits only while it has a seat")
+  guest.should_look_again = false
+  for key, queue in @queues {
+    if guest.labels.satisfies(queue.required) { keys.push(key) }
+  }
+
+  keys
+}
+
+// Takes the sizes of all the queues that have jobs, and wakes the runners that can serve them.
+fn Room.update_queues(edit self, sizes: [QueueSize]) {
+  for _, edit queue in @queues { queue.size = 0 }
+
+  for queue in sizes {
+    key = queue_key(queue.required)
+    if @queues.put(key, queue) is none { @announce(queue.required) }
+    @waiting.wake(key, queue.size)
+  }
+
+  if @queues.size > sizes.size + max_empty_queues { @queues.retain((_, queue) => queue.size > 0) }
+}
+
+fn Room.announce(edit self, required: Labels) {
+  for key, edit guest in @guests {
+    if not guest.should_look_again and guest.labels.satisfies(required) {
+      guest.should_look_again = true
+      @waiting.wake(key, 1)
+    }
+  }
+}
+
+fn Room.answer_waiter(edit self, query: waiters.Query) -> waiters.Reply {
+  @waiting.answer(query, key => {
+    if @guests.get(key) is some(guest) and guest.should_look_again { return 1 }
+    @queues.get(key)?.size else 0
+  })
 }

@@ -41,6 +41,15 @@ fn send(connection: Str, request: Str) -> Text {
   write_bytes(connection, "{request}\n", 1s).bytes().utf8_lossy().trim_end()
 }
 
+// Returns what has arrived on a connection, or does within 10 ms. A runner that isn't woken looks
+// again by itself after a second, and this is too short to hide that.
+fn receive(connection: Str) -> Text {
+  write_bytes(connection, "", 10ms).bytes().utf8_lossy().trim_end()
+}
+
+// Has a runner ask for a job, when there's none for it.
+fn start_waiting(name: Str) { expect write_bytes(name, "NEXT\n", 10ms).bytes().is_empty() }
+
 // Signs in a runner, on a connection that has its name, and returns the reply.
 fn sign_in_runner(name: Str, labels: Str) -> Text {
   send(name, "RUNNER {runner_token} {name} {labels}")
@@ -157,7 +166,7 @@ test "a runner takes the oldest job whose labels it has" {
     join("bo", "gpu")
     expect send("ann", "NEXT") == "JOB 3 linux,x64|make"
     expect send("ann", "NEXT") == "ERR busy"
-    expect send("bo", "NEXT") == "NONE"
+    expect send("bo", "NEXT 0") == "NONE"
     expect send("ci", "STATUS 3") == "OK offered ann"
   })
 }
@@ -192,7 +201,7 @@ test "a name can't be used by two connections, but is free once its connection e
     join("ann", "linux")
     _ = send("twin", "RUNNER {runner_token} ann linux")
     wait(2s)
-    expect write_bytes("twin", "", 1s).bytes() == "ERR name_taken\n"
+    expect receive("twin") == "ERR name_taken"
     close("ann")
     join("ann", "mac")
   })
@@ -203,8 +212,89 @@ test "runners that ask at once each get a different job" {
     submit(["linux", "linux"])
     names = ["ann", "bo", "cy"]
     for name in names { join(name, "linux") }
-    replies = simulate(only: [], () => tasks.map(names, name => send(name, "NEXT")))
+    replies = simulate(only: [], () => tasks.map(names, name => send(name, "NEXT 0")))
     expect replies.sorted() == ["JOB 1 linux|make", "JOB 2 linux|make", "NONE"]
+  })
+}
+
+// ## Waiting
+
+test "a waiting runner is woken by a job with any of the label sets that it satisfies" {
+  with_server(() => {
+    join("ann", "gpu, linux")
+
+    // The second time around, the server has seen each label set before.
+    var id = 0
+    for labels in ["linux", "gpu", "gpu,linux", "", "linux", "gpu", "gpu,linux", ""] {
+      start_waiting("ann")
+      submit(["mac"])
+      expect receive("ann") == ""
+      submit([labels])
+      id += 2
+      expect receive("ann") == "JOB {id} {labels}|make"
+      expect send("ann", "ACK {id}\nDONE {id} succeeded") == "OK\nOK"
+    }
+  })
+}
+
+test "a wait ends when its time runs out" {
+  with_server(() => {
+    join("ann", "linux")
+    expect send("ann", "NEXT 61") == "ERR bad_argument"
+    expect send("ann", "NEXT 3") == ""
+    wait(1900ms)
+    expect receive("ann") == ""
+    wait(100ms)
+    expect receive("ann") == "NONE"
+  })
+}
+
+test "a job that comes back goes to a runner that's waiting, and not to one that has gone" {
+  with_server(() => {
+    submit(["linux"])
+    for name in ["ann", "bo", "cy"] { join(name, "linux") }
+    expect send("ann", "NEXT") == "JOB 1 linux|make"
+    for name in ["bo", "cy"] { start_waiting(name) }
+    for name in ["bo", "ann"] { close(name) }
+    expect receive("cy") == "JOB 1 linux|make"
+  })
+}
+
+test "a runner that takes an older job leaves the other to the next in line" {
+  with_server(() => {
+    join("ann", "gpu, linux")
+    join("bo", "linux")
+    for name in ["ann", "bo"] { start_waiting(name) }
+    simulate(only: [], () => {
+      expect send("ci", "SUBMIT gpu | make\nSUBMIT linux | make").starts_with("OK 1")
+      wait(500ms)
+    })
+
+    expect receive("ann") == "JOB 1 gpu|make"
+    expect receive("bo") == "JOB 2 linux|make"
+  })
+}
+
+test "a waiting runner is woken by a label set that the lobby has forgotten" {
+  with_server(() => {
+    submit(["linux"])
+    join("ann", "linux")
+    start_job("ann", 1)
+    expect send("ann", "DONE 1 succeeded") == "OK"
+    start_waiting("ann")
+
+    // More queues fill and empty than the lobby remembers.
+    for host in 0..10 {
+      labels = List.filled_by(30, i => "label-{host}-{i}")
+      join("host-{host}", labels.join(","))
+      ids = List.filled_by(30, i => 2 + host * 30 + i)
+      _ = send("ci", labels.map(label => "SUBMIT {label} | make").join("\n"))
+      replies = send("host-{host}", ids.map(id => "NEXT\nACK {id}\nDONE {id} failed").join("\n"))
+      expect replies.count("OK") == 60
+    }
+
+    submit(["linux"])
+    expect receive("ann") == "JOB 302 linux|make"
   })
 }
 
@@ -250,7 +340,7 @@ test "an acknowledged job stays with its runner through a disconnect" {
     start_job("ann", 1)
     close("ann")
     wait(10s)
-    expect send("bo", "NEXT") == "NONE"
+    expect send("bo", "NEXT 0") == "NONE"
     expect sign_in_runner("ann", "linux") == "OK running 1"
     expect send("ann", "DONE 1 succeeded") == "OK"
   })
@@ -333,7 +423,7 @@ test "whatever fails, a job is either its runner's or back in line, and the runn
     greeting = sign_in_runner("ann", "linux")
     join("bo", "linux")
     if greeting == "OK running 1" {
-      expect send("bo", "NEXT") == "NONE"
+      expect send("bo", "NEXT 0") == "NONE"
     } else {
       expect greeting == "OK idle" and not replies.ends_with("OK")
       expect send("bo", "NEXT") == "JOB 1 linux|make"
@@ -348,5 +438,17 @@ test "a shutdown doesn't wait for an idle client" {
     send_sigterm()
     expect since.exit_codes() == [0]
     expect checkpoint().at - since.at < 1000
+  })
+}
+
+test "a shutdown ends a runner's wait" {
+  with_server(() => {
+    join("ann", "linux")
+    start_waiting("ann")
+    since = checkpoint()
+    send_sigterm()
+    expect since.exit_codes() == [0]
+    expect checkpoint().at - since.at < 2000  // A waiter checks for a shutdown once a second.
+    expect receive("ann") == "NONE"
   })
 }

@@ -1,15 +1,21 @@
 // Reads requests and writes replies. README.md describes both.
 import ./access { Role }
 import ./engine { Answer, Command, Query }
-import ./jobs { JobId, Outcome, Payload, Status }
+import ./jobs { Outcome, Payload, Status }
 import ./labels { Labels }
 import ./refusal { Refusal }
 import ./runners { RunnerName }
 
+// A waiting runner sends nothing, so this also limits how long a dead one goes unnoticed.
+const max_wait_seconds = 60
+
 // A connection's first line.
 pub data SignIn { role: Role, token: Text }
 
-pub type Request = execute(Command) | look_up(Query)
+pub type Request =
+  | execute(Command)
+  | look_up(Query)
+  | next_job(runner: RunnerName, timeout: Duration)
 
 pub fn parse_sign_in(line: [u8]) -> SignIn {
   match first_word(line.utf8() else fail Refusal.unknown_command) {
@@ -28,13 +34,13 @@ pub fn parse_sign_in(line: [u8]) -> SignIn {
 pub fn parse_request(role: Role, line: [u8]) -> Request {
   (command, rest) = first_word(line.utf8() else fail Refusal.unknown_command)
   match (role, command) {
-    (_, "STATUS") => :look_up(:status(parse_id(rest)))
+    (_, "STATUS") => :look_up(:status(parse_number(rest)))
     (:pipeline, "SUBMIT") => :execute(parse_submit(rest))
-    (:runner(name, _), "NEXT") => :execute(:offer(name))
-    (:runner(name, _), "ACK") => :execute(:acknowledge(name, parse_id(rest)))
+    (:runner(name, _), "NEXT") => :next_job(name, parse_timeout(rest))
+    (:runner(name, _), "ACK") => :execute(:acknowledge(name, parse_number(rest)))
     (:runner(name, _), "DONE") => {
       (id, outcome) = first_word(rest)
-      :execute(:finish(name, parse_id(id), parse_outcome(outcome)))
+      :execute(:finish(name, parse_number(id), parse_outcome(outcome)))
     }
     else => fail Refusal.unknown_command
   }
@@ -59,7 +65,13 @@ fn parse_labels(text: Str) -> Labels { Labels.parse(text) else fail Refusal.bad_
 
 fn parse_name(word: Str) -> RunnerName { RunnerName.of(word) else fail Refusal.bad_argument }
 
-fn parse_id(word: Str) -> JobId { word.parse_digits(10) else fail Refusal.bad_argument }
+fn parse_number(word: Str) -> Int { word.parse_digits(10) else fail Refusal.bad_argument }
+
+fn parse_timeout(word: Str) -> Duration {
+  seconds = if word == "" { max_wait_seconds } else { parse_number(word) }
+  if seconds > max_wait_seconds { fail Refusal.bad_argument }
+  Duration.from_seconds(seconds)
+}
 
 fn parse_outcome(word: Str) -> Outcome {
   match word {
@@ -78,7 +90,7 @@ pub fn format_answer(answer: Answer) -> Text {
     :offered(job) => "JOB {job.id} {job.labels.text()}|{job.payload}\n"
     :status(some(status)) => "OK {format_status(status)}\n"
     :status(none) => format_refusal(:no_such_job)
-    :sessions(_) => panic("no request asks for this")
+    :sessions(_) | :queue_sizes(_) => panic("no request asks for this")
   }
 }
 

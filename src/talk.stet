@@ -7,6 +7,7 @@ import ./engine { Answer }
 import ./lobby
 import ./protocol
 import ./refusal { Refusal }
+import ./waiting
 
 const max_line_size = 8_192
 
@@ -35,7 +36,7 @@ fn run_session(edit connection: listener.Connection, tokens: Tokens) {
   sign_in = protocol.parse_sign_in(next_line(edit connection))
   tokens.verify(connection, sign_in.role, sign_in.token)
   if sign_in.role is :runner(name, labels) {
-    seat = lobby.take_seat(name) else fail Refusal.name_taken
+    seat = lobby.take_seat(name, labels) else fail Refusal.name_taken
     connection.send(protocol.format_answer(engine.execute(:join(seat.name, labels))))
     return serve_requests(edit connection, sign_in.role)
   }
@@ -47,7 +48,7 @@ fn run_session(edit connection: listener.Connection, tokens: Tokens) {
 fn serve_requests(edit connection: listener.Connection, role: Role) {
   loop {
     line = next_line(edit connection)
-    reply = protocol.format_answer(respond(role, line)) catch Refusal(refusal) {
+    reply = protocol.format_answer(respond(edit connection, role, line)) catch Refusal(refusal) {
       // The client may be speaking another protocol, so its later lines mustn't run as commands.
       if refusal is :unknown_command { fail refusal }
       protocol.format_refusal(refusal)
@@ -62,10 +63,11 @@ fn next_line(edit connection: listener.Connection) -> List<u8> {
   connection.read_line(max_line_size)
 }
 
-fn respond(role: Role, line: [u8]) -> Answer {
+fn respond(edit connection: listener.Connection, role: Role, line: [u8]) -> Answer {
   match protocol.parse_request(role, line) {
     :execute(command) => engine.execute(command)
     :look_up(query) => engine.look_up(query)
+    :next_job(name, timeout) => waiting.next_job(edit connection, name, timeout)
   }
 }
 

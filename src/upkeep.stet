@@ -1,12 +1,18 @@
 // Background work that keeps the saved farm and the lobby in step. Each pass compares the two, so
 // it makes up for any earlier pass that failed, and for a crash.
 import tasks
+import server/state_machine
 import ./engine { Command }
 import ./lobby { Lobby }
 
 const retry_delay = 1s
 
-pub fn run() { repeat_on(lobby.runner_left, record_departures) }
+pub fn run() {
+  _ = tasks.all(
+    () => repeat_on(lobby.runner_left, record_departures),
+    () => repeat_on(state_machine.on_change(), publish_queue_sizes),
+  )
+}
 
 // Tells the farm about each runner whose connection has ended. Returns false if that wasn't saved.
 pub fn record_departures() -> Bool {
@@ -16,6 +22,14 @@ pub fn record_departures() -> Bool {
   gone = sessions.filter(((name, _)) => not Lobby.has(name))
   gone.is_empty()
     or engine.execute_all(gone.map(((name, session)) => Command.leave(name, session, now)))
+}
+
+// Tells the lobby how many jobs each queue has. Returns false if the farm didn't answer.
+fn publish_queue_sizes() -> Bool {
+  answer = engine.look_up(:queue_sizes) catch _ { return false }
+  :queue_sizes(sizes) = answer else panic("that's the answer to :queue_sizes")
+  Lobby.update_queues(sizes)
+  true
 }
 
 // Runs `pass` now, after each wake of `key`, and a little while after each time that it fails.
