@@ -16,6 +16,8 @@ pub type Command =
   | offer(runner: RunnerName)
   | acknowledge(runner: RunnerName, id: JobId)
   | finish(runner: RunnerName, id: JobId, outcome: Outcome)
+  | cancel(id: JobId)
+  | set_drained(runner: RunnerName, is_drained: Bool)
 
 pub Command is Bytes
 
@@ -71,6 +73,8 @@ fn apply(edit farm: Farm, command: Command) -> Answer {
     :leave(name, session, now) => farm.leave(name, session, now)
     :acknowledge(name, id) => farm.acknowledge(name, id)
     :finish(name, id, outcome) => farm.finish(name, id, outcome)
+    :cancel(id) => farm.cancel(id)
+    :set_drained(name, is_drained) => farm.set_drained(name, is_drained)
   }
 
   :done

@@ -81,6 +81,7 @@ pub fn Farm.queue_sizes(self) -> List<QueueSize> { @line.queue_sizes() }
 pub fn Farm.next_for(self, name: RunnerName) -> JobId {
   runner = @runners.get(name) else fail Refusal.no_such_runner
   if runner.presence is not :connected(_) { fail Refusal.no_such_runner }
+  if runner.is_drained { fail Refusal.drained }
   if runner.work is not :idle { fail Refusal.busy }
   @line.oldest_for(runner.labels) else fail Refusal.no_job
 }
@@ -103,13 +104,43 @@ pub fn Farm.acknowledge(edit self, name: RunnerName, id: JobId) {
 pub fn Farm.finish(edit self, name: RunnerName, id: JobId, outcome: Outcome) {
   @check_holder(name, id)
   if @runners[name].work is not :running(_) { fail Refusal.not_started }
+  @end_held_job(name, id, outcome)
+}
+
+fn Farm.check_holder(self, name: RunnerName, id: JobId) {
+  if @holders.get(id) == name { return }
+  fail if @history.outcomes.get(id) is some(:canceled) {
+    Refusal.canceled
+  } else {
+    Refusal.not_yours
+  }
+}
+
+fn Farm.end_held_job(edit self, name: RunnerName, id: JobId, outcome: Outcome) {
   @runners[name].work = :idle
   @holders.swap_remove(id)
   @history.record(id, outcome)
 }
 
-fn Farm.check_holder(self, name: RunnerName, id: JobId) {
-  if @holders.get(id) != name { fail Refusal.not_yours }
+// ## Administrators
+
+// A runner that holds the job finds out when it next mentions it.
+pub fn Farm.cancel(edit self, id: JobId) {
+  status = @status(id) else fail Refusal.no_such_job
+  match status {
+    :queued => {
+      _ = @line.remove(id)
+      @history.record(id, :canceled)
+    }
+    :offered(name) | :running(name) => @end_held_job(name, id, :canceled)
+    :ended(_) => fail Refusal.already_ended
+  }
+}
+
+// A drained runner keeps the job that it holds.
+pub fn Farm.set_drained(edit self, name: RunnerName, is_drained: Bool) {
+  edit runner = @runners.get(name) else fail Refusal.no_such_runner
+  runner.is_drained = is_drained
 }
 
 // ## Snapshots

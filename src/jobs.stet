@@ -12,7 +12,7 @@ pub type Payload = Text where 1 <= it.size <= max_payload_size
 
 pub data Job { id: JobId, labels: Labels, payload: Payload }
 
-pub type Outcome = succeeded | failed
+pub type Outcome = succeeded | failed | canceled
 
 pub type Status =
   | queued

@@ -3,8 +3,8 @@
 //
 // A runner waits on one key for each known label set that it satisfies, so a new job wakes one
 // runner and not all of them. It also waits on a key of its own, which tells it to look again, as
-// when a label set turns up that it didn't know to wait on. The lobby only decides who wakes up.
-// Which job a runner gets is always decided by the farm.
+// when a label set turns up that it didn't know to wait on, or it's drained. The lobby only decides
+// who wakes up. Which job a runner gets is always decided by the farm.
 import tasks
 import server/waiters { Waiters }
 import ./labels { Labels }
@@ -16,7 +16,15 @@ const max_empty_queues = 256
 
 pub const runner_left = tasks.Notify.new()
 
-pub shared port Lobby = Room { enter, leave, has, keys_to_wait_on, update_queues, answer_waiter }
+pub shared port Lobby = Room {
+  enter,
+  leave,
+  has,
+  keys_to_wait_on,
+  update_queues,
+  nudge,
+  answer_waiter,
+}
 
 pub type WaitKey = List<u8>
 
@@ -95,6 +103,13 @@ fn Room.announce(edit self, required: Labels) {
       @waiting.wake(key, 1)
     }
   }
+}
+
+// Has the runner ask the farm again, if it's waiting.
+fn Room.nudge(edit self, name: RunnerName) {
+  edit guest = @guests.get(own_key(name)) else return
+  guest.should_look_again = true
+  @waiting.wake(own_key(name), 1)
 }
 
 fn Room.answer_waiter(edit self, query: waiters.Query) -> waiters.Reply {

@@ -104,6 +104,10 @@ test "a client has to sign in first, and only has its role's commands" {
     expect send("stranger", "SUBMIT | make") == "ERR unknown_command"
     expect send("admin", "SUBMIT | make") == "ERR unknown_command"
     expect send("ci", "STATUS 1") == "ERR no_such_job"
+
+    join("ann", "linux")
+    expect send(each("ci", "ann"), each("CANCEL 1", "DRAIN ann", "RESUME ann"))
+      == "ERR unknown_command"
   })
 }
 
@@ -343,6 +347,81 @@ test "an acknowledged job stays with its runner through a disconnect" {
     expect send("bo", "NEXT 0") == "NONE"
     expect sign_in_runner("ann", "linux") == "OK running 1"
     expect send("ann", "DONE 1 succeeded") == "OK"
+  })
+}
+
+// ## Canceling and draining
+
+test "a canceled job leaves the line" {
+  with_server(() => {
+    submit(["linux", "linux"])
+    expect send("admin", "CANCEL 1") == "OK"
+    expect send("admin", "CANCEL 1") == "ERR already_ended"
+    expect send("admin", "CANCEL 3") == "ERR no_such_job"
+    expect send("ci", "STATUS 1") == "OK canceled"
+    join("ann", "linux")
+    start_job("ann", 2)
+  })
+}
+
+test "a runner is told when its job has been canceled, and the job doesn't come back" {
+  with_server(() => {
+    submit(["linux"])
+    join("ann", "linux")
+    expect send("ann", "NEXT") == "JOB 1 linux|make"
+    if each(false, true) { expect send("ann", "ACK 1") == "OK" }
+    expect send("ann", "DONE 1 canceled") == "ERR bad_argument"
+    expect send("admin", "CANCEL 1") == "OK"
+    expect send("ann", "STATUS 1") == "OK canceled"
+    expect send("ann", "ACK 1\nDONE 1 succeeded") == "ERR canceled\nERR canceled"
+    close("ann")
+    join("ann", "linux")
+    expect send("ann", "NEXT 0") == "NONE"
+  })
+}
+
+test "when a job is canceled just as it ends, only one of the two succeeds" {
+  with_server(() => {
+    submit(["linux"])
+    join("ann", "linux")
+    start_job("ann", 1)
+    (canceled, done) = simulate(only: [], () => {
+      tasks.all(() => send("admin", "CANCEL 1"), () => send("ann", "DONE 1 succeeded"))
+    })
+
+    expect (canceled, done, send("ci", "STATUS 1")) is ("OK", "ERR canceled", "OK canceled")
+      | ("ERR already_ended", "OK", "OK succeeded")
+  })
+}
+
+test "a drained runner finishes its job, and takes nothing new until it's resumed" {
+  with_server(() => {
+    submit(["linux", "linux"])
+    join("ann", "linux")
+    expect send("ann", "NEXT") == "JOB 1 linux|make"
+    expect send("admin", "DRAIN ann\nDRAIN bo") == "OK\nERR no_such_runner"
+    expect send("ann", "ACK 1\nDONE 1 succeeded\nNEXT") == "OK\nOK\nERR drained"
+
+    restart(each(Stop.all))
+    close("ann")
+    join("ann", "linux")
+    expect send("ann", "NEXT") == "ERR drained"
+    expect send("admin", "RESUME ann") == "OK"
+    start_job("ann", 2)
+  })
+}
+
+test "draining a runner ends its wait" {
+  with_server(() => {
+    for name in ["ann", "bo"] {
+      join(name, "linux")
+      start_waiting(name)
+    }
+
+    expect send("admin", "DRAIN ann") == "OK"
+    expect receive("ann") == "ERR drained"
+    submit(["linux"])
+    expect receive("bo") == "JOB 1 linux|make"
   })
 }
 

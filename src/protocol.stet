@@ -42,6 +42,9 @@ pub fn parse_request(role: Role, line: [u8]) -> Request {
       (id, outcome) = first_word(rest)
       :execute(:finish(name, parse_number(id), parse_outcome(outcome)))
     }
+    (:admin, "CANCEL") => :execute(:cancel(parse_number(rest)))
+    (:admin, "DRAIN") => :execute(:set_drained(parse_name(rest), true))
+    (:admin, "RESUME") => :execute(:set_drained(parse_name(rest), false))
     else => fail Refusal.unknown_command
   }
 }

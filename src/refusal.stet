@@ -7,9 +7,12 @@ pub type Refusal =
   | bad_labels
   | no_such_job
   | no_such_runner
-  | name_taken   // Another connection has that runner's name.
-  | busy         // The runner already holds a job.
+  | name_taken  // Another connection has that runner's name.
+  | busy        // The runner already holds a job.
+  | drained
   | not_yours    // The runner doesn't hold that job.
   | not_started  // The runner has to acknowledge the job before it reports its end.
-  | no_job       // Nothing is queued that the runner can run.
-  | full         // A quota has been reached, or the server is short of disk or memory.
+  | canceled
+  | already_ended
+  | no_job  // Nothing is queued that the runner can run. The client gets `NONE`.
+  | full    // A quota has been reached, or the server is short of disk or memory.

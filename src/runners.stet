@@ -22,4 +22,4 @@ pub fn Work.job_id(self) -> JobId? {
   }
 }
 
-pub data Runner { labels: Labels, presence: Presence, work: Work = :idle }
+pub data Runner { labels: Labels, presence: Presence, work: Work = :idle, is_drained: Bool = false }

@@ -4,7 +4,7 @@ import net
 import server/listener
 import ./access { Role, Tokens }
 import ./engine { Answer }
-import ./lobby
+import ./lobby { Lobby }
 import ./protocol
 import ./refusal { Refusal }
 import ./waiting
@@ -65,7 +65,13 @@ fn next_line(edit connection: listener.Connection) -> List<u8> {
 
 fn respond(edit connection: listener.Connection, role: Role, line: [u8]) -> Answer {
   match protocol.parse_request(role, line) {
-    :execute(command) => engine.execute(command)
+    :execute(command) => {
+      answer = engine.execute(command)
+
+      // If the runner is waiting, this ends its wait, so that it learns that it's drained.
+      if command is :set_drained(name, true) { Lobby.nudge(name) }
+      answer
+    }
     :look_up(query) => engine.look_up(query)
     :next_job(name, timeout) => waiting.next_job(edit connection, name, timeout)
   }
