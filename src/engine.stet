@@ -21,7 +21,7 @@ pub type Command =
 
 pub Command is Bytes
 
-pub type Query = status(JobId) | sessions | queue_sizes
+pub type Query = status(JobId) | stuck_jobs(after: JobId, now: Moment) | sessions | queue_sizes
 
 pub type Answer =
   | done
@@ -29,6 +29,7 @@ pub type Answer =
   | joined(running: JobId?)
   | offered(Job)
   | status(Status?)
+  | stuck_jobs(List<(JobId, Labels)>)
   | sessions(List<(RunnerName, Session)>)
   | queue_sizes(List<QueueSize>)
 
@@ -83,6 +84,7 @@ fn apply(edit farm: Farm, command: Command) -> Answer {
 fn answer(farm: Farm, query: Query) -> Answer {
   match query {
     :status(id) => :status(farm.status(id))
+    :stuck_jobs(after, now) => :stuck_jobs(farm.stuck_jobs(after, now))
     :sessions => :sessions(farm.sessions())
     :queue_sizes => :queue_sizes(farm.queue_sizes())
   }

@@ -11,6 +11,7 @@ import ./runners { Runner, RunnerName, Session }
 
 const max_queued_jobs = 100_000
 const max_label_sets = 1_000  // Each search for a job looks at all of them.
+const max_listed_jobs = 1_000
 
 pub type Farm {
   line: Line = Line.new(),
@@ -123,6 +124,16 @@ fn Farm.end_held_job(edit self, name: RunnerName, id: JobId, outcome: Outcome) {
 }
 
 // ## Administrators
+
+// Returns one page of the queued jobs that no runner is around to take, oldest first.
+pub fn Farm.stuck_jobs(self, after: JobId, now: Moment) -> List<(JobId, Labels)> {
+  runner_labels = @runners.filter_map((_, runner) => {
+    if runner.is_around(now) and not runner.is_drained { runner.labels } else { none }
+  })
+
+  ids = @line.unservable(runner_labels, after)
+  ids.first_items(max_listed_jobs).map(id => (id, @line.jobs[id].labels))
+}
 
 // A runner that holds the job finds out when it next mentions it.
 pub fn Farm.cancel(edit self, id: JobId) {

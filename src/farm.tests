@@ -17,3 +17,11 @@ test "late news that an old connection ended doesn't affect the new one" {
   farm.leave("ann", old_session, Moment.epoch())
   expect farm.status(id) == :offered("ann")
 }
+
+test "stuck jobs are listed a thousand at a time" {
+  var farm = Farm.new()
+  for i in 0..1_001 { _ = farm.submit(labels_of("host-{i % 3}"), "make") }
+  expect farm.stuck_jobs(0, Moment.epoch()).map(((id, _)) => id)
+    == List.filled_by(1_000, i => i + 1)
+  expect farm.stuck_jobs(1_000, Moment.epoch()) == [(1_001, labels_of("host-1"))]
+}

@@ -39,6 +39,17 @@ pub fn Line.oldest_for(self, runner_labels: Labels) -> JobId? {
   oldest
 }
 
+// Returns the jobs after this id that none of these runners can run, oldest first.
+pub fn Line.unservable(self, runner_labels: [Labels], after: JobId) -> List<JobId> {
+  var ids = List<JobId>()
+  for required, queue in @queues {
+    if runner_labels.any(labels => labels.satisfies(required)) { continue }
+    for entry in queue.iter().greater_than(after) { ids.push(entry.key) }
+  }
+
+  ids.sorted()
+}
+
 pub data QueueSize { required: Labels, size: Size }
 
 pub fn Line.queue_sizes(self) -> List<QueueSize> {

@@ -1,7 +1,8 @@
 // These tests run the real main on a simulated network, disk and clock.
 import tasks
 import server/scenarios {
-  checkpoint, close, kill, power_loss, send_sigterm, set_disk_fault, start, wait, write_bytes,
+  checkpoint, close, kill, move_clock, power_loss, send_sigterm, set_disk_fault, start, wait,
+  write_bytes,
 }
 
 with scenarios
@@ -106,7 +107,7 @@ test "a client has to sign in first, and only has its role's commands" {
     expect send("ci", "STATUS 1") == "ERR no_such_job"
 
     join("ann", "linux")
-    expect send(each("ci", "ann"), each("CANCEL 1", "DRAIN ann", "RESUME ann"))
+    expect send(each("ci", "ann"), each("STUCK", "CANCEL 1", "DRAIN ann", "RESUME ann"))
       == "ERR unknown_command"
   })
 }
@@ -422,6 +423,38 @@ test "draining a runner ends its wait" {
     expect receive("ann") == "ERR drained"
     submit(["linux"])
     expect receive("bo") == "JOB 1 linux|make"
+  })
+}
+
+// ## Stuck jobs
+
+test "a job is stuck unless a single runner has all of its labels" {
+  with_server(() => {
+    submit(["mac", "linux", "gpu,linux", "gpu", "mac"])
+    join("ann", "linux")
+    join("bo", "gpu")
+    start_job("ann", 2)
+    submit(["linux"])
+    expect send("admin", "STUCK") == "OK 3\n1 mac\n3 gpu,linux\n5 mac"
+    expect send("admin", "STUCK 3") == "OK 1\n5 mac"
+    expect send("admin", "DRAIN bo\nSTUCK 3") == "OK\nOK 2\n4 gpu\n5 mac"
+  })
+}
+
+test "a runner counts while it's connected and for ten minutes after, even across a restart" {
+  with_server(() => {
+    submit(["linux"])
+    join("ann", "linux")
+    move_clock(1h)
+    expect send("admin", "STUCK") == "OK 0"
+
+    close("ann")
+    wait(10ms)
+    restart(each(Stop.all))
+    move_clock(9m)
+    expect send("admin", "STUCK") == "OK 0"
+    move_clock(1m)
+    expect send("admin", "STUCK") == "OK 1\n1 linux"
   })
 }
 

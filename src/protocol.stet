@@ -31,7 +31,7 @@ pub fn parse_sign_in(line: [u8]) -> SignIn {
 }
 
 // This is the one place that decides what each role may ask for.
-pub fn parse_request(role: Role, line: [u8]) -> Request {
+pub fn parse_request(role: Role, line: [u8], now: Moment) -> Request {
   (command, rest) = first_word(line.utf8() else fail Refusal.unknown_command)
   match (role, command) {
     (_, "STATUS") => :look_up(:status(parse_number(rest)))
@@ -42,6 +42,7 @@ pub fn parse_request(role: Role, line: [u8]) -> Request {
       (id, outcome) = first_word(rest)
       :execute(:finish(name, parse_number(id), parse_outcome(outcome)))
     }
+    (:admin, "STUCK") => :look_up(:stuck_jobs(if rest == "" { 0 } else { parse_number(rest) }, now))
     (:admin, "CANCEL") => :execute(:cancel(parse_number(rest)))
     (:admin, "DRAIN") => :execute(:set_drained(parse_name(rest), true))
     (:admin, "RESUME") => :execute(:set_drained(parse_name(rest), false))
@@ -93,6 +94,10 @@ pub fn format_answer(answer: Answer) -> Text {
     :offered(job) => "JOB {job.id} {job.labels.text()}|{job.payload}\n"
     :status(some(status)) => "OK {format_status(status)}\n"
     :status(none) => format_refusal(:no_such_job)
+    :stuck_jobs(listed) => {
+      lines = listed.map(((id, labels)) => "{id} {labels.text()}\n")
+      "OK {lines.size}\n{lines.join("")}"
+    }
     :sessions(_) | :queue_sizes(_) => panic("no request asks for this")
   }
 }

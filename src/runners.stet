@@ -3,6 +3,7 @@ import ./jobs { Job, JobId }
 import ./labels { Labels }
 
 const max_name_size = 128
+const recent = 10m
 
 pub type RunnerName = Text
   where 1 <= it.size <= max_name_size and it.bytes.all(byte => byte is '!'..='~')
@@ -23,3 +24,11 @@ pub fn Work.job_id(self) -> JobId? {
 }
 
 pub data Runner { labels: Labels, presence: Presence, work: Work = :idle, is_drained: Bool = false }
+
+// Returns whether the runner is connected, or was a short while ago.
+pub fn Runner.is_around(self, now: Moment) -> Bool {
+  match @presence {
+    :connected(_) => true
+    :left_at(time) => now - time <= recent
+  }
+}

@@ -64,7 +64,7 @@ fn next_line(edit connection: listener.Connection) -> List<u8> {
 }
 
 fn respond(edit connection: listener.Connection, role: Role, line: [u8]) -> Answer {
-  match protocol.parse_request(role, line) {
+  match protocol.parse_request(role, line, Clock.now()) {
     :execute(command) => {
       answer = engine.execute(command)
 
