@@ -11,7 +11,7 @@ import ./runners { RunnerName, Session }
 
 pub type Command =
   | submit(labels: Labels, payload: Payload)
-  | join(runner: RunnerName, labels: Labels)
+  | join(runner: RunnerName, labels: Labels, now: Moment)
   | leave(runner: RunnerName, session: Session, now: Moment)
   | offer(runner: RunnerName)
   | acknowledge(runner: RunnerName, id: JobId)
@@ -41,12 +41,16 @@ pub fn run(folder: Path, serve: concurrent fn() fails error.Error) {
     Engine,
     folder,
     Farm.new,
+    config: state_machine.Config<Command> { may_grow: is_submit },
     execute: apply,
     look_up: answer,
     serve: serve,
     precheck: precheck,
   )
 }
+
+// When memory is short only new jobs are refused, so that runners can still empty the queues.
+fn is_submit(command: Command) -> Bool { command is :submit(_, _) }
 
 // After an `error.Error`, the command may or may not have been saved.
 pub fn execute(command: Command) -> Answer {
@@ -69,7 +73,7 @@ fn precheck(farm: Farm, command: Command) {
 fn apply(edit farm: Farm, command: Command) -> Answer {
   match command {
     :submit(labels, payload) => return :submitted(farm.submit(labels, payload))
-    :join(name, labels) => return :joined(farm.join(name, labels))
+    :join(name, labels, now) => return :joined(farm.join(name, labels, now))
     :offer(name) => return :offered(farm.offer(name))
     :leave(name, session, now) => farm.leave(name, session, now)
     :acknowledge(name, id) => farm.acknowledge(name, id)

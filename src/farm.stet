@@ -11,6 +11,7 @@ import ./runners { Runner, RunnerName, Session }
 
 const max_queued_jobs = 100_000
 const max_label_sets = 1_000  // Each search for a job looks at all of them.
+const max_runners = 10_000
 const max_listed_jobs = 1_000
 
 pub type Farm {
@@ -44,7 +45,8 @@ pub fn Farm.status(self, id: JobId) -> Status? {
 
 // Starts a new session, in place of any earlier one of that name. Returns the job that the runner
 // acknowledged earlier, if it hasn't ended.
-pub fn Farm.join(edit self, name: RunnerName, labels: Labels) -> JobId? {
+pub fn Farm.join(edit self, name: RunnerName, labels: Labels, now: Moment) -> JobId? {
+  if not @runners.has(name) { @make_room_for_runner(now) }
   @take_back_offer(name)
   @last_session += 1
   arrival = Runner { labels, presence: :connected(@last_session) }
@@ -52,6 +54,16 @@ pub fn Farm.join(edit self, name: RunnerName, labels: Labels) -> JobId? {
   runner.labels = labels
   runner.presence = arrival.presence
   runner.work.job_id()
+}
+
+// A farm whose machines come and go sees ever more names, so it forgets those that no longer
+// matter.
+fn Farm.make_room_for_runner(edit self, now: Moment) {
+  if @runners.size < max_runners { return }
+  @runners.retain(
+    (_, runner) => runner.is_around(now) or runner.is_drained or runner.work is not :idle
+  )
+  if @runners.size >= max_runners { fail Refusal.full }
 }
 
 // Ends a session, unless it has already ended. A job that has started stays with its runner, which

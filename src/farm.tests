@@ -10,9 +10,9 @@ test "with the most label sets queued, only a job that needs another is refused"
 test "late news that an old connection ended doesn't affect the new one" {
   var farm = Farm.new()
   id = farm.submit(labels_of(""), "make")
-  _ = farm.join("ann", labels_of(""))
+  _ = farm.join("ann", labels_of(""), Moment.epoch())
   [(_, old_session)] = farm.sessions() else panic("ann is connected")
-  _ = farm.join("ann", labels_of(""))
+  _ = farm.join("ann", labels_of(""), Moment.epoch())
   _ = farm.offer("ann")
   farm.leave("ann", old_session, Moment.epoch())
   expect farm.status(id) == :offered("ann")
@@ -24,4 +24,22 @@ test "stuck jobs are listed a thousand at a time" {
   expect farm.stuck_jobs(0, Moment.epoch()).map(((id, _)) => id)
     == List.filled_by(1_000, i => i + 1)
   expect farm.stuck_jobs(1_000, Moment.epoch()) == [(1_001, labels_of("host-1"))]
+}
+
+test "with the most runners known, one that has gone makes room unless it's drained or working" {
+  var farm = Farm.new()
+  start = Moment.epoch()
+  for i in 0..10_000 { _ = farm.join("runner-{i}", labels_of(""), start) }
+  id = farm.submit(labels_of(""), "make")
+  _ = farm.offer("runner-0")
+  farm.acknowledge("runner-0", id)
+  farm.set_drained("runner-1", true)
+  for (name, session) in farm.sessions().first_items(3) { farm.leave(name, session, start) }
+
+  expect farm.join("ann", labels_of(""), start + 10m) fails :full
+  expect farm.join("ann", labels_of(""), start + 11m) is none
+  expect farm.join("bo", labels_of(""), start + 11m) fails :full
+  expect farm.join("runner-0", labels_of(""), start + 11m) == id
+  expect farm.join("runner-1", labels_of(""), start + 11m) is none
+  expect farm.offer("runner-1") fails :drained
 }

@@ -37,7 +37,8 @@ fn run_session(edit connection: listener.Connection, tokens: Tokens) {
   tokens.verify(connection, sign_in.role, sign_in.token)
   if sign_in.role is :runner(name, labels) {
     seat = lobby.take_seat(name, labels) else fail Refusal.name_taken
-    connection.send(protocol.format_answer(engine.execute(:join(seat.name, labels))))
+    greeting = engine.execute(:join(seat.name, labels, Clock.now()))
+    connection.send(protocol.format_answer(greeting))
     return serve_requests(edit connection, sign_in.role)
   }
 
