@@ -1,0 +1,152 @@
+// Compares the Farm with a slow model, which is written from SPEC.md and NOTES.md and calls none of
+// the Farm's code.
+import ./farm { Farm, SavedRow }
+import ./jobs { Outcome, Status }
+import ./labels { Labels }
+import ./refusal { Refusal }
+
+// With so few of each, random steps often meet.
+type Who = ann | bo | cy
+type Label = gpu | linux
+type Id = Int where 1 <= it <= 6
+
+type Step =
+  | submit(List<Label>)
+  | join(Who, List<Label>)
+  | leave(Who)
+  | offer(Who)
+  | acknowledge(Who, Id)
+  | finish(Who, Id)
+  | cancel(Id)
+  | set_drained(Who, Bool)
+  | six_minutes_pass
+  | snapshot
+
+data ModelJob { id: Int, needs: List<Label>, status: Status = :queued }
+data ModelRunner { has: List<Label> = [], left_at: Moment? = none, is_drained: Bool = false }
+
+type Model { jobs: List<ModelJob> = [], runners: Map<Who, ModelRunner> = Map() }
+
+fn ModelRunner.can_run(self, job: ModelJob) -> Bool { job.needs.all(label => @has.has(label)) }
+
+fn Model.requeue_offer(edit self, who: Who) {
+  for edit job in @jobs {
+    if job.status == :offered(who.name) { job.status = :queued }
+  }
+}
+
+fn Model.job_of(self, who: Who) -> Int? {
+  @jobs.first_where(job => job.status == :offered(who.name) or job.status == :running(who.name))?.id
+}
+
+fn Model.check_holder(self, who: Who, id: Id) {
+  if @jobs.get(id - 1)?.status == :ended(:canceled) { fail Refusal.canceled }
+  if @job_of(who) != id { fail Refusal.not_yours }
+}
+
+// Both versions return the job that the step's reply names, if there is one.
+fn Model.take_step(edit self, step: Step, now: Moment) -> Int? {
+  match step {
+    :submit(needs) => {
+      @jobs.push(ModelJob { id: @jobs.size + 1, needs })
+      return @jobs.size
+    }
+    :join(who, has) => {
+      @requeue_offer(who)
+      @runners[who] = ModelRunner { has, is_drained: @runners.get(who)?.is_drained else false }
+      return @job_of(who)
+    }
+    :leave(who) => {
+      @requeue_offer(who)
+      if edit @runners.get(who) is some(runner) { runner.left_at = runner.left_at else now }
+    }
+    :offer(who) => {
+      runner = @runners.get(who) else fail Refusal.no_such_runner
+      if runner.left_at is not none { fail Refusal.no_such_runner }
+      if runner.is_drained { fail Refusal.drained }
+      if @job_of(who) is not none { fail Refusal.busy }
+      edit next = @jobs.first_where(job => job.status is :queued and runner.can_run(job))
+        else fail Refusal.no_job
+      next.status = :offered(who.name)
+      return next.id
+    }
+    :acknowledge(who, id) => {
+      @check_holder(who, id)
+      @jobs[id - 1].status = :running(who.name)
+    }
+    :finish(who, id) => {
+      @check_holder(who, id)
+      if @jobs[id - 1].status is :offered(_) { fail Refusal.not_started }
+      @jobs[id - 1].status = :ended(:succeeded)
+    }
+    :cancel(id) => {
+      edit job = @jobs.get(id - 1) else fail Refusal.no_such_job
+      if job.status is :ended(_) { fail Refusal.already_ended }
+      job.status = :ended(:canceled)
+    }
+    :set_drained(who, is_drained) => {
+      edit runner = @runners.get(who) else fail Refusal.no_such_runner
+      runner.is_drained = is_drained
+    }
+    :six_minutes_pass | :snapshot => {}
+  }
+
+  none
+}
+
+fn Model.stuck_ids(self, now: Moment) -> List<Int> {
+  around = @runners.values().filter(runner => (runner.left_at else now) + 10m >= now)
+  queued = @jobs.filter(job => job.status is :queued)
+  stuck = queued.filter(job => around.all(runner => runner.is_drained or not runner.can_run(job)))
+  stuck.map(job => job.id)
+}
+
+fn labels_of(labels: [Label]) -> Labels {
+  Labels.parse(labels.map(label => label.name).join(",")) else panic("bad labels")
+}
+
+fn take_step(edit real: Farm, step: Step, now: Moment) -> Int? {
+  match step {
+    :submit(needs) => return real.submit(labels_of(needs), "make")
+    :join(who, has) => return real.join(who.name, labels_of(has), now)
+    :leave(who) => for (name, session) in real.sessions() {
+      if name == who.name { real.leave(name, session, now) }
+    }
+    :offer(who) => return real.offer(who.name).id
+    :acknowledge(who, id) => real.acknowledge(who.name, id)
+    :finish(who, id) => real.finish(who.name, id, :succeeded)
+    :cancel(id) => real.cancel(id)
+    :set_drained(who, is_drained) => real.set_drained(who.name, is_drained)
+    :six_minutes_pass => {}
+    :snapshot => {
+      var restored = Farm.new()
+      real.each_row(row => restored.restore(row))
+      real = restored
+    }
+  }
+
+  none
+}
+
+type Reply = accepted(Int?) | refused(Refusal)
+
+fn compare(steps: [Step]) {
+  var real = Farm.new(), model = Model {}, now = Moment.epoch()
+  for step in steps {
+    if step is :six_minutes_pass { now += 6m }
+    reply = Reply.accepted(take_step(edit real, step, now)) catch why { Reply.refused(why) }
+    expected = Reply.accepted(model.take_step(step, now)) catch why { Reply.refused(why) }
+    expect reply == expected
+    for job in model.jobs { expect real.status(job.id) == job.status }
+    expect real.stuck_jobs(0, now).map(((id, _)) => id) == model.stuck_ids(now)
+  }
+}
+
+test "a new farm agrees with the model" (steps: List<Step>) { compare(steps) }
+
+test "a farm in mid-flight agrees with the model" (steps: List<Step>) {
+  var opening: List<Step> = [:submit([:gpu]), :submit([]), :submit([:linux]), :submit([:gpu])]
+  opening.extend([:join(:ann, [:gpu, :linux]), :join(:bo, [:linux]), :join(:cy, [:gpu])])
+  opening.extend([:offer(:ann), :offer(:bo), :acknowledge(:bo, 2)])
+  compare(opening + steps)
+}
