@@ -23,7 +23,15 @@ pub fn Labels.parse(text: Str) -> Labels? {
 pub fn Labels.text(self) -> Text { @items.join(",") }
 
 // Returns whether a runner with these labels can run a job that requires the others.
-pub fn Labels.satisfies(self, required: Labels) -> Bool { is_subset(required.items, @items) }
+pub fn Labels.satisfies(self, required: Labels) -> Bool {
+  // Both lists are sorted, so one pass over this one meets the required labels in their order.
+  var found = 0
+  for label in @items {
+    if found < required.items.size and label == required.items[found] { found += 1 }
+  }
+
+  found == required.items.size
+}
 
 // The protocol ends a list with `|`. Only ASCII is allowed, so that lowercasing has one meaning.
 fn is_label(label: Str) -> Bool {
@@ -35,8 +43,4 @@ pub fn normalise(labels: [Text]) -> List<Text> {
   items.sort()
   items.dedup()
   items
-}
-
-pub fn is_subset(required: [Text], offered: [Text]) -> Bool {
-  required.all(label => offered.has(label))
 }

@@ -19,20 +19,23 @@ test "normalising twice is the same as normalising once" (labels: List<Text>) {
   expect normalise(normalise(labels)) == normalise(labels)
 }
 
+fn labels_of(text: Str) -> Labels { Labels.parse(text) else panic("bad labels") }
+
 test "a runner needs every required label, and may have more" {
-  expect is_subset(["gpu", "linux"], ["gpu", "linux", "x64"])
-  expect is_subset([], [])
-  expect not is_subset(["gpu", "linux"], ["linux", "x64"])
-  expect not is_subset(["gpu"], ["gpus"])
+  expect labels_of("gpu,linux,x64").satisfies(labels_of("gpu,x64"))
+  expect labels_of("").satisfies(labels_of(""))
+  expect not labels_of("linux,x64").satisfies(labels_of("gpu,linux"))
+  expect not labels_of("gpus").satisfies(labels_of("gpu"))
 }
 
-// With only three, two generated lists often overlap.
-type Word = gpu | linux | x64
+// With only four, two generated lists often overlap.
+type Word = x64 | gpu | ssd | linux
+
+fn labels_from(words: [Word]) -> Labels { labels_of(words.map(word => word.name).join(",")) }
 
 test "the subset test ignores order and repetition" (needs: List<Word>, has: List<Word>) {
-  required = needs.map(word => Text(word.name))
-  offered = has.map(word => Text(word.name))
-  answer = is_subset(required, offered)
-  expect is_subset(required.reversed() + required, offered.sorted() + offered) == answer
-  expect is_subset(normalise(required), normalise(offered)) == answer
+  answer = needs.all(word => has.has(word))
+  expect labels_from(has).satisfies(labels_from(needs)) == answer
+  expect labels_from(has + has.reversed()).satisfies(labels_from(needs.reversed() + needs))
+    == answer
 }
