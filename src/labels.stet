@@ -6,15 +6,18 @@ const max_label_size = 64
 
 // A normalised list of labels, so two that mean the same are equal.
 pub type Labels { pub readonly items: List<Text> }
+  claim every i in 1..@items.size { @items[i - 1] < @items[i] }
 
 pub Labels is Bytes
 
+pub fn Labels.new(written: [Text]) -> Labels { Labels { items: normalise(written) } }
+
 // Reads a list such as "Linux, large disk". A blank text is a list with no labels.
 pub fn Labels.parse(text: Str) -> Labels? {
-  if text.trim().is_empty() { return Labels { items: [] } }
-  items = normalise(text.split(',').map(label => Text(label)))
-  if items.size <= max_labels and items.all(label => is_label(label)) {
-    Labels { items }
+  if text.trim().is_empty() { return Labels([]) }
+  parsed = Labels(text.split(',').map(label => Text(label)))
+  if parsed.items.size <= max_labels and parsed.items.all(label => is_label(label)) {
+    parsed
   } else {
     none
   }
@@ -22,11 +25,23 @@ pub fn Labels.parse(text: Str) -> Labels? {
 
 pub fn Labels.text(self) -> Text { @items.join(",") }
 
+pub spec fn Labels.includes(self, required: Labels) -> Bool {
+  every label in required.items { @items.has(label) }
+}
+
 // Returns whether a runner with these labels can run a job that requires the others.
 pub fn Labels.satisfies(self, required: Labels) -> Bool {
+  claim result == @includes(required)
+
   // Both lists are sorted, so one pass over this one meets the required labels in their order.
   var found = 0
-  for label in @items {
+  for at, label in @items {
+    invariant 0 <= found <= required.items.size
+    invariant every i in 0..found { @items.has(required.items[i]) }
+    invariant if found < required.items.size {
+      every i in 0..at { @items[i] != required.items[found] }
+    }
+
     if found < required.items.size and label == required.items[found] { found += 1 }
   }
 
@@ -38,9 +53,48 @@ fn is_label(label: Str) -> Bool {
   1 <= label.size <= max_label_size and label.bytes.all(byte => byte is ' '..='~' and byte != '|')
 }
 
-pub fn normalise(labels: [Text]) -> List<Text> {
-  var items = labels.map(label => label.trim().lower_ascii())
+spec fn tidied(label: Str) -> Text { label.trim().lower_ascii() }
+
+pub fn normalise(written: [Text]) -> List<Text> {
+  claim result.strictly_sorted((a, b) => a < b)
+  claim every label in written { result.has(tidied(label)) }
+  claim every item in result {
+    any label in written { item == tidied(label) }
+  }
+
+  var items = written.map(label => label.trim().lower_ascii())
   items.sort()
   items.dedup()
   items
+}
+
+proof fn tidying_is_idempotent(label: Str) { claim tidied(tidied(label)) == tidied(label) }
+
+spec fn have_same_members(a: [Text], b: [Text]) -> Bool {
+  (every label in a { b.has(label) }) and (every label in b { a.has(label) })
+}
+
+pub proof fn normalising_is_idempotent(written: [Text]) {
+  claim normalise(normalise(written)) == normalise(written)
+
+  once = normalise(written)
+  twice = normalise(once)
+  prove every label in written { tidied(tidied(label)) == tidied(label) } by {
+    tidying_is_idempotent(label)
+  }
+
+  prove every label in once { tidied(label) == label }
+  prove have_same_members(twice, once)
+  same_members_sorted(twice, once, (a, b) => a < b)
+}
+
+// So no test on Labels, such as `satisfies`, can depend on the order or repetition of what was
+// written.
+pub proof fn order_and_repetition_are_ignored(written: [Text], shuffled: [Text]) {
+  require have_same_members(written, shuffled)
+  claim Labels(written) == Labels(shuffled)
+
+  prove have_same_members(normalise(written), normalise(shuffled))
+
+  same_members_sorted(normalise(written), normalise(shuffled), (a, b) => a < b)
 }
