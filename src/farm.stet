@@ -22,12 +22,70 @@ pub type Farm {
   last_id: JobId = 0,
   last_session: Session = 0,
 }
+  // No job is held by two runners at once, or is in line while it's held.
+  claim every name, runner in @runners {
+    if runner.work.job_id() is some(id) { @holders.get(id) == name and not @line.jobs.has(id) }
+  }
+  claim every id, name in @holders {
+    @runners.get(name) is some(runner) and runner.work.job_id() == id
+  }
+
+  // No id is used twice.
+  claim every id: JobId {
+    if @is_open(id) { id <= @last_id }
+  }
+
+  // A job doesn't vanish, and one that has ended or been canceled never comes back.
+  claim every pub method except [finish, cancel] {
+    every id: JobId {
+      if (old self).is_open(id) { @is_open(id) }
+    }
+  }
+  claim every pub method except [restore] {
+    @last_id >= old @last_id and every id: JobId {
+      if id <= old @last_id and @is_open(id) { (old self).is_open(id) }
+    }
+  }
+
+  // Only `offer` gives a runner a job, and a job that has started is never queued again.
+  claim every pub method except [offer, restore] {
+    every id, name in @holders { (old @holders).get(id) == name }
+  }
+  claim every pub method {
+    every _, was in old @runners {
+      if was.work is :running(job) { not @line.jobs.has(job.id) }
+    }
+  }
+
+  // A runner stays drained until it's resumed, and meanwhile gets no job that it didn't have.
+  claim every pub method except [set_drained, restore] {
+    every name, was in old @runners {
+      if was.is_drained {
+        @runners.get(name) is some(runner)
+          and runner.is_drained
+          and (runner.work is :idle or runner.work.job_id() == was.work.job_id())
+      }
+    }
+  }
+
+// Whether the job is queued or held.
+pub spec fn Farm.is_open(self, id: JobId) -> Bool { @line.jobs.has(id) or @holders.has(id) }
+
+// Whether the runner's offer, if it had one in `before`, is now in line under its old id.
+spec fn Farm.has_requeued_offer(self, before: Farm, name: RunnerName) -> Bool {
+  if before.runners.get(name)?.work is some(:offered(job)) { @line.jobs.get(job.id) == job }
+}
 
 pub fn Farm.new() -> Farm { Farm {} }
 
 // ## Pipelines
 
 pub fn Farm.submit(edit self, labels: Labels, payload: Payload) -> JobId {
+  // The job joins the back of the line.
+  claim if succeeds {
+    result > old @last_id and @line.jobs.get(result) == Job { id: result, labels, payload }
+  }
+
   if @line.jobs.size >= max_queued_jobs { fail Refusal.full }
   if @line.queue_count() >= max_label_sets and not @line.has_queue(labels) { fail Refusal.full }
   @last_id += 1
@@ -46,6 +104,8 @@ pub fn Farm.status(self, id: JobId) -> Status? {
 // Starts a new session, in place of any earlier one of that name. Returns the job that the runner
 // acknowledged earlier, if it hasn't ended.
 pub fn Farm.join(edit self, name: RunnerName, labels: Labels, now: Moment) -> JobId? {
+  claim @has_requeued_offer(old self, name)
+
   if not @runners.has(name) { @make_room_for_runner(now) }
   @take_back_offer(name)
   @last_session += 1
@@ -69,6 +129,10 @@ fn Farm.make_room_for_runner(edit self, now: Moment) {
 // Ends a session, unless it has already ended. A job that has started stays with its runner, which
 // may still be working on it.
 pub fn Farm.leave(edit self, name: RunnerName, session: Session, now: Moment) {
+  claim if (old @runners).get(name)?.presence == :connected(session) {
+    @has_requeued_offer(old self, name)
+  }
+
   if @runners.get(name)?.presence != :connected(session) { return }
   @take_back_offer(name)
   @runners[name].presence = :left_at(now)
@@ -101,6 +165,30 @@ pub fn Farm.next_for(self, name: RunnerName) -> JobId {
 
 // Gives the runner the oldest job that it can run, to hold until it acknowledges it or leaves.
 pub fn Farm.offer(edit self, name: RunnerName) -> Job {
+  spec runner = (old @runners)[name]
+  spec queued = old @line.jobs
+
+  // It's a queued job that the runner can run, and no such job is older.
+  claim if succeeds {
+    queued.get(result.id) == result
+      and runner.labels.includes(result.labels)
+      and every id, job in queued {
+        if runner.labels.includes(job.labels) { result.id <= id }
+      }
+  }
+
+  // Nobody else had it, and now this runner does.
+  claim if succeeds {
+    @runners[name].work == :offered(result)
+      and every _, other in old @runners { other.work.job_id() != result.id }
+  }
+
+  // A connected, idle runner that isn't drained gets a job whenever there's one for it.
+  claim if (old @runners).has(name) and runner.presence is :connected(_) and runner.work is :idle {
+    succeeds
+      == (not runner.is_drained and any _, job in queued { runner.labels.includes(job.labels) })
+  }
+
   job = @line.remove(@next_for(name)) else panic("the next job is in line")
   @holders[job.id] = name
   @runners[name].work = :offered(job)
@@ -115,9 +203,14 @@ pub fn Farm.acknowledge(edit self, name: RunnerName, id: JobId) {
 }
 
 pub fn Farm.finish(edit self, name: RunnerName, id: JobId, outcome: Outcome) {
+  claim if succeeds { (old @holders).get(id) == name }
+  claim every other: JobId {
+    @is_open(other) == ((old self).is_open(other) and (fails or other != id))
+  }
+
   @check_holder(name, id)
   if @runners[name].work is not :running(_) { fail Refusal.not_started }
-  @end_held_job(name, id, outcome)
+  @end_held_job(id, outcome)
 }
 
 fn Farm.check_holder(self, name: RunnerName, id: JobId) {
@@ -129,9 +222,9 @@ fn Farm.check_holder(self, name: RunnerName, id: JobId) {
   }
 }
 
-fn Farm.end_held_job(edit self, name: RunnerName, id: JobId, outcome: Outcome) {
+fn Farm.end_held_job(edit self, id: JobId, outcome: Outcome) {
+  name = @holders.swap_remove(id) else panic("the job is held")
   @runners[name].work = :idle
-  @holders.swap_remove(id)
   @history.record(id, outcome)
 }
 
@@ -149,19 +242,26 @@ pub fn Farm.stuck_jobs(self, after: JobId, now: Moment) -> List<(JobId, Labels)>
 
 // A runner that holds the job finds out when it next mentions it.
 pub fn Farm.cancel(edit self, id: JobId) {
+  claim succeeds == (old self).is_open(id)
+  claim every other: JobId {
+    @is_open(other) == ((old self).is_open(other) and other != id)
+  }
+
   status = @status(id) else fail Refusal.no_such_job
   match status {
     :queued => {
       _ = @line.remove(id)
       @history.record(id, :canceled)
     }
-    :offered(name) | :running(name) => @end_held_job(name, id, :canceled)
+    :offered(_) | :running(_) => @end_held_job(id, :canceled)
     :ended(_) => fail Refusal.already_ended
   }
 }
 
 // A drained runner keeps the job that it holds.
 pub fn Farm.set_drained(edit self, name: RunnerName, is_drained: Bool) {
+  claim if (old @runners).has(name) { succeeds and @runners[name].is_drained == is_drained }
+
   edit runner = @runners.get(name) else fail Refusal.no_such_runner
   runner.is_drained = is_drained
 }
@@ -189,15 +289,30 @@ pub Farm is state_machine.InRows {
   fn restore(edit self, row: SavedRow) {
     match row {
       :counters(last_id, last_session) => {
+        if last_id < @last_id { panic("a snapshot begins with its counters") }
         @last_id = last_id
         @last_session = last_session
       }
-      :queued(job) => @line.add(job)
+      :queued(job) => {
+        @check_restored_id(job.id)
+        @line.add(job)
+      }
       :runner(name, runner) => {
-        if runner.work.job_id() is some(id) { @holders[id] = name }
+        if @runners.has(name) { panic("a snapshot has each runner once") }
+        if runner.work.job_id() is some(id) {
+          @check_restored_id(id)
+          @holders[id] = name
+        }
+
         @runners[name] = runner
       }
       :ended(id, outcome) => @history.record(id, outcome)
     }
+  }
+}
+
+fn Farm.check_restored_id(self, id: JobId) {
+  if id > @last_id or @line.jobs.has(id) or @holders.has(id) {
+    panic("a snapshot has each job once, after its counters")
   }
 }

@@ -8,18 +8,37 @@ pub type Line {
   pub readonly jobs: Map<JobId, Job> = Map(),
   queues: Map<Labels, SortedMap<JobId, ()>> = Map(),
 }
+  // Each job is in the queue for its labels, and the queues have nothing else.
+  claim every id, job in @jobs {
+    job.id == id and @queues.get(job.labels) is some(queue) and queue.has(id)
+  }
+  claim every _, queue in @queues { queue.is_valid() }
+  claim every required, queue in @queues {
+    every entry in queue.entries() { @jobs.get(entry.key) is some(job) and job.labels == required }
+  }
 
-pub fn Line.new() -> Line { Line {} }
+pub fn Line.new() -> Line {
+  claim result.jobs.is_empty()
+
+  Line {}
+}
 
 // A job's place depends only on its id, so one that comes back is where it was before.
 pub fn Line.add(edit self, take job: Job) {
   require not @jobs.has(job.id)
+  claim @jobs.get(old job.id) == old job
+  claim every other: JobId {
+    other == old job.id or @jobs.get(other) == (old @jobs).get(other)
+  }
 
   _ = @queues.get_or_insert(job.labels, SortedMap.new()).put(job.id, ())
   @jobs[job.id] = job
 }
 
 pub fn Line.remove(edit self, id: JobId) -> Job? {
+  claim result == (old @jobs).get(id) and not @jobs.has(id)
+  claim every other: JobId { other == id or @jobs.get(other) == (old @jobs).get(other) }
+
   job = try @jobs.swap_remove(id)
   edit queue = @queues.get(job.labels) else panic("every job is in a queue")
   _ = queue.remove(id)
@@ -29,8 +48,22 @@ pub fn Line.remove(edit self, id: JobId) -> Job? {
 
 // Returns the oldest job that a runner with these labels can run.
 pub fn Line.oldest_for(self, runner_labels: Labels) -> JobId? {
+  claim if result is some(id) {
+    @jobs.get(id) is some(job) and runner_labels.includes(job.labels)
+  }
+
+  claim every id, job in @jobs {
+    if runner_labels.includes(job.labels) { result is some(oldest) and oldest <= id }
+  }
+
   var oldest: JobId? = none
   for required, queue in @queues {
+    invariant every id, job in @jobs {
+      if not _rest.has(job.labels) and runner_labels.includes(job.labels) {
+        oldest is some(so_far) and so_far <= id
+      }
+    }
+
     front = queue.first() else continue
     if oldest is some(id) and id < front.key { continue }
     if runner_labels.satisfies(required) { oldest = front.key }
