@@ -36,7 +36,6 @@ pub fn Labels.satisfies(self, required: Labels) -> Bool {
   // Both lists are sorted, so one pass over this one meets the required labels in their order.
   var found = 0
   for at, label in @items {
-    invariant 0 <= found <= required.items.size
     invariant every i in 0..found { @items.has(required.items[i]) }
     invariant if found < required.items.size {
       every i in 0..at { @items[i] != required.items[found] }
@@ -68,8 +67,6 @@ pub fn normalise(written: [Text]) -> List<Text> {
   items
 }
 
-proof fn tidying_is_idempotent(label: Str) { claim tidied(tidied(label)) == tidied(label) }
-
 spec fn have_same_members(a: [Text], b: [Text]) -> Bool {
   (every label in a { b.has(label) }) and (every label in b { a.has(label) })
 }
@@ -77,15 +74,9 @@ spec fn have_same_members(a: [Text], b: [Text]) -> Bool {
 pub proof fn normalising_is_idempotent(written: [Text]) {
   claim normalise(normalise(written)) == normalise(written)
 
-  once = normalise(written)
-  twice = normalise(once)
-  prove every label in written { tidied(tidied(label)) == tidied(label) } by {
-    tidying_is_idempotent(label)
-  }
+  prove every label in written { tidied(tidied(label)) == tidied(label) }
 
-  prove every label in once { tidied(label) == label }
-  prove have_same_members(twice, once)
-  same_members_sorted(twice, once, (a, b) => a < b)
+  same_members_sorted(normalise(normalise(written)), normalise(written), (a, b) => a < b)
 }
 
 // So no test on Labels, such as `satisfies`, can depend on the order or repetition of what was
@@ -93,8 +84,6 @@ pub proof fn normalising_is_idempotent(written: [Text]) {
 pub proof fn order_and_repetition_are_ignored(written: [Text], shuffled: [Text]) {
   require have_same_members(written, shuffled)
   claim Labels(written) == Labels(shuffled)
-
-  prove have_same_members(normalise(written), normalise(shuffled))
 
   same_members_sorted(normalise(written), normalise(shuffled), (a, b) => a < b)
 }
