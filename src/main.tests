@@ -254,6 +254,21 @@ test "a wait ends when its time runs out" {
   })
 }
 
+test "time spent waiting doesn't count as silence" {
+  with_server(() => {
+    join("ann", "linux")
+    start_waiting("ann")
+    wait(55s)
+    submit(["linux"])
+    expect receive("ann") == "JOB 1 linux|make"
+    wait(55s)
+    expect send("ann", "ACK 1\nDONE 1 failed\nNEXT") == "OK\nOK"
+    wait(90s)
+    expect receive("ann") == "NONE"
+    expect send("ann", "NEXT 0") == "NONE"
+  })
+}
+
 test "a job that comes back goes to a runner that's waiting, and not to one that has gone" {
   with_server(() => {
     submit(["linux"])

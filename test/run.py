@@ -1,0 +1,117 @@
+#!/usr/bin/env python3
+"""Tries the built server on real sockets: the largest job, full queues, a kill, and many runners.
+
+The test runner starts this in an empty folder, and sets PROGRAM and PORT.
+"""
+import os
+import socket
+import subprocess
+from concurrent.futures import ThreadPoolExecutor
+
+PORT = int(os.environ["PORT"])
+TOKENS = {f"{role}_TOKEN": f"{role}-0123456789abcdef" for role in ["PIPELINE", "RUNNER", "ADMIN"]}
+MAX_QUEUED_JOBS = 100_000
+CLIENTS = 100
+LINUX_JOBS_PER_CLIENT = 20
+
+
+class Client:
+    def __init__(self, role, description=""):
+        self.socket = socket.create_connection(("127.0.0.1", PORT), timeout=60)
+        self.replies = self.socket.makefile()
+        greeting = self.ask(f"{role} {TOKENS[role + '_TOKEN']} {description}")
+        assert greeting.startswith("OK"), greeting
+
+    def ask(self, request):
+        self.socket.sendall(f"{request}\n".encode())
+        return self.read_line()
+
+    def read_line(self):
+        return self.replies.readline().removesuffix("\n")
+
+    def expect(self, request, expected):
+        reply = self.ask(request)
+        assert reply == expected, f"{request[:40]} gave {reply[:40]}"
+
+    def close(self):
+        self.replies.close()
+        self.socket.close()
+
+
+def start_server():
+    command = [os.environ["PROGRAM"], "--listen", f"127.0.0.1:{PORT}"]
+    server = subprocess.Popen(command, env=os.environ | TOKENS, stdout=subprocess.PIPE)
+    assert server.stdout.readline().startswith(b"listening"), "the server didn't start"
+    return server
+
+
+def in_parallel(work):
+    with ThreadPoolExecutor(CLIENTS) as pool:
+        return [item for items in pool.map(work, range(CLIENTS)) for item in items]
+
+
+def run_largest_job():
+    labels = ",".join(f"{i:064}" for i in range(32))
+    payload = "x" * 4096
+    Client("PIPELINE").expect(f"SUBMIT {labels} | {payload}", "OK 1")
+    runner = Client("RUNNER", f"{'n' * 128} {labels}")
+    runner.expect("NEXT", f"JOB 1 {labels}|{payload}")
+    runner.expect("ACK 1", "OK")
+    runner.expect("DONE 1 succeeded", "OK")
+
+
+def submit_share(client):
+    """Submits a share of a full queue, in 1,000 label sets. Returns the ids of the Linux jobs."""
+    pipeline = Client("PIPELINE")
+    linux_ids = []
+    for i in range(MAX_QUEUED_JOBS // CLIENTS):
+        is_linux = i < LINUX_JOBS_PER_CLIENT
+        reply = pipeline.ask(f"SUBMIT {'linux' if is_linux else f'host-{(client + i) % 999}'} | make")
+        assert reply.startswith("OK "), reply
+        if is_linux:
+            linux_ids.append(int(reply.split()[1]))
+    return linux_ids
+
+
+def work_until_empty(number):
+    """Drops the first offer, and then runs jobs until none is left. Returns their ids."""
+    description = f"runner-{number} linux, x64"
+    runner = Client("RUNNER", description)
+    runner.ask("NEXT 0")
+    runner.close()
+
+    runner = Client("RUNNER", description)
+    finished = []
+    while (reply := runner.ask("NEXT 1")) != "NONE":
+        assert reply.startswith("JOB ") and reply.endswith(" linux|make"), reply
+        job = int(reply.split()[1])
+        runner.expect(f"ACK {job}", "OK")
+        runner.expect(f"DONE {job} succeeded", "OK")
+        finished.append(job)
+    return finished
+
+
+def list_stuck_jobs():
+    admin = Client("ADMIN")
+    ids = []
+    while count := int(admin.ask(f"STUCK {ids[-1] if ids else 0}").split()[1]):
+        ids += [int(admin.read_line().split()[0]) for _ in range(count)]
+    return ids
+
+
+server = start_server()
+try:
+    run_largest_job()
+    linux_ids = in_parallel(submit_share)
+    Client("PIPELINE").expect("SUBMIT linux | make", "ERR full")
+
+    server.kill()
+    server.wait()
+    server = start_server()
+    assert sorted(in_parallel(work_until_empty)) == sorted(linux_ids), "a job was lost or run twice"
+    assert list_stuck_jobs() == sorted(set(range(2, MAX_QUEUED_JOBS + 2)) - set(linux_ids))
+
+    server.terminate()
+    assert server.wait(30) == 0, "the server didn't stop cleanly"
+finally:
+    server.kill()
