@@ -1,5 +1,12 @@
 # Notes
 
+## Open questions
+
+- **What should happen to an acknowledged job whose runner never comes back?** It stays `running` until an administrator cancels it, since running it again could repeat its side effects. No command lists such jobs.
+- **Does a drained runner count as one that "could ever serve" a job?** Here it doesn't, so `STUCK` shows the jobs that a drain has stranded. A busy runner does count.
+- **How recent is "recently seen"?** Here it's ten minutes from the end of the runner's connection. If the server was stopped before it could save that, they start when it restarts.
+- **May a runner hold several jobs?** Here it holds one. A machine with several slots connects under several names.
+
 ## Rules that must always hold
 
 1. A job only goes to a runner that has every label it requires.
@@ -9,3 +16,19 @@
 5. What the server has confirmed survives a restart, and a job never vanishes before it has ended.
 6. A canceled job is never handed out, and a drained runner gets nothing new.
 7. The spacing, case, order and repetition of labels make no difference.
+
+## Other rules
+
+- A list has up to 32 labels once it's normalised. Each is 1 to 64 printable ASCII characters, with no comma or `|`.
+- A payload is trimmed, and is 1 to 4,096 bytes of UTF-8 with no byte below a space except tab. A line has up to 8,192 bytes.
+- A runner's name is 1 to 128 printable ASCII characters with no space, and its case matters. A second connection with that name waits up to two seconds for the first to end, and then gets `ERR name_taken`.
+- A runner may sign in again with other labels, and keeps its acknowledged job.
+- An offer has no deadline of its own. It lasts as long as the runner's connection, so a restart ends it.
+- `ACK` can be repeated. `SUBMIT` can't: sending it again after a lost reply may queue a second job.
+- Any job that hasn't ended can be canceled, which frees its runner at once. The runner's `ACK` or `DONE` then gets `ERR canceled`.
+- A drained runner may still acknowledge and finish the job that it holds. Its `NEXT` gets `ERR drained`, even one that's already waiting, and reconnecting doesn't undo that. Only a runner that has signed in before can be drained.
+- `SUBMIT` gets `ERR full` once 100,000 jobs are queued, if it would need a 1,001st different label set in line, or if memory is short. Any change gets it while the disk is full, including a runner's sign-in.
+- The server knows up to 10,000 runners. To make room, it forgets those that aren't recently seen, drained or holding a job.
+- `STATUS` remembers the last 100,000 jobs to end, and gives `ERR no_such_job` for earlier ones.
+- `STUCK` lists up to 1,000 jobs at a time.
+- The server doesn't start unless all three tokens are set and differ.

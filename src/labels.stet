@@ -10,7 +10,7 @@ pub type Labels { pub readonly items: List<Text> }
 
 pub Labels is Bytes
 
-pub fn Labels.new(written: [Text]) -> Labels { Labels { items: normalise(written) } }
+fn Labels.new(written: [Text]) -> Labels { Labels { items: normalise(written) } }
 
 // Reads a list such as "Linux, large disk". A blank text is a list with no labels.
 pub fn Labels.parse(text: Str) -> Labels? {
@@ -54,7 +54,7 @@ fn is_label(label: Str) -> Bool {
 
 spec fn tidied(label: Str) -> Text { label.trim().lower_ascii() }
 
-pub fn normalise(written: [Text]) -> List<Text> {
+fn normalise(written: [Text]) -> List<Text> {
   claim result.strictly_sorted((a, b) => a < b)
   claim every label in written { result.has(tidied(label)) }
   claim every item in result {
