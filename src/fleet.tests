@@ -53,21 +53,27 @@ with fake_net,
 // What a runner does with an offer.
 type Conduct = finish | close_before_ack | reset_before_ack | close_just_after_ack
 
-fn connect(runner: Str, after_ms: Int) -> List<Step> {
+// A peer's dial would cut off what it's still sending, so each connection is a peer of its own. Its
+// name is the runner's, with a `+` for each earlier connection.
+fn runner_of(peer: Str) -> Str { peer.trim_chars("+") }
+
+fn connect(peer: Str, after_ms: Int) -> List<Step> {
+  runner = runner_of(peer)
   sign_in = "RUNNER {runner_token} {runner} {runner_labels[runner]}\n"
-  [Step { after_ms, action: :dial(port) }, test_peers.send(0, sign_in)]
+  [Step { after_ms, action: :dial(port), peer }, Step { ..test_peers.send(0, sign_in), peer }]
 }
 
-fn drop_and_reconnect(runner: Str, drop: Action) -> List<Step> {
-  Fleet.release(runner)
-  [Step { action: drop }] + connect(runner, Sim.below(3))
+fn drop_and_reconnect(peer: Str, drop: Action) -> List<Step> {
+  Fleet.release(runner_of(peer))
+  [Step { action: drop }] + connect("{peer}+", Sim.below(3))
 }
 
 // The runner holds its job for a while, and reports the end when its timer goes off.
 fn work_for_a_while() -> List<Step> { [Step { after_ms: 20 + Sim.below(50), action: :wake }] }
 
 // `script` has the conduct for each offer in turn, whoever gets it. After that, runners finish.
-fn hear_line(runner: Str, line: Str, edit script: List<Conduct>) -> List<Step> {
+fn hear_line(peer: Str, line: Str, edit script: List<Conduct>) -> List<Step> {
+  runner = runner_of(peer)
   match line.cut('|').0.words().list() {
     ["OK", "idle"] | ["NONE"] => [test_peers.send(0, "NEXT\n")]
     ["OK", "running", id] => {
@@ -82,9 +88,9 @@ fn hear_line(runner: Str, line: Str, edit script: List<Conduct>) -> List<Step> {
       acknowledge: List<Step> = [test_peers.send(0, "ACK {id}\n")]
       match script.pop() else Conduct.finish {
         :finish => acknowledge + work_for_a_while()
-        :close_before_ack => drop_and_reconnect(runner, :close)
-        :reset_before_ack => drop_and_reconnect(runner, :reset)
-        :close_just_after_ack => acknowledge + drop_and_reconnect(runner, :close)
+        :close_before_ack => drop_and_reconnect(peer, :close)
+        :reset_before_ack => drop_and_reconnect(peer, :reset)
+        :close_just_after_ack => acknowledge + drop_and_reconnect(peer, :close)
       }
     }
     ["OK"] => []
@@ -95,8 +101,8 @@ fn hear_line(runner: Str, line: Str, edit script: List<Conduct>) -> List<Step> {
 fn hear(event: PeerEvent, edit received: List<u8>, edit script: List<Conduct>) -> List<Step> {
   if event.peer == "pipeline" { return [] }
   if event.kind is :timer {
-    id = Fleet.job_of(event.peer) else panic("{event.peer} has no job")
-    Fleet.finish(event.peer)
+    id = Fleet.job_of(runner_of(event.peer)) else panic("{event.peer} has no job")
+    Fleet.finish(runner_of(event.peer))
     return [test_peers.send(0, "DONE {id} succeeded\nNEXT\n")]
   }
 
