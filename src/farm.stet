@@ -47,13 +47,13 @@ pub type Farm {
     }
   }
 
-  // Only `offer` gives a runner a job, and a job that has started is never queued again.
+  // Only `offer` gives a runner a job, and a job that has started stays with it until it ends.
   claim every pub method except [offer, restore] {
     every id, name in @holders { (old @holders).get(id) == name }
   }
   claim every pub method {
-    every _, was in old @runners {
-      if was.work is :running(job) { not @line.jobs.has(job.id) }
+    every name, was in old @runners {
+      if was.work is :running(job) and @is_open(job.id) { @runners.get(name)?.work == was.work }
     }
   }
 
@@ -197,6 +197,9 @@ pub fn Farm.offer(edit self, name: RunnerName) -> Job {
 
 // Repeating this does no harm.
 pub fn Farm.acknowledge(edit self, name: RunnerName, id: JobId) {
+  claim succeeds == ((old @holders).get(id) == name)
+  claim if succeeds { @runners[name].work is :running(job) and job.id == id }
+
   @check_holder(name, id)
   edit runner = @runners[name]
   if runner.work is :offered(job) { runner.work = :running(job) }
