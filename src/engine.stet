@@ -71,6 +71,10 @@ fn precheck(farm: Farm, command: Command) {
 }
 
 fn apply(edit farm: Farm, command: Command) -> Answer {
+  // The engine rolls nothing back, so this has to hold for a command that calls several methods
+  // too.
+  claim if fails { identical(farm, old farm) }
+
   match command {
     :submit(labels, payload) => return :submitted(farm.submit(labels, payload))
     :join(name, labels, now) => return :joined(farm.join(name, labels, now))

@@ -35,6 +35,11 @@ pub type Farm {
     if @is_open(id) { id <= @last_id }
   }
 
+  // A refused request changes nothing.
+  claim every pub method {
+    if fails { identical(self, old self) }
+  }
+
   // A job doesn't vanish, and one that has ended or been canceled never comes back.
   claim every pub method except [finish, cancel] {
     every id: JobId {
@@ -120,10 +125,8 @@ pub fn Farm.join(edit self, name: RunnerName, labels: Labels, now: Moment) -> Jo
 // matter.
 fn Farm.make_room_for_runner(edit self, now: Moment) {
   if @runners.size < max_runners { return }
-  @runners.retain(
-    (_, runner) => runner.is_around(now) or runner.is_drained or runner.work is not :idle
-  )
-  if @runners.size >= max_runners { fail Refusal.full }
+  if @runners.count((_, runner) => runner.matters(now)) >= max_runners { fail Refusal.full }
+  @runners.retain((_, runner) => runner.matters(now))
 }
 
 // Ends a session, unless it has already ended. A job that has started stays with its runner, which

@@ -43,3 +43,15 @@ test "with the most runners known, one that has gone makes room unless it's drai
   expect farm.join("runner-1", labels_of(""), start + 11m) is none
   expect farm.offer("runner-1") fails :drained
 }
+
+test "a refused sign-in forgets nobody, even if a snapshot had more than the most runners" {
+  var farm = Farm.new()
+  start = Moment.epoch()
+  farm.restore(:runner("gone", Runner { labels: labels_of(""), presence: :left_at(start) }))
+  for i in 0..10_000 {
+    farm.restore(:runner("runner-{i}", Runner { labels: labels_of(""), presence: :connected(i) }))
+  }
+
+  expect farm.join("ann", labels_of(""), start + 1h) fails :full
+  expect farm.runners.has("gone")
+}

@@ -32,3 +32,8 @@ pub fn Runner.is_around(self, now: Moment) -> Bool {
     :left_at(time) => now - time <= recent
   }
 }
+
+// Returns false if the farm may forget the runner.
+pub fn Runner.matters(self, now: Moment) -> Bool {
+  @is_around(now) or @is_drained or @work is not :idle
+}
