@@ -30,6 +30,13 @@ pub type Farm {
     @runners.get(name) is some(runner) and runner.work.job_id() == id
   }
 
+  // No runner has an offer that it can't run, or keeps one once it has left.
+  claim every _, runner in @runners {
+    if runner.work is :offered(job) {
+      runner.labels.includes(job.labels) and runner.presence is :connected(_)
+    }
+  }
+
   // No id is used twice.
   claim every id: JobId {
     if @is_open(id) { id <= @last_id }
@@ -49,6 +56,21 @@ pub type Farm {
   claim every pub method except [restore] {
     @last_id >= old @last_id and every id: JobId {
       if id <= old @last_id and @is_open(id) { (old self).is_open(id) }
+    }
+  }
+
+  // Only `submit` makes a job, and it keeps its labels and payload wherever it goes.
+  claim every pub method except [submit, restore] { @last_id == old @last_id }
+  claim every pub method {
+    every id: JobId {
+      if (old self).is_open(id) and @is_open(id) { @job(id) == (old self).job(id) }
+    }
+  }
+
+  // Only `join` adds or forgets a runner, or changes its labels.
+  claim every pub method except [join, restore] {
+    every name: RunnerName {
+      @runners.get(name)?.labels == (old @runners).get(name)?.labels
     }
   }
 
@@ -75,6 +97,15 @@ pub type Farm {
 
 // Whether the job is queued or held.
 pub spec fn Farm.is_open(self, id: JobId) -> Bool { @line.jobs.has(id) or @holders.has(id) }
+
+// The job with this id, if it's queued or held.
+pub spec fn Farm.job(self, id: JobId) -> Job? {
+  name = @holders.get(id) else return @line.jobs.get(id)
+  match @runners.get(name)?.work {
+    some(:offered(job)) | some(:running(job)) => job
+    some(:idle) | none => none
+  }
+}
 
 // Whether the runner's offer, if it had one in `before`, is now in line under its old id.
 spec fn Farm.has_requeued_offer(self, before: Farm, name: RunnerName) -> Bool {
@@ -110,6 +141,30 @@ pub fn Farm.status(self, id: JobId) -> Status? {
 // acknowledged earlier, if it hasn't ended.
 pub fn Farm.join(edit self, name: RunnerName, labels: Labels, now: Moment) -> JobId? {
   claim @has_requeued_offer(old self, name)
+
+  // The runner is connected, with the labels that it gave, in a session that's new.
+  claim if succeeds {
+    @runners.get(name) is some(runner)
+      and runner.labels == labels
+      and runner.presence == :connected(@last_session)
+      and @last_session > old @last_session
+  }
+
+  // It's told of the job that it has started, and holds no other.
+  claim if succeeds {
+    match @runners[name].work {
+      :idle => result is none
+      :offered(_) => false
+      :running(job) => result == job.id
+    }
+  }
+
+  // Every other runner is as it was, unless it has long gone and is forgotten.
+  claim every other: RunnerName {
+    other == name
+      or @runners.get(other) == (old @runners).get(other)
+      or (not @runners.has(other) and (old @runners)[other].may_be_forgotten(now))
+  }
 
   if not @runners.has(name) { @make_room_for_runner(now) }
   @take_back_offer(name)
@@ -305,6 +360,7 @@ pub Farm is state_machine.InRows {
       }
       :runner(name, runner) => {
         if @runners.has(name) { panic("a snapshot has each runner once") }
+        check_restored_offer(runner)
         if runner.work.job_id() is some(id) {
           @check_restored_id(id)
           @holders[id] = name
@@ -320,5 +376,12 @@ pub Farm is state_machine.InRows {
 fn Farm.check_restored_id(self, id: JobId) {
   if id > @last_id or @line.jobs.has(id) or @holders.has(id) {
     panic("a snapshot has each job once, after its counters")
+  }
+}
+
+fn check_restored_offer(runner: Runner) {
+  :offered(job) = runner.work else return
+  if runner.presence is not :connected(_) or not runner.labels.satisfies(job.labels) {
+    panic("a snapshot's offers are to connected runners that can run them")
   }
 }

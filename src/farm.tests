@@ -55,3 +55,16 @@ test "a refused sign-in forgets nobody, even if a snapshot had more than the mos
   expect farm.join("ann", labels_of(""), start + 1h) fails :full
   expect farm.runners.has("gone")
 }
+
+test "a runner that signs in again with other labels loses its offer, and is judged by the new ones" {
+  var farm = Farm.new()
+  gpu_job = farm.submit(labels_of("gpu"), "train")
+  mac_job = farm.submit(labels_of("mac"), "sign")
+  _ = farm.join("ann", labels_of("gpu"), Moment.epoch())
+  expect farm.offer("ann").id == gpu_job
+  expect farm.join("ann", labels_of("mac"), Moment.epoch()) is none
+  expect farm.offer("ann") == Job { id: mac_job, labels: labels_of("mac"), payload: "sign" }
+
+  _ = farm.join("bo", labels_of("gpu"), Moment.epoch())
+  expect farm.offer("bo") == Job { id: gpu_job, labels: labels_of("gpu"), payload: "train" }
+}

@@ -37,3 +37,13 @@ pub fn Runner.is_around(self, now: Moment) -> Bool {
 pub fn Runner.matters(self, now: Moment) -> Bool {
   @is_around(now) or @is_drained or @work is not :idle
 }
+
+// These two give the rules as NOTES.md does. They're for claims, so they share nothing with the
+// code above.
+pub spec fn Runner.is_long_gone(self, now: Moment) -> Bool {
+  @presence is :left_at(time) and now - time > 10m
+}
+
+pub spec fn Runner.may_be_forgotten(self, now: Moment) -> Bool {
+  @is_long_gone(now) and not @is_drained and @work is :idle
+}
