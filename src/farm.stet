@@ -117,10 +117,18 @@ pub fn Farm.new() -> Farm { Farm {} }
 // ## Pipelines
 
 pub fn Farm.submit(edit self, labels: Labels, payload: Payload) -> JobId {
-  // The job joins the back of the line.
+  // The job joins the back of the line, and no other job appears.
   claim if succeeds {
-    result > old @last_id and @line.jobs.get(result) == Job { id: result, labels, payload }
+    result == old @last_id + 1
+      and @last_id == result
+      and @line.jobs.get(result) == Job { id: result, labels, payload }
   }
+
+  // It's refused only at one of the two quotas.
+  spec queued = old @line.jobs
+  spec has_room_for_labels = (old @line).queue_count() < 1_000
+    or any _, job in queued { job.labels == labels }
+  claim succeeds == (queued.size < 100_000 and has_room_for_labels)
 
   if @line.jobs.size >= max_queued_jobs { fail Refusal.full }
   if @line.queue_count() >= max_label_sets and not @line.has_queue(labels) { fail Refusal.full }
@@ -130,6 +138,13 @@ pub fn Farm.submit(edit self, labels: Labels, payload: Payload) -> JobId {
 }
 
 pub fn Farm.status(self, id: JobId) -> Status? {
+  claim (result is some(:queued)) == @line.jobs.has(id)
+  claim every name: RunnerName {
+    work = @runners.get(name)?.work
+    (result == :offered(name)) == (work is some(:offered(job)) and job.id == id)
+      and (result == :running(name)) == (work is some(:running(job)) and job.id == id)
+  }
+
   if @line.jobs.has(id) { return :queued }
   name = @holders.get(id) else return :ended(try @history.outcomes.get(id))
   if @runners[name].work is :running(_) { :running(name) } else { :offered(name) }
@@ -141,6 +156,11 @@ pub fn Farm.status(self, id: JobId) -> Status? {
 // acknowledged earlier, if it hasn't ended.
 pub fn Farm.join(edit self, name: RunnerName, labels: Labels, now: Moment) -> JobId? {
   claim @has_requeued_offer(old self, name)
+
+  // It's refused only if it's new, and 10,000 runners can't be forgotten.
+  claim fails
+    == (not (old @runners).has(name)
+      and (old @runners).count((_, runner) => not runner.may_be_forgotten(now)) >= 10_000)
 
   // The runner is connected, with the labels that it gave, in a session that's new.
   claim if succeeds {
@@ -264,7 +284,12 @@ pub fn Farm.acknowledge(edit self, name: RunnerName, id: JobId) {
 }
 
 pub fn Farm.finish(edit self, name: RunnerName, id: JobId, outcome: Outcome) {
-  claim if succeeds { (old @holders).get(id) == name }
+  // A runner can end the job that it has acknowledged, and no other. It's then free.
+  claim succeeds == ((old @runners).get(name)?.work is some(:running(job)) and job.id == id)
+  claim if succeeds {
+    @runners[name].work is :idle and @status(id) == :ended(outcome)
+  }
+
   claim every other: JobId {
     @is_open(other) == ((old self).is_open(other) and (fails or other != id))
   }
@@ -304,6 +329,7 @@ pub fn Farm.stuck_jobs(self, after: JobId, now: Moment) -> List<(JobId, Labels)>
 // A runner that holds the job finds out when it next mentions it.
 pub fn Farm.cancel(edit self, id: JobId) {
   claim succeeds == (old self).is_open(id)
+  claim if succeeds { @status(id) == :ended(:canceled) }
   claim every other: JobId {
     @is_open(other) == ((old self).is_open(other) and other != id)
   }

@@ -8,11 +8,12 @@ pub type Line {
   pub readonly jobs: Map<JobId, Job> = Map(),
   queues: Map<Labels, SortedMap<JobId, ()>> = Map(),
 }
-  // Each job is in the queue for its labels, and the queues have nothing else.
+  // Each job is in the queue for its labels, and the queues have nothing else. None is empty, so
+  // there are as many queues as there are label sets in line.
   claim every id, job in @jobs {
     job.id == id and @queues.get(job.labels) is some(queue) and queue.has(id)
   }
-  claim every _, queue in @queues { queue.is_valid() }
+  claim every _, queue in @queues { queue.is_valid() and not queue.is_empty() }
   claim every required, queue in @queues {
     every entry in queue.entries() { @jobs.get(entry.key) is some(job) and job.labels == required }
   }
@@ -91,4 +92,8 @@ pub fn Line.queue_sizes(self) -> List<QueueSize> {
 
 pub fn Line.queue_count(self) -> Size { @queues.size }
 
-pub fn Line.has_queue(self, required: Labels) -> Bool { @queues.has(required) }
+pub fn Line.has_queue(self, required: Labels) -> Bool {
+  claim result == any _, job in @jobs { job.labels == required }
+
+  @queues.has(required)
+}
