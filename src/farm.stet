@@ -74,6 +74,16 @@ pub type Farm {
     }
   }
 
+  // Only `join` and `leave` change when a runner was last seen, and only `set_drained` drains one.
+  claim every pub method except [join, leave, restore] {
+    every name, was in old @runners { @runners.get(name)?.presence == was.presence }
+  }
+  claim every pub method except [set_drained, restore] {
+    every name, runner in @runners {
+      if runner.is_drained { (old @runners).get(name)?.is_drained == true }
+    }
+  }
+
   // Only `offer` gives a runner a job, and a job that has started stays with it until it ends.
   claim every pub method except [offer, restore] {
     every id, name in @holders { (old @holders).get(id) == name }
@@ -208,7 +218,13 @@ fn Farm.make_room_for_runner(edit self, now: Moment) {
 // may still be working on it.
 pub fn Farm.leave(edit self, name: RunnerName, session: Session, now: Moment) {
   claim if (old @runners).get(name)?.presence == :connected(session) {
-    @has_requeued_offer(old self, name)
+    @has_requeued_offer(old self, name) and @runners[name].presence == :left_at(now)
+  } else {
+    identical(self, old self)
+  }
+
+  claim every other: RunnerName {
+    other == name or @runners.get(other) == (old @runners).get(other)
   }
 
   if @runners.get(name)?.presence != :connected(session) { return }
@@ -316,8 +332,28 @@ fn Farm.end_held_job(edit self, id: JobId, outcome: Outcome) {
 
 // ## Administrators
 
+// Whether the job is queued, and every runner that could run it is drained or has long gone.
+spec fn Farm.is_stuck(self, id: JobId, now: Moment) -> Bool {
+  @line.jobs.get(id) is some(job) and every _, runner in @runners {
+    if runner.labels.includes(job.labels) { runner.is_drained or runner.is_long_gone(now) }
+  }
+}
+
 // Returns one page of the queued jobs that no runner is around to take, oldest first.
 pub fn Farm.stuck_jobs(self, after: JobId, now: Moment) -> List<(JobId, Labels)> {
+  claim result.size <= 1_000
+  claim every i in 1..result.size { result[i - 1].0 < result[i].0 }
+  claim every listed in result {
+    listed.0 > after and @is_stuck(listed.0, now) and listed.1 == @line.jobs[listed.0].labels
+  }
+
+  // A stuck job is only left out if it belongs on a later page.
+  claim every id, _ in @line.jobs {
+    if id > after and @is_stuck(id, now) {
+      result.any(listed => listed.0 == id) or (result.size == 1_000 and result[999].0 < id)
+    }
+  }
+
   runner_labels = @runners.filter_map((_, runner) => {
     if runner.is_around(now) and not runner.is_drained { runner.labels } else { none }
   })
@@ -348,6 +384,9 @@ pub fn Farm.cancel(edit self, id: JobId) {
 // A drained runner keeps the job that it holds.
 pub fn Farm.set_drained(edit self, name: RunnerName, is_drained: Bool) {
   claim if (old @runners).has(name) { succeeds and @runners[name].is_drained == is_drained }
+  claim every other: RunnerName {
+    other == name or @runners.get(other) == (old @runners).get(other)
+  }
 
   edit runner = @runners.get(name) else fail Refusal.no_such_runner
   runner.is_drained = is_drained

@@ -73,15 +73,47 @@ pub fn Line.oldest_for(self, runner_labels: Labels) -> JobId? {
   oldest
 }
 
+pub spec fn Line.is_unservable(self, id: JobId, runner_labels: [Labels]) -> Bool {
+  @jobs.get(id) is some(job) and every labels in runner_labels { not labels.includes(job.labels) }
+}
+
 // Returns the jobs after this id that none of these runners can run, oldest first.
 pub fn Line.unservable(self, runner_labels: [Labels], after: JobId) -> List<JobId> {
+  claim result.strictly_sorted((a, b) => a < b)
+  claim every id in result { id > after and @is_unservable(id, runner_labels) }
+  claim every id, _ in @jobs {
+    if id > after and @is_unservable(id, runner_labels) { result.has(id) }
+  }
+
   var ids = List<JobId>()
   for required, queue in @queues {
+    invariant ids.all_distinct(id => id)
+    invariant every id in ids {
+      id > after and @is_unservable(id, runner_labels) and not _rest.has(@jobs[id].labels)
+    }
+
+    invariant every id, job in @jobs {
+      if id > after and @is_unservable(id, runner_labels) and not _rest.has(job.labels) {
+        ids.has(id)
+      }
+    }
+
     if runner_labels.any(labels => labels.satisfies(required)) { continue }
-    for entry in queue.iter().greater_than(after) { ids.push(entry.key) }
+    ids.append(ids_after(queue, after))
   }
 
   ids.sorted()
+}
+
+fn ids_after(queue: SortedMap<JobId, ()>, after: JobId) -> List<JobId> {
+  proved require queue.is_valid()
+  claim result.all_distinct(id => id)
+  claim every id in result { id > after and queue.has(id) }
+  claim every entry in queue.entries() {
+    if entry.key > after { result.has(entry.key) }
+  }
+
+  queue.iter().greater_than(after).map((id, _) => id)
 }
 
 pub data QueueSize { required: Labels, size: Size }
