@@ -67,6 +67,9 @@ pub fn look_up(query: Query) -> Answer { state_machine.look_up(Engine, query) }
 
 // Runners often ask when there's nothing for them, and a command that's refused here isn't logged.
 fn precheck(farm: Farm, command: Command) {
+  // It only refuses what `apply` would.
+  claim if fails { applied(farm, command) is none }
+
   if command is :offer(name) { _ = farm.next_for(name) }
 }
 
@@ -96,4 +99,10 @@ fn answer(farm: Farm, query: Query) -> Answer {
     :sessions => :sessions(farm.sessions())
     :queue_sizes => :queue_sizes(farm.queue_sizes())
   }
+}
+
+// The answer that the command would get, or none if it would be refused.
+fn applied(farm: Farm, command: Command) -> Answer? {
+  var draft = copy farm
+  apply(edit draft, command) catch _ { none }
 }

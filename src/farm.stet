@@ -241,6 +241,11 @@ fn Farm.take_back_offer(edit self, name: RunnerName) {
 }
 
 pub fn Farm.sessions(self) -> List<(RunnerName, Session)> {
+  // A session that's left out here would never be ended.
+  claim every name, runner in @runners {
+    if runner.presence is :connected(session) { result.has((name, session)) }
+  }
+
   @runners.filter_map((name, runner) => {
     if runner.presence is :connected(session) { (name, session) } else { none }
   })

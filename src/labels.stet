@@ -14,6 +14,14 @@ fn Labels.new(written: [Text]) -> Labels { Labels { items: normalise(written) } 
 
 // Reads a list such as "Linux, large disk". A blank text is a list with no labels.
 pub fn Labels.parse(text: Str) -> Labels? {
+  // No label that was written is lost, and none is made up.
+  claim if result is some(labels) and not text.trim().is_empty() {
+    (every part in text.parts(',') { labels.items.has(tidied(part)) })
+      and every item in labels.items {
+        any part in text.parts(',') { item == tidied(part) }
+      }
+  }
+
   if text.trim().is_empty() { return Labels([]) }
   parsed = Labels(text.split(',').map(label => Text(label)))
   if parsed.items.size <= max_labels and parsed.items.all(label => is_label(label)) {

@@ -119,6 +119,11 @@ fn ids_after(queue: SortedMap<JobId, ()>, after: JobId) -> List<JobId> {
 pub data QueueSize { required: Labels, size: Size }
 
 pub fn Line.queue_sizes(self) -> List<QueueSize> {
+  // A label set that's left out here would wake no runner.
+  claim every _, job in @jobs {
+    any queue in result { queue.required == job.labels and queue.size > 0 }
+  }
+
   @queues.map((required, queue) => QueueSize { required, size: queue.size })
 }
 

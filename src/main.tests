@@ -112,11 +112,33 @@ test "a client has to sign in first, and only has its role's commands" {
   })
 }
 
+test "a runner with a bad name or bad labels is turned away" {
+  with_server(() => {
+    name = each("", "jörg", "n".repeat(129))
+    expect send("stranger", "RUNNER {runner_token} {name}") == "ERR bad_argument"
+    expect sign_in_runner("ann", "linux,,x64") == "ERR bad_labels"
+    expect send("admin", "DRAIN ann") == "ERR no_such_runner"
+  })
+}
+
+test "a line that isn't UTF-8 closes the connection, before or after it has signed in" {
+  with_server(() => {
+    reply = write_bytes(each("stranger", "ci"), concat(["SUBMIT | ", [0xff], "\n"]), 1s)
+    expect reply.bytes().utf8_lossy() == "ERR unknown_command\n" and reply.is_closed()
+  })
+}
+
 test "the server doesn't start if two roles share a token" {
   with_server(() => {
     send_sigterm()
     since = checkpoint()
-    start(["ADMIN_TOKEN={pipeline_token}"])
+    start([
+      each(
+        "ADMIN_TOKEN={pipeline_token}",
+        "ADMIN_TOKEN={runner_token}",
+        "RUNNER_TOKEN={pipeline_token}",
+      ),
+    ])
     expect since.exit_codes() == [2]
   })
 }

@@ -30,8 +30,27 @@ pub fn parse_sign_in(line: [u8]) -> SignIn {
   }
 }
 
+// What README.md lets each role ask for. A runner only speaks for itself, and can't cancel a job.
+spec fn may_ask(role: Role, request: Request) -> Bool {
+  match request {
+    :look_up(:status(_)) => true
+    :execute(:submit(_, _)) => role is :pipeline
+    :next_job(runner, _) | :execute(:acknowledge(runner, _)) => is_runner(role, runner)
+    :execute(:finish(runner, _, outcome)) => is_runner(role, runner) and outcome is not :canceled
+    :look_up(:stuck_jobs(_, _)) | :execute(:cancel(_) | :set_drained(_, _)) => role is :admin
+    :execute(:join(_, _, _) | :leave(_, _, _) | :offer(_)) => false
+    :look_up(:sessions | :queue_sizes) => false
+  }
+}
+
+spec fn is_runner(role: Role, runner: RunnerName) -> Bool {
+  role is :runner(name, _) and name == runner
+}
+
 // This is the one place that decides what each role may ask for.
 pub fn parse_request(role: Role, line: [u8], now: Moment) -> Request {
+  claim if succeeds { may_ask(role, result) }
+
   (command, rest) = first_word(line.utf8() else fail Refusal.unknown_command)
   match (role, command) {
     (_, "STATUS") => :look_up(:status(parse_number(rest)))

@@ -33,6 +33,10 @@ pub fn handle_connection(edit connection: listener.Connection, tokens: Tokens) {
 
 // Any failure that leaves this function ends the connection.
 fn run_session(edit connection: listener.Connection, tokens: Tokens) {
+  // Nobody is served until their token has been accepted for the role that they're served in.
+  claim before serve_requests(_, role) { Tokens.verify(role: role) returned _ }
+  claim before engine.execute(_) { Tokens.verify returned _ }
+
   sign_in = protocol.parse_sign_in(next_line(edit connection))
   tokens.verify(connection, sign_in.role, sign_in.token)
   if sign_in.role is :runner(name, labels) {

@@ -1,0 +1,36 @@
+import ./jobs { Job }
+
+// Random text rarely begins with a command, so these put one in front of it.
+const commands: List<Text> = [
+  "STATUS", "SUBMIT", "NEXT", "ACK", "DONE", "STUCK", "CANCEL", "DRAIN", "RESUME",
+]
+
+test "whatever follows a command, it's parsed or refused without a panic" (rest: List<u8>) {
+  runner = Role.runner("ann", Labels.parse("") else panic("bad labels"))
+  for role in [Role.pipeline, runner, :admin] {
+    for command in commands {
+      _ = parse_request(role, concat([command, " ", rest]), Moment.epoch()) catch _ { continue }
+    }
+  }
+
+  for role in ["PIPELINE ", "RUNNER token ", "RUNNER token ann ", "ADMIN "] {
+    _ = parse_sign_in(concat([role, rest])) catch _ { continue }
+  }
+}
+
+test "a number that's too large is refused, and doesn't wrap around to another job's id" {
+  line = "CANCEL {each("9223372036854775808", "18446744073709551617")}"
+  expect parse_request(:admin, line, Moment.epoch()) fails :bad_argument
+}
+
+test "a job reaches its runner as one line, with the payload that was submitted" (payload: Text) {
+  request = parse_request(:pipeline, "SUBMIT GPU, linux |{payload}", Moment.epoch()) catch refusal {
+    expect refusal is :bad_argument
+    return
+  }
+
+  :execute(:submit(labels, parsed)) = request else panic("that's a SUBMIT")
+  line = format_answer(:offered(Job { id: 7, labels, payload: parsed }))
+  expect line == "JOB 7 gpu,linux|{payload.trim()}\n"
+  expect line.count("\n") == 1 and not line.contains("\r")
+}
