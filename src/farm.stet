@@ -41,6 +41,7 @@ pub type Farm {
   claim every id: JobId {
     if @is_open(id) { id <= @last_id }
   }
+  claim every id, _ in @history.outcomes { id <= @last_id and not @is_open(id) }
 
   // A refused request changes nothing.
   claim every pub method {
@@ -58,6 +59,14 @@ pub type Farm {
       if id <= old @last_id and @is_open(id) { (old self).is_open(id) }
     }
   }
+
+  // How a job ended never changes.
+  claim every pub method {
+    every id, outcome in old @history.outcomes {
+      if @history.outcomes.has(id) { @history.outcomes[id] == outcome }
+    }
+  }
+  claim every pub method except [finish, cancel, restore] { identical(@history, old @history) }
 
   // Only `submit` makes a job, and it keeps its labels and payload wherever it goes.
   claim every pub method except [submit, restore] { @last_id == old @last_id }
@@ -438,13 +447,16 @@ pub Farm is state_machine.InRows {
 
         @runners[name] = runner
       }
-      :ended(id, outcome) => @history.record(id, outcome)
+      :ended(id, outcome) => {
+        @check_restored_id(id)
+        @history.record(id, outcome)
+      }
     }
   }
 }
 
 fn Farm.check_restored_id(self, id: JobId) {
-  if id > @last_id or @line.jobs.has(id) or @holders.has(id) {
+  if id > @last_id or @line.jobs.has(id) or @holders.has(id) or @history.outcomes.has(id) {
     panic("a snapshot has each job once, after its counters")
   }
 }
