@@ -9,6 +9,8 @@ import ./line { Line, QueueSize }
 import ./refusal { Refusal }
 import ./runners { Runner, RunnerName, Session }
 
+part snapshot_proof
+
 const max_queued_jobs = 100_000
 const max_label_sets = 1_000  // Each search for a job looks at all of them.
 const max_runners = 10_000
@@ -38,6 +40,7 @@ pub type Farm {
   }
 
   // No id is used twice.
+  claim @last_id >= 0
   claim every id: JobId {
     if @is_open(id) { id <= @last_id }
   }
@@ -455,13 +458,13 @@ pub Farm is state_machine.InRows {
   }
 }
 
-fn Farm.check_restored_id(self, id: JobId) {
+inline fn Farm.check_restored_id(self, id: JobId) {
   if id > @last_id or @line.jobs.has(id) or @holders.has(id) or @history.outcomes.has(id) {
     panic("a snapshot has each job once, after its counters")
   }
 }
 
-fn check_restored_offer(runner: Runner) {
+inline fn check_restored_offer(runner: Runner) {
   :offered(job) = runner.work else return
   if runner.presence is not :connected(_) or not runner.labels.satisfies(job.labels) {
     panic("a snapshot's offers are to connected runners that can run them")

@@ -1,3 +1,6 @@
+import sim
+import tasks
+
 fn labels_of(text: Str) -> Labels { Labels.parse(text) else panic("bad labels") }
 
 test "with the most label sets queued, only a job that needs another is refused" {
@@ -67,4 +70,35 @@ test "a runner that signs in again with other labels loses its offer, and is jud
 
   _ = farm.join("bo", labels_of("gpu"), Moment.epoch())
   expect farm.offer("bo") == Job { id: gpu_job, labels: labels_of("gpu"), payload: "train" }
+}
+
+fn can_load(rows: [SavedRow]) -> Bool {
+  tasks.isolated(() => {
+    var farm = Farm.new()
+    for row in rows { farm.restore(row) }
+    true
+  }) catch _ {
+    false
+  }
+}
+
+test "a snapshot that breaks a rule isn't loaded" {
+  gpu_job = Job { id: 1, labels: labels_of("gpu"), payload: "make" }
+  ann = Runner { labels: labels_of("gpu"), presence: :connected(1), work: :offered(gpu_job) }
+  [first, second] = each<List<SavedRow>>(
+    [:queued(gpu_job), :queued(gpu_job)],
+    [:queued(gpu_job), :runner("ann", ann)],
+    [:queued(gpu_job), :ended(1, :failed)],
+    [:runner("ann", ann), :runner("bo", ann)],
+    [:runner("ann", ann), :runner("ann", Runner { ..ann, work: :idle })],
+    [:ended(1, :failed), :ended(1, :succeeded)],
+    [:ended(2, :failed), :queued(Job { ..gpu_job, id: 3 })],
+    [:ended(2, :failed), :runner("ann", Runner { ..ann, labels: labels_of("mac") })],
+    [:ended(2, :failed), :runner("ann", Runner { ..ann, presence: :left_at(Moment.epoch()) })],
+    [:ended(2, :failed), :counters(1, 1)],
+  ) else panic("two rows")
+
+  expect can_load([:counters(2, 1), first])
+  sim.allow_panics(1)
+  expect not can_load([:counters(2, 1), first, second])
 }

@@ -27,9 +27,16 @@ pub fn Line.new() -> Line {
 // A job's place depends only on its id, so one that comes back is where it was before.
 pub fn Line.add(edit self, take job: Job) {
   require not @jobs.has(job.id)
+  claim never panics
   claim @jobs.get(old job.id) == old job
   claim every other: JobId {
     other == old job.id or @jobs.get(other) == (old @jobs).get(other)
+  }
+
+  prove every _, queue in @queues { queue.size <= @jobs.size } by {
+    queue.size_counts_entries()
+    queue.is_ascending_when_valid()
+    pigeonhole(queue.entries(), entry => entry.key, @jobs.keys())
   }
 
   _ = @queues.get_or_insert(job.labels, SortedMap.new()).put(job.id, ())

@@ -1,5 +1,6 @@
 // Compares the Farm with a slow model, which is written from SPEC.md and NOTES.md and calls none of
 // the Farm's code.
+import bytes
 import ./farm { Farm, SavedRow }
 import ./jobs { Outcome, Status }
 import ./labels { Labels }
@@ -120,7 +121,10 @@ fn take_step(edit real: Farm, step: Step, now: Moment) -> Int? {
     :six_minutes_pass => {}
     :snapshot => {
       var restored = Farm.new()
-      real.each_row(row => restored.restore(row))
+      real.each_row(row => {
+        restored.restore(bytes.try_decode<SavedRow>(bytes.encode(row)) else panic("a bad row"))
+      })
+
       real = restored
     }
   }
