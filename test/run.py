@@ -1,48 +1,12 @@
 #!/usr/bin/env python3
-"""Tries the built server on real sockets: the largest job, full queues, a kill, and many runners.
-
-The test runner starts this in an empty folder, and sets PROGRAM and PORT.
-"""
-import os
-import socket
-import subprocess
+"""Tries the built server on real sockets: the largest job, full queues, a kill, and many runners."""
 from concurrent.futures import ThreadPoolExecutor
 
-PORT = int(os.environ["PORT"])
-TOKENS = {f"{role}_TOKEN": f"{role}-0123456789abcdef" for role in ["PIPELINE", "RUNNER", "ADMIN"]}
+from harness import Client, start_server
+
 MAX_QUEUED_JOBS = 100_000
 CLIENTS = 100
 LINUX_JOBS_PER_CLIENT = 20
-
-
-class Client:
-    def __init__(self, role, description=""):
-        self.socket = socket.create_connection(("127.0.0.1", PORT), timeout=60)
-        self.replies = self.socket.makefile()
-        greeting = self.ask(f"{role} {TOKENS[role + '_TOKEN']} {description}")
-        assert greeting.startswith("OK"), greeting
-
-    def ask(self, request):
-        self.socket.sendall(f"{request}\n".encode())
-        return self.read_line()
-
-    def read_line(self):
-        return self.replies.readline().removesuffix("\n")
-
-    def expect(self, request, expected):
-        reply = self.ask(request)
-        assert reply == expected, f"{request[:40]} gave {reply[:40]}"
-
-    def close(self):
-        self.replies.close()
-        self.socket.close()
-
-
-def start_server():
-    command = [os.environ["PROGRAM"], "--listen", f"127.0.0.1:{PORT}"]
-    server = subprocess.Popen(command, env=os.environ | TOKENS, stdout=subprocess.PIPE)
-    assert server.stdout.readline().startswith(b"listening"), "the server didn't start"
-    return server
 
 
 def in_parallel(work):
