@@ -1,20 +1,15 @@
 // Runs the real main against scripted runners, which take jobs, drop their connections at awkward
-// moments, and reconnect. The rules are checked from the runners' side of the network.
+// moments, and reconnect. At every step, ledger.tests checks the rules from their side.
 import fake_net
 import sim
 import system { FakeDisk, FakeEnv }
 import test_peers { Action, Client, PeerEvent, Step, with_peers }
+import ./ledger { Facts, Ledger, payload_of, requirements, runner_labels }
 import ./main
 
 const port = 8090
 const pipeline_token = "pipeline-0123456789"
 const runner_token = "runner-0123456789ab"
-
-// The job with the id n requires the labels at index n - 1.
-const requirements: List<Text> = ["linux", "gpu,linux", "", "linux", "gpu", ""]
-
-const runner_labels: Map<Text, Text> =
-  Map.of_pairs([("ann", "gpu,linux"), ("bo", "linux"), ("cy", "gpu,linux,x64")])
 
 fn environment() -> FakeEnv {
   var env = FakeEnv.new()
@@ -26,133 +21,112 @@ fn environment() -> FakeEnv {
   env
 }
 
-// What the runners themselves believe. A runner stops work when it drops its connection.
-type Beliefs { held: Map<Text, Int> = Map(), finished: List<Int> = [] }
-
-shared port Fleet = Beliefs { hold, release, finish, job_of, finished_ids, has_double_hold }
-
-fn Beliefs.hold(edit self, runner: Str, id: Int) { @held[runner] = id }
-
-fn Beliefs.release(edit self, runner: Str) { @held.swap_remove(runner) }
-
-fn Beliefs.finish(edit self, runner: Str) {
-  @finished.push(@held.swap_remove(runner) else panic("{runner} has no job"))
-}
-
-fn Beliefs.job_of(self, runner: Str) -> Int? { @held.get(runner) }
-
-fn Beliefs.finished_ids(self) -> List<Int> { @finished.sorted() }
-
-fn Beliefs.has_double_hold(self) -> Bool { Set.of(@held.values()).size < @held.size }
-
 with fake_net,
   Env = environment(),
   Fs, Disk, FileInfo, FileControl = FakeDisk.new(),
-  Fleet = Beliefs {}
+  Ledger = Facts.new()
 
 // What a runner does with an offer.
 type Conduct = finish | close_before_ack | reset_before_ack | close_just_after_ack
 
-// A peer's dial would cut off what it's still sending, so each connection is a peer of its own. Its
-// name is the runner's, with a `+` for each earlier connection.
-fn runner_of(peer: Str) -> Str { peer.trim_chars("+") }
-
-fn connect(peer: Str, after_ms: Int) -> List<Step> {
-  runner = runner_of(peer)
-  sign_in = "RUNNER {runner_token} {runner} {runner_labels[runner]}\n"
-  [Step { after_ms, action: :dial(port), peer }, Step { ..test_peers.send(0, sign_in), peer }]
+type Fleet {
+  script: Deque<Conduct>,  // For each offer in turn, whoever gets it. After that, runners finish.
+  dials: Map<Text, Int> = Map(),
 }
 
-fn drop_and_reconnect(peer: Str, drop: Action) -> List<Step> {
-  Fleet.release(runner_of(peer))
-  [Step { action: drop }] + connect("{peer}+", Sim.below(3))
+// A peer's dial would cut off what it's still sending, so each connection is a peer of its own.
+fn Fleet.peer_of(self, client: Str) -> Text { "{client}/{@dials[client]}" }
+
+fn Fleet.act(self, client: Str, action: Action, after_ms: Int = 0) -> List<Step> {
+  [Step { after_ms, action, peer: @peer_of(client) }]
 }
 
-// The runner holds its job for a while, and reports the end when its timer goes off.
-fn work_for_a_while() -> List<Step> { [Step { after_ms: 20 + Sim.below(50), action: :wake }] }
+fn Fleet.send(self, client: Str, request: Str, after_ms: Int = 0) -> List<Step> {
+  Ledger.send(client, request)
+  @act(client, :send(concat([request, "\n"])), after_ms)
+}
 
-// `script` has the conduct for each offer in turn, whoever gets it. After that, runners finish.
-fn hear_line(peer: Str, line: Str, edit script: List<Conduct>) -> List<Step> {
-  runner = runner_of(peer)
-  match line.cut('|').0.words().list() {
-    ["OK", "idle"] | ["NONE"] => [test_peers.send(0, "NEXT\n")]
-    ["OK", "running", id] => {
-      Fleet.hold(runner, id.to_int() else panic("bad id"))
-      work_for_a_while()
-    }
-    ["JOB", word, ..] => {
-      id = word.to_int() else panic("bad id")
-      has = runner_labels[runner].split(',').list()
-      expect requirements[id - 1].split(',').all(label => label == "" or has.has(label))
-      Fleet.hold(runner, id)
-      acknowledge: List<Step> = [test_peers.send(0, "ACK {id}\n")]
-      match script.pop() else Conduct.finish {
-        :finish => acknowledge + work_for_a_while()
-        :close_before_ack => drop_and_reconnect(peer, :close)
-        :reset_before_ack => drop_and_reconnect(peer, :reset)
-        :close_just_after_ack => acknowledge + drop_and_reconnect(peer, :close)
-      }
-    }
-    ["OK"] => []
-    else => panic("{runner} didn't expect {line}")
+fn Fleet.connect(edit self, client: Str, after_ms: Int) -> List<Step> {
+  Ledger.hang_up(client)
+  @dials.increment(client)
+  sign_in = match client {
+    "pipeline" => "PIPELINE {pipeline_token}"
+    else => "RUNNER {runner_token} {client} {runner_labels[client]}"
+  }
+
+  @act(client, :dial(port), after_ms) + @send(client, sign_in)
+}
+
+fn Fleet.drop_and_reconnect(edit self, runner: Str, drop: Action) -> List<Step> {
+  @act(runner, drop) + @connect(runner, Sim.below(3))
+}
+
+fn Fleet.submit(self, id: Int) -> List<Step> {
+  labels = requirements.get(id - 1) else return []
+  @send("pipeline", "SUBMIT {labels} | {payload_of(id)}", after_ms: 10)
+}
+
+fn Fleet.take_offer(edit self, runner: Str, id: Str) -> List<Step> {
+  match @script.pop_front() else Conduct.finish {
+    :finish => @send(runner, "ACK {id}")
+    :close_before_ack => @drop_and_reconnect(runner, :close)
+    :reset_before_ack => @drop_and_reconnect(runner, :reset)
+    :close_just_after_ack => @send(runner, "ACK {id}") + @drop_and_reconnect(runner, :close)
   }
 }
 
-fn hear(event: PeerEvent, edit received: List<u8>, edit script: List<Conduct>) -> List<Step> {
-  if event.peer == "pipeline" { return [] }
+fn Fleet.hear_line(edit self, client: Str, reply: Str) -> List<Step> {
+  request = Ledger.hear(client, reply)
+  match (request.cut(' ').0, reply.words().list()[..]) {
+    ("PIPELINE", _) => @submit(1)
+    ("SUBMIT", [_, id]) => @submit((id.to_int() else panic("bad id")) + 1)
+    ("RUNNER", ["OK", "idle"]) => @send(client, "NEXT")
+    ("NEXT", ["JOB", id, ..]) => @take_offer(client, id)
+
+    // The runner works for a while, and reports the end when its timer goes off.
+    ("RUNNER", _) | ("ACK", _) => @act(client, :wake, after_ms: 20 + Sim.below(50))
+    else => []
+  }
+}
+
+fn Fleet.hear(edit self, event: PeerEvent, edit received: List<u8>) -> List<Step> {
+  client = event.peer.cut('/').0
+  if event.peer != @peer_of(client) { return [] }  // The client has dropped that connection.
   if event.kind is :timer {
-    id = Fleet.job_of(runner_of(event.peer)) else panic("{event.peer} has no job")
-    Fleet.finish(runner_of(event.peer))
-    return [test_peers.send(0, "DONE {id} succeeded\nNEXT\n")]
+    id = Ledger.job_of(client) else panic("{client} has no job")
+    return @send(client, "DONE {id} succeeded") + @send(client, "NEXT")
   }
 
   var steps = List<Step>()
   while test_peers.read_line(edit received) is some(line) {
-    steps.append(hear_line(event.peer, line.utf8_lossy(), edit script))
+    steps.append(@hear_line(client, line.utf8_lossy()))
   }
 
   steps
 }
 
-fn clients() -> List<Client> {
-  var pipeline: List<Step> = [
-    Step { after_ms: 1_000, action: :dial(port) },
-    test_peers.send(0, "PIPELINE {pipeline_token}\n"),
-  ]
-  for labels in requirements {
-    pipeline.push(test_peers.send(10, "SUBMIT {labels} | make\n"))
+fn Fleet.run_server(edit self) {
+  var clients = List<Client>()
+  for name in runner_labels.keys() + ["pipeline"] {
+    clients.push(Client { name, steps: @connect(name, 1_000) })
   }
 
-  var all = runner_labels.keys().map(name => Client { name, steps: connect(name, 1_000) })
-  all.push(Client { name: "pipeline", steps: pipeline })
-  all
+  outcome =
+    with_peers(10s, [], clients, (event, received) => @hear(event, edit received), main.main)
+  expect outcome.unfinished_steps.is_empty()
 }
 
 fn run_fleet(conduct: [Conduct]) {
-  var script = conduct.reversed()
-  outcome = always(
-    () => not Fleet.has_double_hold(),
-    () => {
-      with_peers(
-        10s,
-        [],
-        clients(),
-        (event, received) => hear(event, edit received, edit script),
-        main.main,
-      )
-    },
-  )
-  expect outcome.unfinished_steps.is_empty()
-  expect Fleet.finished_ids() == [1, 2, 3, 4, 5, 6]
+  var fleet = Fleet { script: Deque.of(conduct) }
+  always(() => Ledger.broken_rule() is none, () => fleet.run_server())
+  expect Ledger.finished_ids() == [1, 2, 3, 4, 5, 6]
 }
 
-test "however runners drop, no job is held twice, and each is finished once" (
-  conduct: [Conduct; 8],
-) {
+test "however runners drop, the rules hold, and each job is finished once" (conduct: [Conduct; 8]) {
   run_fleet(conduct)
 }
 
-test "whatever the order of the server's tasks, no job is held twice" {
+test "whatever the order of the server's tasks, the rules hold" {
   simulate(only: [], () => {
     run_fleet([
       :close_before_ack,

@@ -1,0 +1,133 @@
+// What the scripted clients of fleet.tests can be sure of, from the lines that they've sent and
+// heard. It calls none of the server's code.
+//
+// Replies on different connections can overtake each other. So a rule only holds a fact against an
+// offer if that fact was confirmed before the runner asked.
+
+// The job with the id n requires the labels at index n - 1.
+pub const requirements: List<Text> = ["linux", "gpu,linux", "", "linux", "gpu", ""]
+
+pub const runner_labels: Map<Text, Text> =
+  Map.of_pairs([("ann", "gpu,linux"), ("bo", "linux"), ("cy", "gpu,linux,x64")])
+
+pub fn payload_of(id: Int) -> Text { "make part-{id}" }
+
+fn can_run(runner: Str, id: Int) -> Bool {
+  has = runner_labels[runner].split(',').list()
+  requirements[id - 1].split(',').all(label => label == "" or has.has(label))
+}
+
+fn number(word: Str) -> Int { word.to_int() else panic("{word} isn't a number") }
+
+// Counts the lines that have been sent and heard, which puts them in order.
+type Tick = Int
+
+data Hold { id: Int, asked_at: Tick, is_acknowledged: Bool = false, is_finished: Bool = false }
+
+pub type Facts {
+  now: Tick = 0,
+  unanswered: Map<Text, Deque<Text>> = Map(),  // Each client's requests, oldest first.
+  asking_since: Map<Text, Tick> = Map(),
+  held: Map<Text, Hold> = Map(),
+  dropped_by: Map<Int, Text> = Map(),  // Offers that the server may not have taken back yet.
+
+  // An older job was in line before any newer one was offered, so each starts at 0.
+  queued_since: Map<Int, Tick> = Map.of_pairs(List.filled_by(requirements.size, i => (i + 1, 0))),
+  ended_at: Map<Int, Tick> = Map(),
+  finished: List<Int> = [],
+}
+
+pub fn Facts.new() -> Facts { Facts {} }
+
+pub shared port Ledger = Facts { send, hear, hang_up, job_of, finished_ids, broken_rule }
+
+// ## The rules
+
+pub type Rule = held_once | has_labels | oldest_first | ended_stays_ended
+
+fn Facts.broken_rule(self) -> Rule? {
+  Rule.all.first_where(rule => not @held.all((runner, hold) => @keeps(rule, runner, hold)))
+}
+
+fn Facts.keeps(self, rule: Rule, runner: Str, hold: Hold) -> Bool {
+  match rule {
+    :held_once => @held.count((_, other) => other.id == hold.id) == 1
+    :has_labels => can_run(runner, hold.id)
+    :oldest_first => not @queued_since.any((id, since) => {
+      id < hold.id and since < hold.asked_at and can_run(runner, id) and not @may_be_on_its_way(id)
+    })
+    :ended_stays_ended => not (@ended_at.get(hold.id) is some(at) and at < hold.asked_at)
+  }
+}
+
+fn Facts.may_be_on_its_way(self, id: Int) -> Bool {
+  @asking_since.any((runner, _) => can_run(runner, id))
+}
+
+// ## What the clients do
+
+fn Facts.send(edit self, client: Str, request: Str) {
+  @now += 1
+  @unanswered.get_or_insert(client, Deque()).push_back(request)
+  match request.words().list() {
+    ["NEXT"] => @asking_since[client] = @now
+    ["DONE", id, _] => if not replace(edit @held[client].is_finished, true) {
+      @finished.push(number(id))
+    }
+    else => {}
+  }
+}
+
+// Returns the request that this answers. The test fails if it's not a reply that the client can
+// get.
+fn Facts.hear(edit self, client: Str, reply: Str) -> Text {
+  @now += 1
+  request = @unanswered[client].pop_front() else panic("{client} didn't ask for {reply}")
+  match (request.words().list()[..], reply.words().list()[..]) {
+    (["PIPELINE", _], ["OK"]) => {}
+    (["SUBMIT", ..], ["OK", id]) => expect request.ends_with(payload_of(number(id)))
+    (["RUNNER", ..], ["OK", "idle"]) => @sign_in(client, none)
+    (["RUNNER", ..], ["OK", "running", id]) => @sign_in(client, number(id))
+    (["NEXT"], ["JOB", id, ..]) => @take_offer(client, number(id), reply)
+    (["ACK", _], ["OK"]) => @held[client].is_acknowledged = true
+    (["DONE", id, _], ["OK"]) => {
+      @held.swap_remove(client)
+      @ended_at[number(id)] = @now
+    }
+    else => panic("{client} sent {request}, and didn't expect {reply}")
+  }
+
+  request
+}
+
+fn Facts.take_offer(edit self, runner: Str, id: Int, reply: Str) {
+  expect reply == "JOB {id} {requirements[id - 1]}|{payload_of(id)}"
+  expect not @held.has(runner)
+  @held[runner] = Hold { id, asked_at: @asking_since.swap_remove(runner) else panic("it asked") }
+  @queued_since.swap_remove(id)
+  @dropped_by.swap_remove(id)
+}
+
+// As README.md says, a runner stops its job if it didn't hear that it was acknowledged.
+fn Facts.hang_up(edit self, client: Str) {
+  @unanswered.swap_remove(client)
+  if @held.get(client) is some(hold) and not hold.is_acknowledged {
+    @dropped_by[hold.id] = client
+    @held.swap_remove(client)
+  }
+}
+
+fn Facts.sign_in(edit self, runner: Str, running: Int?) {
+  dropped = @dropped_by.filter_map((id, name) => if name == runner { id } else { none }).first()
+  @dropped_by.retain((_, name) => name != runner)
+  if running is some(id) {
+    expect id == dropped  // The server got its ACK after all.
+    @held[runner] = Hold { id, asked_at: 0, is_acknowledged: true }
+  } else if dropped is some(id) {
+    @queued_since[id] = @now
+  }
+}
+
+fn Facts.job_of(self, runner: Str) -> Int? { @held.get(runner)?.id }
+
+fn Facts.finished_ids(self) -> List<Int> { @finished.sorted() }
