@@ -17,7 +17,7 @@ fn can_run(runner: Str, id: Int) -> Bool {
   requirements[id - 1].split(',').all(label => label == "" or has.has(label))
 }
 
-fn number(word: Str) -> Int { word.to_int() else panic("{word} isn't a number") }
+pub fn number(word: Str) -> Int { word.to_int() else panic("{word} isn't a number") }
 
 // Counts the lines that have been sent and heard, which puts them in order.
 type Tick = Int
@@ -34,16 +34,20 @@ pub type Facts {
   // An older job was in line before any newer one was offered, so each starts at 0.
   queued_since: Map<Int, Tick> = Map.of_pairs(List.filled_by(requirements.size, i => (i + 1, 0))),
   ended_at: Map<Int, Tick> = Map(),
+  outcomes: Map<Int, Text> = Map(),
+  cancels_sent: Set<Int> = Set(),
+  drained_at: Map<Text, Tick> = Map(),  // A runner leaves this as soon as its RESUME is sent.
+  drains_sent: Set<Text> = Set(),
   finished: List<Int> = [],
 }
 
 pub fn Facts.new() -> Facts { Facts {} }
 
-pub shared port Ledger = Facts { send, hear, hang_up, job_of, finished_ids, broken_rule }
+pub shared port Ledger = Facts { send, hear, hang_up, job_of, broken_rule, check_ending }
 
 // ## The rules
 
-pub type Rule = held_once | has_labels | oldest_first | ended_stays_ended
+pub type Rule = held_once | has_labels | oldest_first | ended_stays_ended | drained_gets_nothing
 
 fn Facts.broken_rule(self) -> Rule? {
   Rule.all.first_where(rule => not @held.all((runner, hold) => @keeps(rule, runner, hold)))
@@ -57,11 +61,25 @@ fn Facts.keeps(self, rule: Rule, runner: Str, hold: Hold) -> Bool {
       id < hold.id and since < hold.asked_at and can_run(runner, id) and not @may_be_on_its_way(id)
     })
     :ended_stays_ended => not (@ended_at.get(hold.id) is some(at) and at < hold.asked_at)
+    :drained_gets_nothing => not (@drained_at.get(runner) is some(at) and at < hold.asked_at)
   }
 }
 
 fn Facts.may_be_on_its_way(self, id: Int) -> Bool {
   @asking_since.any((runner, _) => can_run(runner, id))
+}
+
+// Once the fleet has gone quiet, each job has been finished once, unless it was canceled.
+fn Facts.check_ending(self) {
+  expect @held.is_empty()
+  for id in 1..=requirements.size {
+    times = @finished.count(finished => finished == id)
+    if @outcomes.get(id) == "canceled" {
+      expect times <= 1
+    } else {
+      expect times == 1 and @outcomes.get(id) == "succeeded"
+    }
+  }
 }
 
 // ## What the clients do
@@ -74,6 +92,12 @@ fn Facts.send(edit self, client: Str, request: Str) {
     ["DONE", id, _] => if not replace(edit @held[client].is_finished, true) {
       @finished.push(number(id))
     }
+    ["CANCEL", id] => {
+      @cancels_sent.add(number(id))
+      @queued_since.swap_remove(number(id))
+    }
+    ["DRAIN", runner] => _ = @drains_sent.add(runner)
+    ["RESUME", runner] => _ = @drained_at.swap_remove(runner)
     else => {}
   }
 }
@@ -84,15 +108,22 @@ fn Facts.hear(edit self, client: Str, reply: Str) -> Text {
   @now += 1
   request = @unanswered[client].pop_front() else panic("{client} didn't ask for {reply}")
   match (request.words().list()[..], reply.words().list()[..]) {
-    (["PIPELINE", _], ["OK"]) => {}
+    (["PIPELINE" | "ADMIN" | "RESUME", _], ["OK"]) => {}
     (["SUBMIT", ..], ["OK", id]) => expect request.ends_with(payload_of(number(id)))
     (["RUNNER", ..], ["OK", "idle"]) => @sign_in(client, none)
     (["RUNNER", ..], ["OK", "running", id]) => @sign_in(client, number(id))
     (["NEXT"], ["JOB", id, ..]) => @take_offer(client, number(id), reply)
     (["ACK", _], ["OK"]) => @held[client].is_acknowledged = true
-    (["DONE", id, _], ["OK"]) => {
-      @held.swap_remove(client)
-      @ended_at[number(id)] = @now
+    (["DONE", id, _], ["OK"]) => @end_hold(client, number(id), "succeeded")
+    (["ACK" | "DONE", id, ..], ["ERR", "canceled"]) => @end_hold(client, number(id), "canceled")
+    (["CANCEL", id], ["OK"]) => @end(number(id), "canceled")
+    (["CANCEL", id], ["ERR", "already_ended"]) => @ended_at[number(id)] = @now
+    (["DRAIN", runner], ["OK"]) => if not @unanswered[client].has("RESUME {runner}") {
+      @drained_at[runner] = @now
+    }
+    (["NEXT"], ["ERR", "drained"]) => {
+      expect @drains_sent.has(client)
+      @asking_since.swap_remove(client)
     }
     else => panic("{client} sent {request}, and didn't expect {reply}")
   }
@@ -106,6 +137,18 @@ fn Facts.take_offer(edit self, runner: Str, id: Int, reply: Str) {
   @held[runner] = Hold { id, asked_at: @asking_since.swap_remove(runner) else panic("it asked") }
   @queued_since.swap_remove(id)
   @dropped_by.swap_remove(id)
+}
+
+fn Facts.end_hold(edit self, runner: Str, id: Int, outcome: Str) {
+  @held.swap_remove(runner)
+  @end(id, outcome)
+}
+
+// Everyone has to be told the same outcome.
+fn Facts.end(edit self, id: Int, outcome: Str) {
+  expect @outcomes.get_or_insert(id, outcome) == outcome
+  expect if outcome == "canceled" { @cancels_sent.has(id) } else { @finished.has(id) }
+  _ = @ended_at.get_or_insert(id, @now)
 }
 
 // As README.md says, a runner stops its job if it didn't hear that it was acknowledged.
@@ -123,11 +166,9 @@ fn Facts.sign_in(edit self, runner: Str, running: Int?) {
   if running is some(id) {
     expect id == dropped  // The server got its ACK after all.
     @held[runner] = Hold { id, asked_at: 0, is_acknowledged: true }
-  } else if dropped is some(id) {
+  } else if dropped is some(id) and not @cancels_sent.has(id) {
     @queued_since[id] = @now
   }
 }
 
 fn Facts.job_of(self, runner: Str) -> Int? { @held.get(runner)?.id }
-
-fn Facts.finished_ids(self) -> List<Int> { @finished.sorted() }
