@@ -1,10 +1,11 @@
 // Runs the real main against scripted runners, which take jobs, drop their connections at awkward
-// moments, and reconnect, while an administrator cancels their jobs and drains them. At every step,
-// ledger.tests checks the rules from their side.
+// moments, and reconnect, while an administrator cancels their jobs and drains them, and the server
+// is stopped. At every step, ledger.tests checks the rules from the clients' side.
 import fake_net
 import sim
 import system { FakeDisk, FakeEnv }
 import test_peers { Action, Client, PeerEvent, Step, with_peers }
+import server/fakes { FakeSignal, reset_process }
 import ./ledger { Facts, Ledger, number, payload_of, requirements, runner_labels }
 import ./main
 
@@ -12,6 +13,7 @@ const port = 8090
 const pipeline_token = "pipeline-0123456789"
 const runner_token = "runner-0123456789ab"
 const admin_token = "admin-0123456789abc"
+const run_time = 10s  // The clients have long gone quiet by then.
 
 fn environment() -> FakeEnv {
   var env = FakeEnv.new()
@@ -40,12 +42,23 @@ type Conduct =
   | cancel_the_newest_job
   | drain_the_runner
   | drain_everyone
+  | kill_before_ack
+  | kill_soon_after_ack
+  | lose_power_soon_after_ack
+
+type Stop = kill | power_loss
 
 type Fleet {
   script: Deque<Conduct>,  // For each offer in turn, whoever gets it. After that, runners finish.
+  began: MonotonicTime,
   dials: Map<Text, Int> = Map(),
   submitted: Int = 0,  // The last id that the pipeline was given.
   cancel_after_ack: Set<Int> = Set(),
+  known_runners: Set<Text> = Set(),
+  admin_backlog: List<Text>? = none,  // What the administrator will send once it has signed in.
+  stop: Stop? = none,                 // What's about to happen to the server.
+  may_crash: Bool = false,            // Whether the server may also stop when no script says so.
+  has_crashed: Bool = false,
 }
 
 // A peer's dial would cut off what it's still sending, so each connection is a peer of its own.
@@ -60,17 +73,38 @@ fn Fleet.send(self, client: Str, request: Str, after_ms: Int = 0) -> List<Step> 
   @act(client, :send(concat([request, "\n"])), after_ms)
 }
 
+fn Fleet.hang_up(edit self, client: Str) {
+  unanswered = Ledger.hang_up(client)
+  if client == "admin" and @admin_backlog is none {
+    @admin_backlog = unanswered  // They can all be repeated.
+  }
+}
+
 fn Fleet.connect(edit self, client: Str, after_ms: Int) -> List<Step> {
-  Ledger.hang_up(client)
+  @hang_up(client)
   @dials.increment(client)
   sign_in = match client {
     "pipeline" => "PIPELINE {pipeline_token}"
-    "admin" => "ADMIN {admin_token}"
+    "admin" | "auditor" => "ADMIN {admin_token}"
     else => "RUNNER {runner_token} {client} {runner_labels[client]}"
   }
 
   @act(client, :dial(port), after_ms) + @send(client, sign_in)
 }
+
+fn Fleet.order(edit self, request: Str) -> List<Step> {
+  edit backlog = @admin_backlog else return @send("admin", request)
+  backlog.push(request)
+  []
+}
+
+fn Fleet.stop_server(edit self, runner: Str, stop: Stop, after_ms: Int) -> List<Step> {
+  @stop = stop
+  @act(runner, :kill, after_ms)
+}
+
+// Sometimes the ACK isn't saved yet, sometimes the job is running, and sometimes it's ending.
+fn soon() -> Int { sim.one_of([0, 1, 2, 20 + Sim.below(50)]) }
 
 fn Fleet.drop_and_reconnect(edit self, runner: Str, drop: Action) -> List<Step> {
   @act(runner, drop) + @connect(runner, Sim.below(3))
@@ -88,19 +122,24 @@ fn Fleet.take_offer(edit self, runner: Str, id: Int) -> List<Step> {
     :close_before_ack => @drop_and_reconnect(runner, :close)
     :reset_before_ack => @drop_and_reconnect(runner, :reset)
     :close_just_after_ack => @send(runner, "ACK {id}") + @drop_and_reconnect(runner, :close)
-    :cancel_during_ack => @send("admin", "CANCEL {id}") + @send(runner, "ACK {id}", Sim.below(2))
-    :cancel_during_close => @send("admin", "CANCEL {id}") + @drop_and_reconnect(runner, :close)
+    :cancel_during_ack => @order("CANCEL {id}") + @send(runner, "ACK {id}", Sim.below(2))
+    :cancel_during_close => @order("CANCEL {id}") + @drop_and_reconnect(runner, :close)
     :cancel_during_work => {
       @cancel_after_ack.add(id)
       @send(runner, "ACK {id}")
     }
     :cancel_the_newest_job => {
-      @send("admin", "CANCEL {max(id, @submitted)}") + @send(runner, "ACK {id}")
+      @order("CANCEL {max(id, @submitted)}") + @send(runner, "ACK {id}")
     }
-    :drain_the_runner => @send("admin", "DRAIN {runner}") + @send(runner, "ACK {id}")
+    :drain_the_runner => @order("DRAIN {runner}") + @send(runner, "ACK {id}")
     :drain_everyone => {
-      drains = runner_labels.keys().flat_map(name => @send("admin", "DRAIN {name}"))
+      drains = @known_runners.keys().flat_map(name => @order("DRAIN {name}"))
       drains + @drop_and_reconnect(runner, :close)
+    }
+    :kill_before_ack => @stop_server(runner, :kill, 0)
+    :kill_soon_after_ack => @send(runner, "ACK {id}") + @stop_server(runner, :kill, soon())
+    :lose_power_soon_after_ack => {
+      @send(runner, "ACK {id}") + @stop_server(runner, :power_loss, soon())
     }
   }
 }
@@ -108,24 +147,33 @@ fn Fleet.take_offer(edit self, runner: Str, id: Int) -> List<Step> {
 // The runner works for a while, and reports the end when its timer goes off.
 fn Fleet.start_work(edit self, runner: Str) -> List<Step> {
   id = Ledger.job_of(runner) else panic("{runner} has no job")
-  cancel = if @cancel_after_ack.swap_remove(id) { @send("admin", "CANCEL {id}") } else { [] }
+  cancel = if @cancel_after_ack.swap_remove(id) { @order("CANCEL {id}") } else { [] }
   cancel + @act(runner, :wake, after_ms: 20 + Sim.below(50))
 }
 
 fn Fleet.hear_line(edit self, client: Str, reply: Str) -> List<Step> {
   request = Ledger.hear(client, reply)
+  if request.starts_with("RUNNER") { @known_runners.add(client) }
   match (request.cut(' ').0, reply.words().list()[..]) {
-    ("PIPELINE", _) => @submit_next()
-    ("SUBMIT", [_, id]) => {
-      @submitted = number(id)
+    // A SUBMIT can't be repeated, so the pipeline first asks whether its last one was saved.
+    ("PIPELINE", _) => @send(client, "STATUS {@submitted + 1}")
+    ("STATUS", ["ERR", "no_such_job"]) => @submit_next()
+    ("STATUS" | "SUBMIT", _) if client == "pipeline" => {
+      @submitted += 1
       @submit_next()
+    }
+    ("ADMIN", _) if client == "admin" => {
+      (@admin_backlog.take() else []).flat_map(order => @send(client, order))
+    }
+    ("ADMIN", _) => {
+      List.filled_by(requirements.size, i => @send(client, "STATUS {i + 1}")).join([])
     }
     ("RUNNER", ["OK", "idle"]) | ("ACK", ["ERR", "canceled"]) => @send(client, "NEXT")
     ("RUNNER", _) | ("ACK", _) => @start_work(client)
     ("NEXT", ["JOB", id, ..]) => @take_offer(client, number(id))
 
     // A drain lasts until the runner has met it.
-    ("NEXT", ["ERR", "drained"]) => @send("admin", "RESUME {client}") + @send(client, "NEXT", 30)
+    ("NEXT", ["ERR", "drained"]) => @order("RESUME {client}") + @send(client, "NEXT", 30)
     else => []
   }
 }
@@ -133,6 +181,13 @@ fn Fleet.hear_line(edit self, client: Str, reply: Str) -> List<Step> {
 fn Fleet.hear(edit self, event: PeerEvent, edit received: List<u8>) -> List<Step> {
   client = event.peer.cut('/').0
   if event.peer != @peer_of(client) { return [] }  // The client has dropped that connection.
+  if event.kind is :ended | :reset | :refused {
+    @hang_up(client)
+    if not @may_crash or event.at_ms >= run_time.ms() { return [] }
+    @has_crashed = true
+    return @act(client, :close) + @connect(client, 100)
+  }
+
   if event.kind is :timer {
     id = Ledger.job_of(client) else panic("{client} has no job")
     return @send(client, "DONE {id} succeeded") + @send(client, "NEXT")
@@ -146,20 +201,43 @@ fn Fleet.hear(edit self, event: PeerEvent, edit received: List<u8>) -> List<Step
   steps
 }
 
-fn Fleet.run_server(edit self) {
-  var clients = List<Client>()
-  for name in runner_labels.keys() + ["pipeline", "admin"] {
-    clients.push(Client { name, steps: @connect(name, 1_000) })
+// Starts the server on whatever the disk has. Unless it's killed first, it gets SIGTERM after this
+// time, and saves a snapshot.
+fn Fleet.run_server(edit self, names: [Text], time: Duration) -> List<Step> {
+  reset_process()  // Otherwise the new server would take itself to be still shutting down.
+  clients = names.map(name => Client { name, steps: @connect(name, 1_000) })
+  with Signal = FakeSignal { at_ms: (Clock.monotonic() - @began + time).ms() } {
+    with_peers(
+      time + 30s,
+      [],
+      clients,
+      (event, received) => @hear(event, edit received),
+      () => sim.with_crashes(main.main),
+    ).unfinished_steps
   }
-
-  outcome =
-    with_peers(10s, [], clients, (event, received) => @hear(event, edit received), main.main)
-  expect outcome.unfinished_steps.is_empty()
 }
 
-fn run_fleet(conduct: [Conduct]) {
-  var fleet = Fleet { script: Deque.of(conduct) }
-  always(() => Ledger.broken_rule() is none, () => fleet.run_server())
+// Runs the script to its end, through every kill, and then asks a new server how each job ended.
+fn Fleet.run(edit self, first_sigterm: Duration?) {
+  everyone = runner_labels.keys() + ["pipeline", "admin"]
+  var early_sigterm = first_sigterm
+  loop {
+    is_cut_short = early_sigterm is not none
+    unfinished = @run_server(everyone, early_sigterm.take() else run_time)
+    stop = @stop.take()
+    if stop is some(:power_loss) { Disk.restart(Sim.below(9)) }
+    if stop is none and not is_cut_short {
+      expect unfinished.is_empty() or @has_crashed
+      break
+    }
+  }
+
+  _ = @run_server(["auditor"], run_time)
+}
+
+fn run_fleet(conduct: [Conduct], first_sigterm: Duration? = none, may_crash: Bool = false) {
+  var fleet = Fleet { script: Deque.of(conduct), began: Clock.monotonic(), may_crash }
+  always(() => Ledger.broken_rule() is none, () => fleet.run(first_sigterm))
   Ledger.check_ending()
 }
 
@@ -200,4 +278,37 @@ test "whatever the order of the server's tasks, cancels and drains keep the rule
       :cancel_during_work,
     ])
   })
+}
+
+test "a job is neither lost nor run twice when the server is killed around a cancel or a drain" {
+  simulate(only: [], () => {
+    run_fleet([
+      :drain_the_runner,
+      :kill_before_ack,
+      :cancel_during_work,
+      :kill_soon_after_ack,
+      :close_before_ack,
+      :lose_power_soon_after_ack,
+    ])
+  })
+}
+
+test "wherever the server crashes, the rules hold, and each job ends once" {
+  simulate(only: [:crash], () => {
+    run_fleet([:close_before_ack, :drain_the_runner, :cancel_during_work], may_crash: true)
+  })
+}
+
+// The clients connect after a second, and are busy for about this long.
+type BusyMs = Int where 0 <= it <= 250
+
+test "the rules hold across a shutdown in mid-flight, which the server resumes from a snapshot" (
+  conduct: [Conduct; 8],
+  busy_ms: BusyMs,
+) {
+  run_fleet(conduct, first_sigterm: 1s + 1ms * busy_ms)
+}
+
+test "a shutdown that closes a runner's connection just after its offer passes the job on" {
+  run_fleet([], first_sigterm: 1s + 1ms * each(15..35))
 }

@@ -72,6 +72,7 @@ fn Facts.may_be_on_its_way(self, id: Int) -> Bool {
 // Once the fleet has gone quiet, each job has been finished once, unless it was canceled.
 fn Facts.check_ending(self) {
   expect @held.is_empty()
+  expect @unanswered.all((client, requests) => runner_labels.has(client) or requests.is_empty())
   for id in 1..=requirements.size {
     times = @finished.count(finished => finished == id)
     if @outcomes.get(id) == "canceled" {
@@ -110,6 +111,8 @@ fn Facts.hear(edit self, client: Str, reply: Str) -> Text {
   match (request.words().list()[..], reply.words().list()[..]) {
     (["PIPELINE" | "ADMIN" | "RESUME", _], ["OK"]) => {}
     (["SUBMIT", ..], ["OK", id]) => expect request.ends_with(payload_of(number(id)))
+    (["STATUS", id], ["OK", "succeeded" | "canceled"]) => @end(number(id), reply.cut(' ').1 else "")
+    (["STATUS", _], _) if client == "pipeline" => {}  // It's asking whether its SUBMIT was saved.
     (["RUNNER", ..], ["OK", "idle"]) => @sign_in(client, none)
     (["RUNNER", ..], ["OK", "running", id]) => @sign_in(client, number(id))
     (["NEXT"], ["JOB", id, ..]) => @take_offer(client, number(id), reply)
@@ -121,6 +124,7 @@ fn Facts.hear(edit self, client: Str, reply: Str) -> Text {
     (["DRAIN", runner], ["OK"]) => if not @unanswered[client].has("RESUME {runner}") {
       @drained_at[runner] = @now
     }
+    (["NEXT"], ["NONE"]) => _ = @asking_since.swap_remove(client)  // The server is shutting down.
     (["NEXT"], ["ERR", "drained"]) => {
       expect @drains_sent.has(client)
       @asking_since.swap_remove(client)
@@ -152,15 +156,33 @@ fn Facts.end(edit self, id: Int, outcome: Str) {
 }
 
 // As README.md says, a runner stops its job if it didn't hear that it was acknowledged.
-fn Facts.hang_up(edit self, client: Str) {
-  @unanswered.swap_remove(client)
+// Returns the requests that will never be answered.
+fn Facts.hang_up(edit self, client: Str) -> List<Text> {
   if @held.get(client) is some(hold) and not hold.is_acknowledged {
     @dropped_by[hold.id] = client
     @held.swap_remove(client)
   }
+
+  (@unanswered.swap_remove(client) else Deque()).into_list()
 }
 
 fn Facts.sign_in(edit self, runner: Str, running: Int?) {
+  // The server may have stopped with a job on its way to this runner, which is only now surely
+  // back.
+  if @asking_since.swap_remove(runner) is not none {
+    for id, edit since in @queued_since {
+      if can_run(runner, id) { since = @now }
+    }
+  }
+
+  // An acknowledged job is still the runner's, unless it may have ended.
+  if @held.get(runner) is some(hold) {
+    if running == hold.id { return }
+    expect running is none and (hold.is_finished or @cancels_sent.has(hold.id))
+    @held.swap_remove(runner)
+    return
+  }
+
   dropped = @dropped_by.filter_map((id, name) => if name == runner { id } else { none }).first()
   @dropped_by.retain((_, name) => name != runner)
   if running is some(id) {
