@@ -1,8 +1,8 @@
 // These tests run the real main on a simulated network, disk and clock.
 import tasks
 import server/scenarios {
-  checkpoint, close, kill, move_clock, power_loss, send_sigterm, set_disk_fault, start, wait,
-  write_bytes,
+  checkpoint, close, count_writes_containing, kill, move_clock, power_loss, send_sigterm,
+  set_disk_fault, start, wait, write_bytes,
 }
 
 with scenarios
@@ -140,6 +140,41 @@ test "the server doesn't start if two roles share a token" {
       ),
     ])
     expect since.exit_codes() == [2]
+  })
+}
+
+test "a wrong token gets the same reply however close it is" {
+  with_server(() => {
+    guess = each(
+      "x",
+      "x".repeat(admin_token.size),
+      admin_token[..admin_token.size - 1],
+      "{admin_token[..admin_token.size - 1]}x",
+      "{admin_token}x",
+      admin_token.upper_ascii(),
+    )
+    reply = write_bytes("stranger", "ADMIN {guess}\n", 1s)
+    expect reply.bytes().utf8_lossy() == "ERR bad_token\n" and reply.is_closed()
+  })
+}
+
+test "no token is logged, printed or saved, even when it's sent in the wrong place" {
+  with_server(() => {
+    since = checkpoint()
+    expect send("a", "PIPELINE {admin_token}") == "ERR bad_token"
+    expect send("b", "RUNNER {runner_token}") == "ERR bad_argument"
+    expect send("c", "{pipeline_token} PIPELINE") == "ERR unknown_command"
+    expect send("ci", "SUBMIT linux | make the-payload") == "OK 1"
+    join("ann", "linux")
+    start_job("ann", 1)
+    restart(:sigterm)
+
+    expect count_writes_containing("the-payload") > 0  // So this does see what's saved.
+    expect since.places_reached("the-payload").is_empty()
+    for token in [pipeline_token, runner_token, admin_token] {
+      expect since.places_reached(token).is_empty() and not since.output().contains(token)
+      expect count_writes_containing(token) == 0
+    }
   })
 }
 
@@ -449,6 +484,18 @@ test "a drained runner finishes its job, and takes nothing new until it's resume
   })
 }
 
+test "a runner can be drained while it's away" {
+  with_server(() => {
+    submit(["linux"])
+    join("ann", "linux")
+    close("ann")
+    wait(10ms)
+    expect send("admin", "DRAIN ann") == "OK"
+    join("ann", "linux")
+    expect send("ann", "NEXT") == "ERR drained"
+  })
+}
+
 test "draining a runner ends its wait" {
   with_server(() => {
     for name in ["ann", "bo"] {
@@ -552,6 +599,45 @@ test "a job that can't be saved is refused" {
     set_disk_fault(:full)
     expect send("ci", "SUBMIT | make") == "ERR full"
     expect send("ci", "STATUS 1") == "ERR no_such_job"
+  })
+}
+
+test "on a failing disk nothing is confirmed, and the job is still in line afterward" {
+  with_server(() => {
+    submit(["linux"])
+    join("ann", "linux")
+    set_disk_fault(:error)
+    reply = write_bytes("ann", "NEXT\n", 1m)
+    expect reply.bytes().utf8_lossy() == "ERR down\n" and reply.is_closed()
+
+    set_disk_fault(:ok)
+    restart(:kill)
+    join("bo", "linux")
+    expect send("bo", "NEXT") == "JOB 1 linux|make"
+  })
+}
+
+test "whatever fails, a confirmed cancel or drain holds" {
+  with_server(() => {
+    submit(["linux", "linux"])
+    join("ann", "linux")
+    (canceled, drained) = simulate(() => (send("admin", "CANCEL 1"), send("admin", "DRAIN ann")))
+    close("ann")
+    for name in ["ann", "bo"] { join(name, "linux") }
+    if drained == "OK" { expect send("ann", "NEXT") == "ERR drained" }
+    if canceled == "OK" { expect send("bo", "NEXT") == "JOB 2 linux|make" }
+  })
+}
+
+test "whatever fails, a job whose end was confirmed stays ended, and any other is still running" {
+  with_server(() => {
+    submit(["linux"])
+    join("ann", "linux")
+    start_job("ann", 1)
+    reply = simulate(() => send("ann", "DONE 1 failed"))
+    reconnect_staff()
+    status = send("ci", "STATUS 1")
+    expect status == "OK failed" or (status == "OK running ann" and reply != "OK")
   })
 }
 
