@@ -78,6 +78,10 @@ fn apply(edit farm: Farm, command: Command) -> Answer {
   // too.
   claim if fails { identical(farm, old farm) }
 
+  // The farm is given the labels that the client sent.
+  claim before Farm.submit(_, labels, payload) { command == :submit(labels, payload) }
+  claim before Farm.join(_, name, labels, now) { command == :join(name, labels, now) }
+
   match command {
     :submit(labels, payload) => return :submitted(farm.submit(labels, payload))
     :join(name, labels, now) => return :joined(farm.join(name, labels, now))

@@ -210,6 +210,15 @@ test "a line that isn't a command closes the connection, and the lines after it 
   })
 }
 
+test "a line may have 8,192 bytes, and a payload may have a tab" {
+  with_server(() => {
+    expect send("ci", "SUBMIT | a\tb".pad_end(8_192)) == "OK 1"
+    expect send("ci", "SUBMIT | a\tb".pad_end(8_193)) == "ERR too_long"
+    join("ann", "")
+    expect send("ann", "NEXT") == "JOB 1 |a\tb"
+  })
+}
+
 test "pipelines that submit at once each get a different id" {
   with_server(() => {
     for i in 0..3 { expect send("ci-{i}", "PIPELINE {pipeline_token}") == "OK" }
@@ -269,6 +278,17 @@ test "a name can't be used by two connections, but is free once its connection e
   })
 }
 
+test "a runner gets its name if its old connection ends within two seconds" {
+  with_server(() => {
+    join("ann", "linux")
+    expect send("twin", "RUNNER {runner_token} ann linux") == ""
+    wait(900ms)
+    close("ann")
+    wait(50ms)
+    expect receive("twin") == "OK idle"
+  })
+}
+
 test "runners that ask at once each get a different job" {
   with_server(() => {
     submit(["linux", "linux"])
@@ -308,6 +328,15 @@ test "a wait ends when its time runs out" {
     expect receive("ann") == ""
     wait(100ms)
     expect receive("ann") == "NONE"
+  })
+}
+
+test "asking for a job when there's none writes nothing to the disk" {
+  with_server(() => {
+    join("idle-runner", "linux")
+    writes = count_writes_containing("idle-runner")
+    expect send("idle-runner", "NEXT 0") == "NONE"
+    expect writes > 0 and count_writes_containing("idle-runner") == writes
   })
 }
 
@@ -537,7 +566,9 @@ test "a runner counts while it's connected and for ten minutes after, even acros
     restart(each(Stop.all))
     move_clock(9m)
     expect send("admin", "STUCK") == "OK 0"
-    move_clock(1m)
+    move_clock(50s)
+    expect send("admin", "STUCK") == "OK 0"
+    move_clock(10s)
     expect send("admin", "STUCK") == "OK 1\n1 linux"
   })
 }

@@ -37,6 +37,14 @@ fn run_session(edit connection: listener.Connection, tokens: Tokens) {
   claim before serve_requests(_, role) { Tokens.verify(role: role) returned _ }
   claim before engine.execute(_) { Tokens.verify returned _ }
 
+  // A runner joins with the labels that it signed in with, at the present time.
+  claim before engine.execute(command) {
+    if command is :join(_, labels, now) {
+      (last protocol.parse_sign_in returned sent and sent.role is :runner(_, own) and own == labels)
+        and (last Clock.now returned time and time == now)
+    }
+  }
+
   sign_in = protocol.parse_sign_in(next_line(edit connection))
   tokens.verify(connection, sign_in.role, sign_in.token)
   if sign_in.role is :runner(name, labels) {

@@ -1,6 +1,7 @@
 #!/usr/bin/env python3
 """Tries the built server on real sockets: the largest job, full queues, a kill, and many runners."""
 from concurrent.futures import ThreadPoolExecutor
+from pathlib import Path
 
 from harness import Client, start_server
 
@@ -63,6 +64,11 @@ def list_stuck_jobs():
     return ids
 
 
+def check_data_is_private():
+    files = [path for path in Path("data").rglob("*") if path.is_file()]
+    assert files and all(path.stat().st_mode & 0o077 == 0 for path in files), "others can read the data"
+
+
 server = start_server()
 try:
     run_largest_job()
@@ -77,5 +83,6 @@ try:
 
     server.terminate()
     assert server.wait(30) == 0, "the server didn't stop cleanly"
+    check_data_is_private()
 finally:
     server.kill()
