@@ -1,9 +1,12 @@
 #!/usr/bin/env python3
 """Fills the built server's memory. It has to refuse new jobs, lose none, and serve everyone else."""
+from concurrent.futures import ThreadPoolExecutor
+
 from harness import Client, start_server
 
 MEMORY_MB = 32
 PAYLOAD_SIZE = 4096
+RUNNERS = 20  # They share each wait for the disk.
 JOBS_TO_FILL_MEMORY = (MEMORY_MB << 20) // PAYLOAD_SIZE  # That's far below the quota on jobs.
 
 
@@ -24,12 +27,24 @@ def submit_until_refused():
     raise AssertionError("no job was refused")
 
 
-def run_jobs(name, jobs):
-    runner = Client("RUNNER", f"{name} linux")
-    for job in jobs:
-        runner.expect("NEXT 0", f"JOB {job} linux|{payload(job)}")
-        runner.expect(f"ACK {job}", "OK")
-        runner.expect(f"DONE {job} succeeded", "OK")
+def run_next_job(runner):
+    """Returns the job's id, or None if there was no job."""
+    reply = runner.ask("NEXT 0")
+    if reply == "NONE":
+        return None
+    assert reply.startswith("JOB "), reply
+    job = int(reply.split()[1])
+    assert reply == f"JOB {job} linux|{payload(job)}", f"job {job} has changed"
+    runner.expect(f"ACK {job}", "OK")
+    runner.expect(f"DONE {job} succeeded", "OK")
+    return job
+
+
+def work_until_empty(number):
+    runner = Client("RUNNER", f"runner-{number} linux")
+    jobs = list(iter(lambda: run_next_job(runner), None))
+    assert jobs == sorted(jobs), "a runner didn't get the oldest job"
+    return jobs
 
 
 def serve_everyone_else(last_job):
@@ -42,7 +57,7 @@ def serve_everyone_else(last_job):
     admin.expect("STUCK", "OK 0")
     admin.expect("DRAIN ann", "OK")
     admin.expect("RESUME ann", "OK")
-    run_jobs("ann", [1])
+    assert run_next_job(Client("RUNNER", "ann linux")) == 1
     admin.expect(f"CANCEL {last_job}", "OK")
 
 
@@ -55,7 +70,9 @@ try:
     server.kill()
     server.wait()
     server = start_server(STET_MEMORY=f"{MEMORY_MB}M")
-    run_jobs("bo", range(2, last_job))
+    with ThreadPoolExecutor(RUNNERS) as pool:
+        finished = [job for jobs in pool.map(work_until_empty, range(RUNNERS)) for job in jobs]
+    assert sorted(finished) == list(range(2, last_job)), "a job was lost or run twice"
 
     # There's room again, and the refused job didn't use up an id.
     Client("PIPELINE").expect(f"SUBMIT linux | {payload(0)}", f"OK {last_job + 1}")
