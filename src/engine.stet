@@ -68,7 +68,7 @@ pub fn look_up(query: Query) -> Answer { state_machine.look_up(Engine, query) }
 // Runners often ask when there's nothing for them, and a command that's refused here isn't logged.
 fn precheck(farm: Farm, command: Command) {
   // It only refuses what `apply` would.
-  claim if fails { applied(farm, command) is none }
+  claim if applied(farm, command) returns some(_) { succeeds }
 
   if command is :offer(name) { _ = farm.next_for(name) }
 }
@@ -105,7 +105,7 @@ fn answer(farm: Farm, query: Query) -> Answer {
   }
 }
 
-// The answer that the command would get, or none if it would be refused.
+// For precheck's claim. Returns the command's answer, or none if it would be refused.
 fn applied(farm: Farm, command: Command) -> Answer? {
   var draft = copy farm
   apply(edit draft, command) catch _ { none }

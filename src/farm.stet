@@ -106,6 +106,13 @@ pub type Farm {
     }
   }
 
+  // An offer is only taken back when its own runner leaves or signs in again.
+  claim every pub method except [join, leave] {
+    every id, name in old @holders {
+      if @is_open(id) { @holders.get(id) == name }
+    }
+  }
+
   // A runner stays drained until it's resumed, and meanwhile gets no job that it didn't have.
   claim every pub method except [set_drained, restore] {
     every name, was in old @runners {
