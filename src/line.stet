@@ -33,6 +33,7 @@ pub fn Line.add(edit self, take job: Job) {
     other == old job.id or @jobs.get(other) == (old @jobs).get(other)
   }
 
+  // A SortedMap panics at 2^48 entries, which is more than `jobs` can hold.
   prove every _, queue in @queues { queue.size <= @jobs.size } by {
     queue.size_counts_entries()
     queue.is_ascending_when_valid()

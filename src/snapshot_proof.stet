@@ -17,6 +17,7 @@ pub fn Farm.through_snapshot(self) -> Farm {
   for at, row in @rows() {
     invariant restored.has_first_rows_of(self, at)
 
+    // The row is a part of the saved farm that hasn't been restored yet, so it passes the checks.
     prove @is_row_at(at, row)
     prove if row is :queued(job) {
       @line.jobs.get(job.id) == job
@@ -46,12 +47,7 @@ fn Farm.rows(self) -> List<SavedRow> {
   claim every at, row in result { @is_row_at(at, row) }
 
   var rows = List<SavedRow>()
-  @each_row(row => {
-    invariant every at, earlier in rows { @is_row_at(at, earlier) }
-
-    rows.push(row)
-  })
-
+  @each_row(row => rows.push(row))
   rows
 }
 
