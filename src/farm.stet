@@ -106,6 +106,13 @@ pub type Farm {
     }
   }
 
+  // Only `acknowledge` starts a job, after which a disconnect no longer returns it.
+  claim every pub method except [acknowledge, restore] {
+    every name, runner in @runners {
+      if runner.work is :running(_) { (old @runners).get(name)?.work == runner.work }
+    }
+  }
+
   // An offer is only taken back when its own runner leaves or signs in again.
   claim every pub method except [join, leave] {
     every id, name in old @holders {
@@ -317,6 +324,9 @@ pub fn Farm.offer(edit self, name: RunnerName) -> Job {
 pub fn Farm.acknowledge(edit self, name: RunnerName, id: JobId) {
   claim succeeds == ((old @holders).get(id) == name)
   claim if succeeds { @runners[name].work is :running(job) and job.id == id }
+  claim every other: RunnerName {
+    other == name or @runners.get(other) == (old @runners).get(other)
+  }
 
   @check_holder(name, id)
   edit runner = @runners[name]

@@ -59,7 +59,7 @@ test "a refused sign-in forgets nobody, even if a snapshot had more than the mos
   expect farm.runners.has("gone")
 }
 
-test "a runner that signs in again with other labels loses its offer, and is judged by the new ones" {
+test "a runner that signs in again loses its offer, and is judged by its new labels" {
   var farm = Farm.new()
   gpu_job = farm.submit(labels_of("gpu"), "train")
   mac_job = farm.submit(labels_of("mac"), "sign")

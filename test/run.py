@@ -1,5 +1,5 @@
 #!/usr/bin/env python3
-"""Tries the built server on real sockets: the largest job, full queues, a kill, and many runners."""
+"""Tries the built server on real sockets: the largest job, full queues, a kill, many runners."""
 from concurrent.futures import ThreadPoolExecutor
 from pathlib import Path
 
@@ -66,7 +66,8 @@ def list_stuck_jobs():
 
 def check_data_is_private():
     files = [path for path in Path("data").rglob("*") if path.is_file()]
-    assert files and all(path.stat().st_mode & 0o077 == 0 for path in files), "others can read the data"
+    assert files, "nothing was saved"
+    assert all(path.stat().st_mode & 0o077 == 0 for path in files), "others can read the data"
 
 
 server = start_server()

@@ -1,5 +1,5 @@
 #!/usr/bin/env python3
-"""Fills the built server's memory. It has to refuse new jobs, lose none, and serve everyone else."""
+"""Fills the built server's memory. It must refuse new jobs, lose none, and serve the rest."""
 from concurrent.futures import ThreadPoolExecutor
 
 from harness import Client, start_server
