@@ -16,6 +16,9 @@
 5. What the server has confirmed survives a restart, and a job never vanishes before it has ended.
 6. A canceled job is never handed out, and a drained runner gets nothing new.
 7. The spacing, case, order and repetition of labels make no difference.
+8. A job keeps the labels and payload that it was submitted with.
+9. A refused request changes nothing.
+10. `STUCK` lists exactly the queued jobs that no undrained runner, connected or recently seen, could run.
 
 ## Other rules
 
