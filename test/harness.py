@@ -33,6 +33,16 @@ class Client:
         self.socket.close()
 
 
+def list_stuck_jobs():
+    """Returns the id and the labels of each stuck job, from all of the pages."""
+    admin = Client("ADMIN")
+    jobs = []
+    while count := int(admin.ask(f"STUCK {jobs[-1][0] if jobs else 0}").split()[1]):
+        lines = [admin.read_line().split(" ", 1) for _ in range(count)]
+        jobs += [(int(job), labels) for job, labels in lines]
+    return jobs
+
+
 def start_server(**settings):
     command = [os.environ["PROGRAM"], "--listen", f"127.0.0.1:{PORT}"]
     server = subprocess.Popen(command, env=os.environ | TOKENS | settings, stdout=subprocess.PIPE)

@@ -3,7 +3,7 @@
 from concurrent.futures import ThreadPoolExecutor
 from pathlib import Path
 
-from harness import Client, start_server
+from harness import Client, list_stuck_jobs, start_server
 
 MAX_QUEUED_JOBS = 100_000
 CLIENTS = 100
@@ -56,14 +56,6 @@ def work_until_empty(number):
     return finished
 
 
-def list_stuck_jobs():
-    admin = Client("ADMIN")
-    ids = []
-    while count := int(admin.ask(f"STUCK {ids[-1] if ids else 0}").split()[1]):
-        ids += [int(admin.read_line().split()[0]) for _ in range(count)]
-    return ids
-
-
 def check_data_is_private():
     files = [path for path in Path("data").rglob("*") if path.is_file()]
     assert files, "nothing was saved"
@@ -80,7 +72,8 @@ try:
     server.wait()
     server = start_server()
     assert sorted(in_parallel(work_until_empty)) == sorted(linux_ids), "a job was lost or run twice"
-    assert list_stuck_jobs() == sorted(set(range(2, MAX_QUEUED_JOBS + 2)) - set(linux_ids))
+    stuck_ids = [job for job, _ in list_stuck_jobs()]
+    assert stuck_ids == sorted(set(range(2, MAX_QUEUED_JOBS + 2)) - set(linux_ids))
 
     server.terminate()
     assert server.wait(30) == 0, "the server didn't stop cleanly"
