@@ -1,11 +1,20 @@
 #!/usr/bin/env python3
-"""Spends the built server's memory on labels. Everyone must still be served."""
+"""Spends the built server's memory on labels, in each way that it can be. Everyone must be served."""
+import itertools
+import shutil
 from concurrent.futures import ThreadPoolExecutor
+from contextlib import contextmanager
 
 from harness import Client, list_stuck_jobs, start_server
 
 CLIENTS = 10  # They share each wait for the disk.
-LONGEST_LABELS = ",".join(f"{i:064}" for i in range(32))
+MAX_LABEL_SETS = 1_000
+PAYLOAD = "x" * 4096
+
+
+def labels_of(count, size, variant=0):
+    """Returns a normalised list. Those of different variants differ in their last label."""
+    return ",".join(f"{i:0{size}}" for i in [*range(count - 1), 1_000 + variant])
 
 
 def in_parallel(work):
@@ -13,18 +22,48 @@ def in_parallel(work):
         return [item for items in pool.map(work, range(CLIENTS)) for item in items]
 
 
-def submit_until_refused(_):
-    """Returns the id and the labels of each job that was accepted."""
-    pipeline = Client("PIPELINE")
-    jobs = []
-    while (reply := pipeline.ask(f"SUBMIT {LONGEST_LABELS} | {'x' * 4096}")) != "ERR full":
-        jobs.append((int(reply.removeprefix("OK ")), LONGEST_LABELS))
-    return jobs
+@contextmanager
+def small_server(case):
+    print(case, flush=True)
+    server = start_server(STET_MEMORY="32M")
+    try:
+        yield
+    finally:
+        server.kill()
+        server.wait()
+        shutil.rmtree("data")
 
 
-server = start_server(STET_MEMORY="32M")
-try:
-    jobs = sorted(in_parallel(submit_until_refused))
+def fill_with_jobs(label_sets):
+    """Submits jobs until one is refused. Returns the id and the labels of each, oldest first."""
+    requirements = itertools.cycle(label_sets)
+
+    def submit_share(_):
+        pipeline = Client("PIPELINE")
+        for labels in requirements:
+            reply = pipeline.ask(f"SUBMIT {labels} | {PAYLOAD}")
+            if reply == "ERR full":
+                return
+            yield int(reply.removeprefix("OK ")), labels
+
+    return sorted(in_parallel(lambda client: list(submit_share(client))))
+
+
+def serve_everyone(jobs):
+    """Makes each kind of request that adds no job. The runner `ann` can run the first job."""
+    (first, labels), (last, _) = jobs[0], jobs[-1]
+    runner = Client("RUNNER", f"ann {labels}")
+    admin = Client("ADMIN")
+    admin.expect("DRAIN ann", "OK")
     assert list_stuck_jobs() == jobs
-finally:
-    server.kill()
+    admin.expect("RESUME ann", "OK")
+    runner.expect("NEXT", f"JOB {first} {labels}|{PAYLOAD}")
+    runner.expect(f"ACK {first}", "OK")
+    runner.expect(f"DONE {first} succeeded", "OK")
+    admin.expect(f"CANCEL {last}", "OK")
+    Client("PIPELINE").expect(f"STATUS {last}", "OK canceled")
+
+
+for count, size, sets in itertools.product([1, 32], [4, 64], [1, MAX_LABEL_SETS]):
+    with small_server(f"jobs in {sets} sets of {count} labels of {size} bytes"):
+        serve_everyone(fill_with_jobs([labels_of(count, size, variant) for variant in range(sets)]))
