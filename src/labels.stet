@@ -4,13 +4,14 @@ import bytes { Bytes }
 const max_labels = 32
 const max_label_size = 64
 
-// A normalised list of labels, so two that mean the same are equal.
-pub type Labels { pub readonly items: List<Text> }
+// A normalised list of labels, so two that mean the same are equal. Copies share the list, so an
+// answer that names thousands of them takes little memory.
+pub type Labels { pub readonly items: Frozen<List<Text>> }
   claim every i in 1..@items.size { @items[i - 1] < @items[i] }
 
 pub Labels is Bytes
 
-fn Labels.new(written: [Text]) -> Labels { Labels { items: normalise(written) } }
+fn Labels.new(written: [Text]) -> Labels { Labels { items: Frozen.of(normalise(written)) } }
 
 // Reads a list such as "Linux, large disk". A blank text is a list with no labels.
 pub fn Labels.parse(text: Str) -> Labels? {
@@ -72,6 +73,7 @@ fn normalise(written: [Text]) -> List<Text> {
   var items = written.map(label => label.trim().lower_ascii())
   items.sort()
   items.dedup()
+  items.shrink_to_fit()  // A line can repeat a label thousands of times.
   items
 }
 

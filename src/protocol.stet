@@ -1,7 +1,7 @@
 // Reads requests and writes replies. README.md describes both.
 import ./access { Role }
 import ./engine { Answer, Command, Query }
-import ./jobs { Outcome, Payload, Status }
+import ./jobs { JobId, Outcome, Payload, Status }
 import ./labels { Labels }
 import ./refusal { Refusal }
 import ./runners { RunnerName }
@@ -104,6 +104,7 @@ fn parse_outcome(word: Str) -> Outcome {
   }
 }
 
+// Returns the reply's first line. STUCK's is followed by `format_stuck_job` for each of its jobs.
 pub fn format_answer(answer: Answer) -> Text {
   match answer {
     :done => "OK\n"
@@ -113,13 +114,12 @@ pub fn format_answer(answer: Answer) -> Text {
     :offered(job) => "JOB {job.id} {job.labels.text()}|{job.payload}\n"
     :status(some(status)) => "OK {format_status(status)}\n"
     :status(none) => format_refusal(:no_such_job)
-    :stuck_jobs(listed) => {
-      lines = listed.map(((id, labels)) => "{id} {labels.text()}\n")
-      "OK {lines.size}\n{lines.join("")}"
-    }
+    :stuck_jobs(listed) => "OK {listed.size}\n"
     :sessions(_) | :queue_sizes(_) => panic("no request asks for this")
   }
 }
+
+pub fn format_stuck_job(id: JobId, labels: Labels) -> Text { "{id} {labels.text()}\n" }
 
 pub fn format_refusal(refusal: Refusal) -> Text {
   if refusal is :no_job { "NONE\n" } else { "ERR {refusal.name}\n" }

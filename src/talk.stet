@@ -50,25 +50,34 @@ fn run_session(edit connection: listener.Connection, tokens: Tokens) {
   if sign_in.role is :runner(name, labels) {
     seat = lobby.take_seat(name, labels) else fail Refusal.name_taken
     greeting = engine.execute(:join(seat.name, labels, Clock.now()))
-    connection.send(protocol.format_answer(greeting))
+    send_answer(edit connection, greeting)
     return serve_requests(edit connection, sign_in.role)
   }
 
-  connection.send(protocol.format_answer(:done))
+  send_answer(edit connection, :done)
   serve_requests(edit connection, sign_in.role)
 }
 
 fn serve_requests(edit connection: listener.Connection, role: Role) {
   loop {
     line = next_line(edit connection)
-    reply = protocol.format_answer(respond(edit connection, role, line)) catch Refusal(refusal) {
+    answer = respond(edit connection, role, line) catch Refusal(refusal) {
       // The client may be speaking another protocol, so its later lines mustn't run as commands.
       if refusal is :unknown_command { fail refusal }
-      protocol.format_refusal(refusal)
+      connection.send(protocol.format_refusal(refusal))
+      continue
     }
 
-    connection.send(reply)
+    send_answer(edit connection, answer)
   }
+}
+
+fn send_answer(edit connection: listener.Connection, answer: Answer) {
+  connection.send(protocol.format_answer(answer))
+
+  // A page of stuck jobs can be 2 MB of text, so it's never held all at once.
+  :stuck_jobs(listed) = answer else return
+  for (id, labels) in listed { connection.send(protocol.format_stuck_job(id, labels)) }
 }
 
 fn next_line(edit connection: listener.Connection) -> List<u8> {

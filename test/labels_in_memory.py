@@ -67,3 +67,6 @@ def serve_everyone(jobs):
 for count, size, sets in itertools.product([1, 32], [4, 64], [1, MAX_LABEL_SETS]):
     with small_server(f"jobs in {sets} sets of {count} labels of {size} bytes"):
         serve_everyone(fill_with_jobs([labels_of(count, size, variant) for variant in range(sets)]))
+
+with small_server("jobs that repeat one label"):
+    assert len(fill_with_jobs([",".join(["a"] * 2_000)])) > 4_000, "the repetitions take up memory"
