@@ -28,17 +28,21 @@ pub shared port Lobby = Room {
 
 pub type WaitKey = List<u8>
 
+// A waiting runner has its own copy of hundreds of these, which have to fit in the memory that
+// `talk.options` allows a connection, however long the labels are.
+type QueueKey = WaitKey where it.size <= 8
+
 data Guest { labels: Labels, should_look_again: Bool = false }
 
 pub type Room {
   guests: Map<WaitKey, Guest> = Map(),
-  queues: Map<WaitKey, QueueSize> = Map(),
+  queues: Map<QueueKey, QueueSize> = Map(),
   waiting: Waiters = Waiters.new(),
 }
 
 pub fn Room.new() -> Room { Room {} }
 
-fn queue_key(required: Labels) -> WaitKey { required.text().into_bytes() }
+fn queue_key(required: Labels) -> QueueKey { required.text().into_bytes() }
 
 // No label has a `|`, so this can't be a queue's key.
 pub fn own_key(name: RunnerName) -> WaitKey { concat(["|", name]) }
