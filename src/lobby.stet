@@ -36,15 +36,15 @@ data Guest { labels: Labels, should_look_again: Bool = false }
 
 pub type Room {
   guests: Map<WaitKey, Guest> = Map(),
-  queues: Map<QueueKey, QueueSize> = Map(),
+  queues: Map<Labels, QueueKey> = Map(),
+  sizes: Map<WaitKey, Size> = Map(),  // Only the queues that have jobs.
+  queues_added: u64 = 0,
   waiting: Waiters = Waiters.new(),
 }
 
 pub fn Room.new() -> Room { Room {} }
 
-fn queue_key(required: Labels) -> QueueKey { required.text().into_bytes() }
-
-// No label has a `|`, so this can't be a queue's key.
+// A queue's key is a count, which begins with a zero byte, so it can't be one of these.
 pub fn own_key(name: RunnerName) -> WaitKey { concat(["|", name]) }
 
 // ## Connecting
@@ -80,8 +80,8 @@ fn Room.keys_to_wait_on(edit self, name: RunnerName) -> List<WaitKey> {
   var keys: List<WaitKey> = [own_key(name)]
   edit guest = @guests.get(own_key(name)) else panic("a runner waits only while it has a seat")
   guest.should_look_again = false
-  for key, queue in @queues {
-    if guest.labels.satisfies(queue.required) { keys.push(key) }
+  for required, key in @queues {
+    if guest.labels.satisfies(required) { keys.push(key) }
   }
 
   keys
@@ -89,15 +89,23 @@ fn Room.keys_to_wait_on(edit self, name: RunnerName) -> List<WaitKey> {
 
 // Takes the sizes of all the queues that have jobs, and wakes the runners that can serve them.
 fn Room.update_queues(edit self, sizes: [QueueSize]) {
-  for _, edit queue in @queues { queue.size = 0 }
-
+  @sizes.clear()
   for queue in sizes {
-    key = queue_key(queue.required)
-    if @queues.put(key, queue) is none { @announce(queue.required) }
+    key = @queues.get(queue.required) else @add_queue(queue.required)
+    @sizes[key] = queue.size
     @waiting.wake(key, queue.size)
   }
 
-  if @queues.size > sizes.size + max_empty_queues { @queues.retain((_, queue) => queue.size > 0) }
+  if @queues.size > sizes.size + max_empty_queues { @queues.retain((_, key) => @sizes.has(key)) }
+}
+
+// A runner may still be waiting on the key of a queue that was forgotten, so none is used twice.
+fn Room.add_queue(edit self, required: Labels) -> QueueKey {
+  @queues_added += 1
+  key: QueueKey = copy @queues_added.be_bytes()[..]
+  @queues[required] = key
+  @announce(required)
+  key
 }
 
 fn Room.announce(edit self, required: Labels) {
@@ -119,6 +127,6 @@ fn Room.nudge(edit self, name: RunnerName) {
 fn Room.answer_waiter(edit self, query: waiters.Query) -> waiters.Reply {
   @waiting.answer(query, key => {
     if @guests.get(key) is some(guest) and guest.should_look_again { return 1 }
-    @queues.get(key)?.size else 0
+    @sizes.get(key) else 0
   })
 }

@@ -3,7 +3,8 @@ fn queue(labels: Str, size: Size) -> QueueSize {
 }
 
 fn Room.size_of(self, labels: Str) -> Size? {
-  @queues.get(queue_key(queue(labels, 0).required))?.size
+  key = try @queues.get(queue(labels, 0).required)
+  @sizes.get(key) else 0
 }
 
 // Otherwise its waiting runners would ask the farm for a job every millisecond.
