@@ -10,12 +10,18 @@ PORT = int(os.environ["PORT"])
 TOKENS = {f"{role}_TOKEN": f"{role}-0123456789abcdef" for role in ["PIPELINE", "RUNNER", "ADMIN"]}
 
 
+class Refused(Exception):
+    """The server didn't accept a sign-in. The argument is its reply."""
+
+
 class Client:
     def __init__(self, role, description=""):
         self.socket = socket.create_connection(("127.0.0.1", PORT), timeout=60)
         self.replies = self.socket.makefile()
         greeting = self.ask(f"{role} {TOKENS[role + '_TOKEN']} {description}")
-        assert greeting.startswith("OK"), greeting
+        if not greeting.startswith("OK"):
+            self.close()
+            raise Refused(greeting)
 
     def ask(self, request):
         self.socket.sendall(f"{request}\n".encode())

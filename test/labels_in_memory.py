@@ -5,10 +5,11 @@ import shutil
 from concurrent.futures import ThreadPoolExecutor
 from contextlib import contextmanager
 
-from harness import Client, list_stuck_jobs, start_server
+from harness import Client, Refused, list_stuck_jobs, start_server
 
 CLIENTS = 10  # They share each wait for the disk.
 MAX_LABEL_SETS = 1_000
+MAX_RUNNERS = 10_000
 PAYLOAD = "x" * 4096
 
 
@@ -49,6 +50,21 @@ def fill_with_jobs(label_sets):
     return sorted(in_parallel(lambda client: list(submit_share(client))))
 
 
+def fill_with_runners(labels):
+    """Signs in runners, which leave at once, until one is refused. Returns their numbers."""
+
+    def sign_in_share(client):
+        for number in range(client, MAX_RUNNERS, CLIENTS):
+            try:
+                Client("RUNNER", f"runner-{number} {labels}").close()
+            except Refused as refusal:
+                assert str(refusal) == "ERR full", refusal
+                return
+            yield number
+
+    return in_parallel(lambda client: list(sign_in_share(client)))
+
+
 def serve_everyone(jobs):
     """Makes each kind of request that adds no job. The runner `ann` can run the first job."""
     (first, labels), (last, _) = jobs[0], jobs[-1]
@@ -81,3 +97,9 @@ with small_server("runners that wait on many long label sets"):
     runners = [Client("RUNNER", f"runner-{i} {','.join(own)}") for i in range(100)]
     with ThreadPoolExecutor(len(runners)) as pool:
         list(pool.map(lambda runner: runner.expect("NEXT 2", "NONE"), runners))
+
+with small_server("jobs, and then runners that come and go"):
+    Client("RUNNER", "ann").close()
+    jobs = fill_with_jobs(["linux"])
+    fill_with_runners(labels_of(32, 64))
+    serve_everyone(jobs)
