@@ -98,8 +98,16 @@ with small_server("runners that wait on many long label sets"):
     with ThreadPoolExecutor(len(runners)) as pool:
         list(pool.map(lambda runner: runner.expect("NEXT 2", "NONE"), runners))
 
-with small_server("jobs, and then runners that come and go"):
-    Client("RUNNER", "ann").close()
-    jobs = fill_with_jobs(["linux"])
-    fill_with_runners(labels_of(32, 64))
-    serve_everyone(jobs)
+# Runners may add to the memory before or after the jobs do, by a new name or by longer labels.
+ways_to_grow = {
+    "jobs": lambda: fill_with_jobs(["linux"]),
+    "small runners": lambda: fill_with_runners("linux"),
+    "large runners": lambda: fill_with_runners(labels_of(32, 64)),
+}
+for order in itertools.permutations(ways_to_grow):
+    with small_server(", then ".join(order)):
+        Client("RUNNER", "ann").close()
+        accepted = {way: ways_to_grow[way]() for way in order}
+        assert len(accepted["jobs"]) > 4_000, "the runners left less than half of it for jobs"
+        assert len(accepted["small runners"]) > 500 and len(accepted["large runners"]) > 500
+        serve_everyone(accepted["jobs"])
