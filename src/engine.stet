@@ -11,13 +11,14 @@ import ./runners { RunnerName, Session }
 
 pub type Command =
   | submit(labels: Labels, payload: Payload)
-  | join(runner: RunnerName, labels: Labels, now: Moment)
+  | join(runner: RunnerName, labels: Labels, now: Moment)  // Only older builds' logs have this.
   | leave(runner: RunnerName, session: Session, now: Moment)
   | offer(runner: RunnerName)
   | acknowledge(runner: RunnerName, id: JobId)
   | finish(runner: RunnerName, id: JobId, outcome: Outcome)
   | cancel(id: JobId)
   | set_drained(runner: RunnerName, is_drained: Bool)
+  | sign_in(runner: RunnerName, labels: Labels, now: Moment, quota: Int)
 
 pub Command is Bytes
 
@@ -50,6 +51,7 @@ pub fn run(folder: Path, serve: concurrent fn() fails error.Error) {
 }
 
 // When memory is short only new jobs are refused, so that runners can still empty the queues.
+// A sign-in adds to the farm too, and `runners.quota` bounds that.
 fn is_submit(command: Command) -> Bool { command is :submit(_, _) }
 
 // After an `error.Error`, the command may or may not have been saved.
@@ -80,10 +82,13 @@ fn apply(edit farm: Farm, command: Command) -> Answer {
 
   // The farm is given the labels that the client sent.
   claim before Farm.submit(_, labels, payload) { command == :submit(labels, payload) }
-  claim before Farm.join(_, name, labels, now) { command == :join(name, labels, now) }
+  claim before Farm.join(_, name, labels, now, quota) {
+    command == :sign_in(name, labels, now, quota) or command == :join(name, labels, now)
+  }
 
   match command {
     :submit(labels, payload) => return :submitted(farm.submit(labels, payload))
+    :sign_in(name, labels, now, quota) => return :joined(farm.join(name, labels, now, quota))
     :join(name, labels, now) => return :joined(farm.join(name, labels, now))
     :offer(name) => return :offered(farm.offer(name))
     :leave(name, session, now) => farm.leave(name, session, now)

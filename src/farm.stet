@@ -13,7 +13,6 @@ part snapshot_proof
 
 const max_queued_jobs = 100_000
 const max_label_sets = 1_000  // Each search for a job looks at all of them.
-const max_runners = 10_000
 const max_listed_jobs = 1_000
 
 pub type Farm {
@@ -190,13 +189,22 @@ pub fn Farm.status(self, id: JobId) -> Status? {
 
 // Starts a new session, in place of any earlier one of that name. Returns the job that the runner
 // acknowledged earlier, if it hasn't ended.
-pub fn Farm.join(edit self, name: RunnerName, labels: Labels, now: Moment) -> JobId? {
+pub fn Farm.join(
+  edit self,
+  name: RunnerName,
+  labels: Labels,
+  now: Moment,
+  quota: Int = runners.max_runners,
+) -> JobId? {
   claim @has_requeued_offer(old self, name)
 
-  // It's refused only if it's new, and 10,000 runners can't be forgotten.
+  // It's refused only if it's new, and the quota is taken up by runners that can't be forgotten.
   claim fails
     == (not (old @runners).has(name)
-      and (old @runners).count((_, runner) => not runner.may_be_forgotten(now)) >= 10_000)
+      and (old @runners).count((_, runner) => not runner.may_be_forgotten(now)) >= quota)
+
+  // A new runner never takes the farm past the quota.
+  claim @runners.size <= max(old @runners.size, quota)
 
   // The runner is connected, with the labels that it gave, in a session that's new.
   claim if succeeds {
@@ -222,7 +230,7 @@ pub fn Farm.join(edit self, name: RunnerName, labels: Labels, now: Moment) -> Jo
       or (not @runners.has(other) and (old @runners)[other].may_be_forgotten(now))
   }
 
-  if not @runners.has(name) { @make_room_for_runner(now) }
+  if not @runners.has(name) { @make_room_for_runner(now, quota) }
   @take_back_offer(name)
   @last_session += 1
   arrival = Runner { labels, presence: :connected(@last_session) }
@@ -234,9 +242,9 @@ pub fn Farm.join(edit self, name: RunnerName, labels: Labels, now: Moment) -> Jo
 
 // A farm whose machines come and go sees ever more names, so it forgets those that no longer
 // matter.
-fn Farm.make_room_for_runner(edit self, now: Moment) {
-  if @runners.size < max_runners { return }
-  if @runners.count((_, runner) => runner.matters(now)) >= max_runners { fail Refusal.full }
+fn Farm.make_room_for_runner(edit self, now: Moment, quota: Int) {
+  if @runners.size < quota { return }
+  if @runners.count((_, runner) => runner.matters(now)) >= quota { fail Refusal.full }
   @runners.retain((_, runner) => runner.matters(now))
 }
 

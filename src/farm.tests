@@ -47,6 +47,18 @@ test "with the most runners known, one that has gone makes room unless it's drai
   expect farm.offer("runner-1") fails :drained
 }
 
+test "a farm that has more runners than its quota serves them, and forgets those that have gone" {
+  var farm = Farm.new()
+  start = Moment.epoch()
+  for name in ["ann", "bo", "cy"] { _ = farm.join(name, labels_of(""), start) }
+  expect farm.join("ann", labels_of(""), start, quota: 2) is none
+  expect farm.join("di", labels_of(""), start, quota: 2) fails :full
+
+  for (name, session) in farm.sessions().last_items(2) { farm.leave(name, session, start) }
+  expect farm.join("di", labels_of(""), start + 11m, quota: 2) is none
+  expect farm.runners.keys() == ["ann", "di"]
+}
+
 test "a refused sign-in forgets nobody, even if a snapshot had more than the most runners" {
   var farm = Farm.new()
   start = Moment.epoch()

@@ -38,7 +38,7 @@ spec fn may_ask(role: Role, request: Request) -> Bool {
     :next_job(runner, _) | :execute(:acknowledge(runner, _)) => is_runner(role, runner)
     :execute(:finish(runner, _, outcome)) => is_runner(role, runner) and outcome is not :canceled
     :look_up(:stuck_jobs(_, _)) | :execute(:cancel(_) | :set_drained(_, _)) => role is :admin
-    :execute(:join(_, _, _) | :leave(_, _, _) | :offer(_)) => false
+    :execute(:sign_in(_, _, _, _) | :join(_, _, _) | :leave(_, _, _) | :offer(_)) => false
     :look_up(:sessions | :queue_sizes) => false
   }
 }

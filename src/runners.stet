@@ -5,6 +5,21 @@ import ./labels { Labels }
 const max_name_size = 128
 const recent = 10m
 
+pub const max_runners = 10_000
+
+// A runner's name and labels take up to 3.5 KB, so at this rate runners get a 20th of the memory.
+// That fits between the point where new jobs are refused and the one where requests are stopped.
+const memory_per_runner = 64 << 10
+
+// Returns how many runners a server with this memory limit may know.
+pub fn quota(memory_limit: Int?) -> Int {
+  bytes = memory_limit else return max_runners
+  min(bytes / memory_per_runner, max_runners)
+}
+
+expect quota(32 << 20) == 512
+expect quota(625 << 20) == 10_000 and quota(1 << 40) == 10_000 and quota(none) == 10_000
+
 pub type RunnerName = Text
   where 1 <= it.size <= max_name_size and it.bytes.all(byte => byte is '!'..='~')
 

@@ -1,12 +1,14 @@
 // Handles one connection: it reads each line, parses it, and sends the reply.
 import error
 import net
+import runtime
 import server/listener
 import ./access { Role, Tokens }
 import ./engine { Answer }
 import ./lobby { Lobby }
 import ./protocol
 import ./refusal { Refusal }
+import ./runners
 import ./waiting
 
 const max_line_size = 8_192
@@ -39,7 +41,7 @@ fn run_session(edit connection: listener.Connection, tokens: Tokens) {
 
   // A runner joins with the labels that it signed in with, at the present time.
   claim before engine.execute(command) {
-    if command is :join(_, labels, now) {
+    if command is :sign_in(_, labels, now, _) {
       (last protocol.parse_sign_in returned sent and sent.role is :runner(_, own) and own == labels)
         and (last Clock.now returned time and time == now)
     }
@@ -49,7 +51,8 @@ fn run_session(edit connection: listener.Connection, tokens: Tokens) {
   tokens.verify(connection, sign_in.role, sign_in.token)
   if sign_in.role is :runner(name, labels) {
     seat = lobby.take_seat(name, labels) else fail Refusal.name_taken
-    greeting = engine.execute(:join(seat.name, labels, Clock.now()))
+    quota = runners.quota(runtime.read(:memory_limit))
+    greeting = engine.execute(:sign_in(seat.name, labels, Clock.now(), quota))
     send_answer(edit connection, greeting)
     return serve_requests(edit connection, sign_in.role)
   }

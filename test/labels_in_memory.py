@@ -24,9 +24,9 @@ def in_parallel(work):
 
 
 @contextmanager
-def small_server(case):
+def small_server(case, memory="32M"):
     print(case, flush=True)
-    server = start_server(STET_MEMORY="32M")
+    server = start_server(STET_MEMORY=memory)
     try:
         yield
     finally:
@@ -100,7 +100,7 @@ with small_server("runners that wait on many long label sets"):
 
 # Runners may add to the memory before or after the jobs do, by a new name or by longer labels.
 ways_to_grow = {
-    "jobs": lambda: fill_with_jobs(["linux"]),
+    "jobs": lambda: fill_with_jobs(["mac"]),
     "small runners": lambda: fill_with_runners("linux"),
     "large runners": lambda: fill_with_runners(labels_of(32, 64)),
 }
@@ -111,3 +111,6 @@ for order in itertools.permutations(ways_to_grow):
         assert len(accepted["jobs"]) > 4_000, "the runners left less than half of it for jobs"
         assert len(accepted["small runners"]) > 500 and len(accepted["large runners"]) > 500
         serve_everyone(accepted["jobs"])
+
+with small_server("the most runners, in the least memory that allows them", memory="625M"):
+    assert len(fill_with_runners(labels_of(32, 64))) == MAX_RUNNERS
