@@ -87,16 +87,19 @@ for count, size, sets in itertools.product([1, 32], [4, 64], [1, MAX_LABEL_SETS]
 with small_server("jobs that repeat one label"):
     assert len(fill_with_jobs([",".join(["a"] * 2_000)])) > 4_000, "the repetitions take up memory"
 
-with small_server("runners that wait on many long label sets"):
-    own = labels_of(32, 64).split(",")
-    pipeline, admin = Client("PIPELINE"), Client("ADMIN")
-    for subset in itertools.islice(itertools.combinations(own, 30), 250):
-        job = pipeline.ask(f"SUBMIT {','.join(subset)} | make").removeprefix("OK ")
-        admin.expect(f"CANCEL {job}", "OK")
+for is_full in [False, True]:
+    with small_server(f"runners that wait on many long label sets, when is_full is {is_full}"):
+        own = labels_of(32, 64).split(",")
+        pipeline, admin = Client("PIPELINE"), Client("ADMIN")
+        for subset in itertools.islice(itertools.combinations(own, 30), 250):
+            job = pipeline.ask(f"SUBMIT {','.join(subset)} | make").removeprefix("OK ")
+            admin.expect(f"CANCEL {job}", "OK")
+        if is_full:
+            fill_with_jobs(["mac"])
 
-    runners = [Client("RUNNER", f"runner-{i} {','.join(own)}") for i in range(100)]
-    with ThreadPoolExecutor(len(runners)) as pool:
-        list(pool.map(lambda runner: runner.expect("NEXT 2", "NONE"), runners))
+        runners = [Client("RUNNER", f"runner-{i} {','.join(own)}") for i in range(200)]
+        with ThreadPoolExecutor(len(runners)) as pool:
+            list(pool.map(lambda runner: runner.expect("NEXT 2", "NONE"), runners))
 
 # Runners may add to the memory before or after the jobs do, by a new name or by longer labels.
 ways_to_grow = {
