@@ -6,6 +6,7 @@
 // when a label set turns up that it didn't know to wait on, or it's drained. The lobby only decides
 // who wakes up. Which job a runner gets is always decided by the farm.
 import tasks
+import server/config
 import server/waiters { Waiters }
 import ./labels { Labels }
 import ./line { QueueSize }
@@ -77,6 +78,9 @@ fn Room.has(self, name: RunnerName) -> Bool { @guests.has(own_key(name)) }
 
 // Call this before asking the farm for a job. Whatever happens after that then ends the wait.
 fn Room.keys_to_wait_on(edit self, name: RunnerName) -> List<WaitKey> {
+  // No new job is accepted while memory is short, so there's none to spend on waiting for one.
+  if not config.has_memory_for_growth() { @forget_empty_queues() }
+
   var keys: List<WaitKey> = [own_key(name)]
   edit guest = @guests.get(own_key(name)) else panic("a runner waits only while it has a seat")
   guest.should_look_again = false
@@ -96,8 +100,10 @@ fn Room.update_queues(edit self, sizes: [QueueSize]) {
     @waiting.wake(key, queue.size)
   }
 
-  if @queues.size > sizes.size + max_empty_queues { @queues.retain((_, key) => @sizes.has(key)) }
+  if @queues.size > sizes.size + max_empty_queues { @forget_empty_queues() }
 }
+
+fn Room.forget_empty_queues(edit self) { @queues.retain((_, key) => @sizes.has(key)) }
 
 // A runner may still be waiting on the key of a queue that was forgotten, so none is used twice.
 fn Room.add_queue(edit self, required: Labels) -> QueueKey {

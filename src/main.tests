@@ -1,4 +1,5 @@
 // These tests run the real main on a simulated network, disk and clock.
+import runtime
 import tasks
 import server/scenarios {
   checkpoint, close, count_writes_containing, kill, move_clock, power_loss, send_sigterm,
@@ -401,6 +402,21 @@ test "a waiting runner is woken by a label set that the lobby has forgotten" {
 
     submit(["linux"])
     expect receive("ann") == "JOB 302 linux|make"
+  })
+}
+
+test "when memory is short, a job that comes back still wakes a waiting runner" {
+  with_server(() => {
+    submit(["linux"])
+    for (name, labels) in [("ann", "linux"), ("bo", "linux"), ("cy", "mac")] { join(name, labels) }
+    expect send("ann", "NEXT") == "JOB 1 linux|make"
+    start_waiting("bo")
+    runtime.simulate_memory_shortage(true)
+    expect send("ci", "SUBMIT linux | make") == "ERR full"
+    start_waiting("cy")  // The lobby now forgets the empty queue that bo is waiting on.
+
+    close("ann")
+    expect receive("bo") == "JOB 1 linux|make"
   })
 }
 
