@@ -589,6 +589,19 @@ test "a runner counts while it's connected and for ten minutes after, even acros
   })
 }
 
+test "a runner that left while the clock was a year fast doesn't count for that year" {
+  with_server(() => {
+    submit(["linux"])
+    join("ann", "linux")
+    move_clock(24h * 365)
+    close("ann")
+    wait(10ms)
+    move_clock(-24h * 365)
+    move_clock(24h)
+    expect send("admin", "STUCK") == "OK 1\n1 linux"
+  })
+}
+
 // ## Restarts and failures
 
 test "the queues survive a restart" {
