@@ -48,6 +48,13 @@ pub fn Runner.is_around(self, now: Moment) -> Bool {
   }
 }
 
+// However the clock is set, a runner that has left only counts for one short stretch of it.
+claim every runner: Runner, early: Moment, late: Moment {
+  if runner.presence is :left_at(_) and runner.is_around(early) and runner.is_around(late) {
+    late - early <= 20m
+  }
+}
+
 // Returns false if the farm may forget the runner.
 pub fn Runner.matters(self, now: Moment) -> Bool {
   @is_around(now) or @is_drained or @work is not :idle
