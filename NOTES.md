@@ -4,7 +4,7 @@
 
 - **What should happen to an acknowledged job whose runner never comes back?** It stays `running` until an administrator cancels it, since running it again could repeat its side effects. No command lists such jobs.
 - **Does a drained runner count as one that "could ever serve" a job?** Here it doesn't, so `STUCK` shows the jobs that a drain has stranded. A busy runner does count.
-- **How recent is "recently seen"?** Here it's ten minutes from the end of the runner's connection. If the server was stopped before it could save that, they start when it restarts.
+- **How recent is "recently seen"?** Here it's ten minutes from the end of the runner's connection. If the server was stopped or its disk was full before it could save that, they start when it can. If the clock is put back, a runner counts while the clock is within ten minutes of when it left.
 - **May a runner hold several jobs?** Here it holds one. A machine with several slots connects under several names.
 
 ## Rules that must always hold

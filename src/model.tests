@@ -21,6 +21,7 @@ type Step =
   | cancel(Id)
   | set_drained(Who, Bool)
   | six_minutes_pass
+  | clock_is_put_back
   | snapshot
 
 data ModelJob { id: Int, needs: List<Label>, status: Status = :queued }
@@ -89,14 +90,14 @@ fn Model.take_step(edit self, step: Step, now: Moment) -> Int? {
       edit runner = @runners.get(who) else fail Refusal.no_such_runner
       runner.is_drained = is_drained
     }
-    :six_minutes_pass | :snapshot => {}
+    :six_minutes_pass | :clock_is_put_back | :snapshot => {}
   }
 
   none
 }
 
 fn Model.stuck_ids(self, now: Moment) -> List<Int> {
-  around = @runners.values().filter(runner => (runner.left_at else now) + 10m >= now)
+  around = @runners.values().filter(runner => now - 10m <= (runner.left_at else now) <= now + 10m)
   queued = @jobs.filter(job => job.status is :queued)
   stuck = queued.filter(job => around.all(runner => runner.is_drained or not runner.can_run(job)))
   stuck.map(job => job.id)
@@ -118,7 +119,7 @@ fn take_step(edit real: Farm, step: Step, now: Moment) -> Int? {
     :finish(who, id) => real.finish(who.name, id, :succeeded)
     :cancel(id) => real.cancel(id)
     :set_drained(who, is_drained) => real.set_drained(who.name, is_drained)
-    :six_minutes_pass => {}
+    :six_minutes_pass | :clock_is_put_back => {}
     :snapshot => {
       var restored = Farm.new()
       real.each_row(row => {
@@ -138,6 +139,7 @@ fn compare(steps: [Step]) {
   var real = Farm.new(), model = Model {}, now = Moment.epoch()
   for step in steps {
     if step is :six_minutes_pass { now += 6m }
+    if step is :clock_is_put_back { now -= 8m }
     reply = Reply.accepted(take_step(edit real, step, now)) catch why { Reply.refused(why) }
     expected = Reply.accepted(model.take_step(step, now)) catch why { Reply.refused(why) }
     expect reply == expected

@@ -40,11 +40,12 @@ pub fn Work.job_id(self) -> JobId? {
 
 pub data Runner { labels: Labels, presence: Presence, work: Work = :idle, is_drained: Bool = false }
 
-// Returns whether the runner is connected, or was a short while ago.
+// Returns whether the runner is connected, or was a short while ago. The time that it left is in
+// the future if the clock has been put back since.
 pub fn Runner.is_around(self, now: Moment) -> Bool {
   match @presence {
     :connected(_) => true
-    :left_at(time) => now - time <= recent
+    :left_at(time) => (now - time).abs() <= recent
   }
 }
 
@@ -63,7 +64,7 @@ pub fn Runner.matters(self, now: Moment) -> Bool {
 // These two give the rules as NOTES.md does. They're for claims, so they share nothing with the
 // code above.
 pub spec fn Runner.is_long_gone(self, now: Moment) -> Bool {
-  @presence is :left_at(time) and now - time > 10m
+  @presence is :left_at(time) and (now - time > 10m or time - now > 10m)
 }
 
 pub spec fn Runner.may_be_forgotten(self, now: Moment) -> Bool {
