@@ -144,6 +144,15 @@ test "the server doesn't start if two roles share a token" {
   })
 }
 
+test "the server doesn't start if the runners' token has a space, which would end it at sign-in" {
+  with_server(() => {
+    send_sigterm()
+    since = checkpoint()
+    start(["RUNNER_TOKEN=correct horse battery staple"])
+    expect since.exit_codes() == [2]
+  })
+}
+
 test "a wrong token gets the same reply however close it is" {
   with_server(() => {
     guess = each(
