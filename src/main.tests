@@ -153,6 +153,34 @@ test "the server doesn't start if the runners' token has a space, which would en
   })
 }
 
+test "if the server starts with a token, its role can sign in with it" {
+  with_server(() => {
+    role = each("PIPELINE", "RUNNER", "ADMIN")
+    token = each(
+      "0123456789 abcdef",
+      "0123456789\tabcdef",
+      "\t0123456789abcdef",
+      "0123456789abcdef\t",
+      "/0123,456|789+abcdef==",
+      "größe-0123456789abcdef",
+      "x".repeat(4_096),
+      "x".repeat(6_000),
+      "x".repeat(9_000),
+    )
+    send_sigterm()
+    since = checkpoint()
+    start(["{role}_TOKEN={token}"])
+    if since.exit_codes() == [2] {
+      expect token.size > 4_096 or token.has('\t') or (role == "RUNNER" and token.has(' '))
+      return
+    }
+
+    longest_labels = List.filled_by(32, i => i.zero_pad(64)).join(",")
+    description = if role == "RUNNER" { "{"n".repeat(128)} {longest_labels}" } else { "" }
+    expect send("client", "{role} {token} {description}").starts_with("OK")
+  })
+}
+
 test "a wrong token gets the same reply however close it is" {
   with_server(() => {
     guess = each(
