@@ -1,5 +1,6 @@
 // Who may sign in. Each role has one token, which comes from the environment.
 import error
+import settings
 import server/auth_throttle
 import server/config
 import server/listener
@@ -7,17 +8,34 @@ import ./labels { Labels }
 import ./refusal { Refusal }
 import ./runners { RunnerName }
 
+const max_token_size = 4_096  // That leaves room in a line for a runner's name and labels.
+
 pub type Role = pipeline | runner(name: RunnerName, labels: Labels) | admin
 
 pub type Tokens { pipeline: config.Tokens, runner: config.Tokens, admin: config.Tokens }
 
 pub fn Tokens.from_env() -> Tokens {
-  pipeline = config.token_from_env("PIPELINE_TOKEN", "pipeline")
-  runner = config.token_from_env("RUNNER_TOKEN", "runner")
-  admin = config.token_from_env("ADMIN_TOKEN", "admin")
+  pipeline = read_token("PIPELINE_TOKEN", is_last_in_line: true)
+  runner = read_token("RUNNER_TOKEN", is_last_in_line: false)
+  admin = read_token("ADMIN_TOKEN", is_last_in_line: true)
   if runner.overlaps(pipeline) { fail shared_token("RUNNER_TOKEN") }
   if admin.overlaps(pipeline) or admin.overlaps(runner) { fail shared_token("ADMIN_TOKEN") }
   Tokens { pipeline, runner, admin }
+}
+
+// Refuses a token that a client couldn't send in its first line.
+fn read_token(setting: Literal, is_last_in_line: Bool) -> config.Tokens {
+  tokens = config.token_from_env(setting, "client")
+  token = settings.secret(setting) else panic("that fails if it isn't set")
+  if token.expose().size > max_token_size {
+    fail config.invalid(setting, "it's over {max_token_size} bytes")
+  }
+
+  if token.expose().has(' ') and not is_last_in_line {
+    fail config.invalid(setting, "it can't have a space")
+  }
+
+  tokens
 }
 
 fn shared_token(setting: Literal) -> error.Error {
