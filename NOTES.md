@@ -34,4 +34,5 @@
 - The server knows up to 10,000 runners, or one for each 64 KB of its memory limit if that's under 625 MB. To make room, it forgets those that aren't recently seen, drained or holding a job. If there's still no room, a new name gets `ERR full`.
 - `STATUS` remembers the last 100,000 jobs to end, and gives `ERR no_such_job` for earlier ones.
 - `STUCK` lists up to 1,000 jobs at a time.
+- A connection gets `ERR full` when all places are taken, even an administrator's. There's one for each 128 KB of the memory limit, up to three quarters of the limit on open files.
 - The server doesn't start unless all three tokens are set, differ and have at most 4,096 bytes. The runners' can't have a space.

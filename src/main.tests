@@ -93,9 +93,11 @@ test "a client without its role's token is turned away" {
       "PIPELINE",
       "PIPELINE guess",
       "PIPELINE {admin_token}",
+      "PIPELINE {runner_token}",
       "ADMIN {pipeline_token}",
       "ADMIN {runner_token}",
       "RUNNER {pipeline_token} ann linux",
+      "RUNNER {admin_token} ann linux",
     )
     expect send("stranger", "{first_line}\nSTATUS 1") == "ERR bad_token"
   })
