@@ -161,7 +161,7 @@ pub fn Farm.submit(edit self, labels: Labels, payload: Payload) -> JobId {
 
   // It's refused only at one of the two quotas.
   spec queued = old @line.jobs
-  spec has_room_for_labels = (old @line).queue_count() < 1_000
+  spec has_room_for_labels = (old @line).label_set_count() < 1_000
     or any _, job in queued { job.labels == labels }
   claim succeeds == (queued.size < 100_000 and has_room_for_labels)
 
@@ -178,6 +178,10 @@ pub fn Farm.status(self, id: JobId) -> Status? {
     work = @runners.get(name)?.work
     (result == :offered(name)) == (work is some(:offered(job)) and job.id == id)
       and (result == :running(name)) == (work is some(:running(job)) and job.id == id)
+  }
+
+  claim every outcome: Outcome {
+    (result == :ended(outcome)) == (@history.outcomes.get(id) == outcome)
   }
 
   if @line.jobs.has(id) { return :queued }

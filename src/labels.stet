@@ -23,6 +23,8 @@ pub fn Labels.parse(text: Str) -> Labels? {
       }
   }
 
+  claim if text.trim().is_empty() { result is some(labels) and labels.items.is_empty() }
+
   if text.trim().is_empty() { return Labels([]) }
   parsed = Labels(text.split(',').map(label => Text(label)))
   if parsed.items.size <= max_labels and parsed.items.all(label => is_label(label)) {

@@ -135,6 +135,9 @@ pub fn Line.queue_sizes(self) -> List<QueueSize> {
   @queues.map((required, queue) => QueueSize { required, size: queue.size })
 }
 
+// For claims, so that they don't rest on the code's count. Line's own claims say why it's right.
+pub spec fn Line.label_set_count(self) -> Size { @queues.size }
+
 pub fn Line.queue_count(self) -> Size { @queues.size }
 
 pub fn Line.has_queue(self, required: Labels) -> Bool {

@@ -21,6 +21,8 @@ data Options is cli.Cli {
 }
 
 fn serve(address: net.Address, tokens: Tokens) {
+  claim before listener.serve { upkeep.record_departures called }
+
   // The last run's connections have all ended, so their offers go back in line before any new one
   // is made. If the disk is full, the background work tries again.
   _ = upkeep.record_departures()

@@ -62,6 +62,18 @@ fn run_session(edit connection: listener.Connection, tokens: Tokens) {
 }
 
 fn serve_requests(edit connection: listener.Connection, role: Role) {
+  // Each line is parsed for the role that signed in, and the farm is only asked for what it meant.
+  claim before protocol.parse_request(asker, _, _) { asker == role }
+  claim before engine.execute(command) {
+    last protocol.parse_request returned request
+      and (request == :execute(command)
+        or (request is :next_job(name, _) and command == :offer(name)))
+  }
+
+  claim before engine.look_up(query) {
+    last protocol.parse_request returned request and request == :look_up(query)
+  }
+
   loop {
     line = next_line(edit connection)
     answer = respond(edit connection, role, line) catch Refusal(refusal) {
