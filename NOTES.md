@@ -2,8 +2,10 @@
 
 ## Open questions
 
+- **Should a drain ever expire?** Here it lasts until `RESUME`, and a drained runner is never forgotten. A farm that drains each short-lived machine before removing it will use up the runner quota, and from then on no new name can sign in. No command lists drained runners. The alternative is to forget one after a long absence, and it could then take jobs if it came back.
+- **Is 1,000 label sets in line enough, and should stuck jobs count toward it?** Here they do, and all pipelines share it. So 1,000 jobs with different mistyped labels block any job whose labels aren't already in line, even with a runner waiting for it, until they're canceled. A higher limit slows every command.
 - **What should happen to an acknowledged job whose runner never comes back?** It stays `running` until an administrator cancels it, since running it again could repeat its side effects. No command lists such jobs.
-- **Does a drained runner count as one that "could ever serve" a job?** Here it doesn't, so `STUCK` shows the jobs that a drain has stranded. A busy runner does count.
+- **Does a drained runner count as one that "could ever serve" a job?** Here it doesn't, so `STUCK` shows the jobs that a drain has stranded. A busy runner does count, for as long as it's connected or recently seen.
 - **How recent is "recently seen"?** Here it's ten minutes from the end of the runner's connection. If the server was stopped or its disk was full before it could save that, they start when it can. If the clock is put back, a runner counts while the clock is within ten minutes of when it left.
 - **May a runner hold several jobs?** Here it holds one. A machine with several slots connects under several names.
 
@@ -24,9 +26,9 @@
 
 - A list has up to 32 labels once it's normalised. Each is 1 to 64 printable ASCII characters, with no comma or `|`.
 - A payload is trimmed, and is 1 to 4,096 bytes of UTF-8 with no byte below a space except tab. A line has up to 8,192 bytes.
-- A runner's name is 1 to 128 printable ASCII characters with no space, and its case matters. A second connection with that name waits up to two seconds for the first to end, and then gets `ERR name_taken`.
+- A runner's name is 1 to 128 printable ASCII characters with no space, and its case matters. A second connection with that name waits up to two seconds for the first to end, and then gets `ERR name_taken`. A sign-in that looks like an HTTP request, as with the name `HTTP/1.1`, is closed with no reply.
 - A runner may sign in again with other labels, and keeps its acknowledged job.
-- An offer has no deadline of its own. It lasts as long as the runner's connection, so a restart ends it.
+- An offer has no deadline of its own. It lasts as long as the runner's connection, so a restart ends it. The job is back in line once the disconnect has been saved, and until then a newer job can be handed out. That's a moment, or up to a second after a full disk has room again.
 - `ACK` can be repeated. `SUBMIT` can't: sending it again after a lost reply may queue a second job.
 - Any job that hasn't ended can be canceled, which frees its runner at once. The runner's `ACK` or `DONE` then gets `ERR canceled`.
 - A drained runner may still acknowledge and finish the job that it holds. Its `NEXT` gets `ERR drained`, even one that's already waiting, and reconnecting doesn't undo that. Only a runner that has signed in before can be drained.
