@@ -97,7 +97,9 @@ for is_full in [False, True]:
         if is_full:
             fill_with_jobs(["mac"])
 
-        runners = [Client("RUNNER", f"runner-{i} {','.join(own)}") for i in range(200)]
+        # The server knows all the runners that it may, and they take nearly all of its connections.
+        known = fill_with_runners(",".join(own))
+        runners = [Client("RUNNER", f"runner-{i} {','.join(own)}") for i in known[:240]]
         with ThreadPoolExecutor(len(runners)) as pool:
             list(pool.map(lambda runner: runner.expect("NEXT 2", "NONE"), runners))
 
