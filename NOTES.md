@@ -32,7 +32,7 @@
 - `ACK` can be repeated. `SUBMIT` can't: sending it again after a lost reply may queue a second job.
 - Any job that hasn't ended can be canceled, which frees its runner at once. The runner's `ACK` or `DONE` then gets `ERR canceled`.
 - A drained runner may still acknowledge and finish the job that it holds. Its `NEXT` gets `ERR drained`, even one that's already waiting, and reconnecting doesn't undo that. Only a runner that has signed in before can be drained.
-- `SUBMIT` gets `ERR full` once 100,000 jobs are queued, if it would need a 1,001st different label set in line, or if memory is short. Any change gets it while the disk is full, including a runner's sign-in.
+- `SUBMIT` gets `ERR full` once 100,000 jobs are queued, if it would need a 1,001st different label set in line, or if memory is short. That's at about half of the limit on a small server, and up to 70% on a large one, so that there's room for every connection. Any change gets it while the disk is full, including a runner's sign-in.
 - The server knows up to 10,000 runners, or one for each 64 KB of its memory limit if that's under 625 MB. To make room, it forgets those that aren't recently seen, drained or holding a job. If there's still no room, a new name gets `ERR full`.
 - `STATUS` remembers the last 100,000 jobs to end, and gives `ERR no_such_job` for earlier ones.
 - `STUCK` lists up to 1,000 jobs at a time.

@@ -6,6 +6,7 @@ import ./farm { Farm }
 import ./jobs { Job, JobId, Outcome, Payload, Status }
 import ./labels { Labels }
 import ./line { QueueSize }
+import ./memory
 import ./refusal { Refusal }
 import ./runners { RunnerName, Session }
 
@@ -56,6 +57,7 @@ fn is_submit(command: Command) -> Bool { command is :submit(_, _) }
 
 // After an `error.Error`, the command may or may not have been saved.
 pub fn execute(command: Command) -> Answer {
+  if is_submit(command) and memory.is_short() { fail Refusal.full }
   state_machine.execute(Engine, command) catch error.Error { status: 507, .. } { fail Refusal.full }
 }
 

@@ -6,10 +6,10 @@
 // when a label set turns up that it didn't know to wait on, or it's drained. The lobby only decides
 // who wakes up. Which job a runner gets is always decided by the farm.
 import tasks
-import server/config
 import server/waiters { Waiters }
 import ./labels { Labels }
 import ./line { QueueSize }
+import ./memory
 import ./runners { RunnerName }
 
 // An empty queue stays known, so that runners are already waiting on it when its next job comes.
@@ -79,7 +79,7 @@ fn Room.has(self, name: RunnerName) -> Bool { @guests.has(own_key(name)) }
 // Call this before asking the farm for a job. Whatever happens after that then ends the wait.
 fn Room.keys_to_wait_on(edit self, name: RunnerName) -> List<WaitKey> {
   // No new job is accepted while memory is short, so there's none to spend on waiting for one.
-  if not config.has_memory_for_growth() { @forget_empty_queues() }
+  if memory.is_short() { @forget_empty_queues() }
 
   var keys: List<WaitKey> = [own_key(name)]
   edit guest = @guests.get(own_key(name)) else panic("a runner waits only while it has a seat")

@@ -8,7 +8,7 @@ const recent = 10m
 pub const max_runners = 10_000
 
 // A runner's name and labels take up to 3.5 KB, so at this rate runners get a 20th of the memory.
-// That fits between the point where new jobs are refused and the one where requests are stopped.
+// That fits in the room that jobs have to leave.
 const memory_per_runner = 64 << 10
 
 // Returns how many runners a server with this memory limit may know.

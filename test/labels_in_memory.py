@@ -11,6 +11,7 @@ CLIENTS = 10  # They share each wait for the disk.
 MAX_LABEL_SETS = 1_000
 MAX_RUNNERS = 10_000
 PAYLOAD = "x" * 4096
+MIN_JOBS = (32 << 20) // 3 // len(PAYLOAD)  # Their payloads take a third of the memory.
 
 
 def labels_of(count, size, variant=0):
@@ -85,7 +86,7 @@ for count, size, sets in itertools.product([1, 32], [4, 64], [1, MAX_LABEL_SETS]
         serve_everyone(fill_with_jobs([labels_of(count, size, variant) for variant in range(sets)]))
 
 with small_server("jobs that repeat one label"):
-    assert len(fill_with_jobs([",".join(["a"] * 2_000)])) > 4_000, "the repetitions take up memory"
+    assert len(fill_with_jobs([",".join(["a"] * 2_000)])) > MIN_JOBS, "the repetitions take up memory"
 
 for is_full in [False, True]:
     with small_server(f"runners that wait on many long label sets, when is_full is {is_full}"):
@@ -113,7 +114,7 @@ for order in itertools.permutations(ways_to_grow):
     with small_server(", then ".join(order)):
         Client("RUNNER", "ann").close()
         accepted = {way: ways_to_grow[way]() for way in order}
-        assert len(accepted["jobs"]) > 4_000, "the runners left less than half of it for jobs"
+        assert len(accepted["jobs"]) > MIN_JOBS, "the runners left too little for jobs"
         assert len(accepted["small runners"]) > 500 and len(accepted["large runners"]) > 500
         serve_everyone(accepted["jobs"])
 

@@ -20,7 +20,7 @@ def submit_until_refused():
     for job in range(1, JOBS_TO_FILL_MEMORY):
         reply = pipeline.ask(f"SUBMIT linux | {payload(job)}")
         if reply == "ERR full":
-            assert job > JOBS_TO_FILL_MEMORY // 2, f"job {job} was refused with memory to spare"
+            assert job > JOBS_TO_FILL_MEMORY // 3, f"job {job} was refused with memory to spare"
             pipeline.expect(f"STATUS {job}", "ERR no_such_job")
             return job - 1
         assert reply == f"OK {job}", reply
