@@ -3,7 +3,7 @@ import runtime
 import tasks
 import server/scenarios {
   checkpoint, close, count_writes_containing, kill, move_clock, power_loss, send_sigterm,
-  set_disk_fault, start, wait, write_bytes,
+  set_disk_fault, start, wait, write_bytes, write_bytes_until,
 }
 
 with scenarios
@@ -638,6 +638,32 @@ test "a runner that left while the clock was a year fast doesn't count for that 
     move_clock(-24h * 365)
     move_clock(24h)
     expect send("admin", "STUCK") == "OK 1\n1 linux"
+  })
+}
+
+// ## Many label sets in line
+
+// Submits a job for each list of labels, without waiting for the replies in between.
+fn submit_batch(requirements: [Text], first_id: Int) {
+  requests = requirements.map(labels => "SUBMIT {labels} | make\n").join("")
+  expected = List.filled_by(requirements.size, i => "OK {first_id + i}\n").join("")
+  replies = write_bytes_until("ci", requests, 10s, reply => reply.bytes().size >= expected.size)
+  expect replies.bytes().utf8_lossy() == expected
+}
+
+fn submit_a_thousand_stuck_jobs() {
+  submit_batch(List.filled_by(1_000, i => "linux, run-{i + 1}"), first_id: 1)
+}
+
+test "a thousand stuck label sets don't block a job that a runner is waiting for" {
+  with_server(() => {
+    submit_a_thousand_stuck_jobs()
+    join("ann", "linux")
+    start_waiting("ann")
+    expect send("ci", "SUBMIT linux | make") == "OK 1001"
+    expect receive("ann") == "JOB 1001 linux|make"
+    expect send("ci", "SUBMIT linux, run-1001 | make") == "ERR full"
+    expect send("ci", "SUBMIT linux, run-7 | make") == "OK 1002"
   })
 }
 
