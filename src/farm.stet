@@ -165,6 +165,15 @@ pub fn Farm.submit(edit self, labels: Labels, payload: Payload) -> JobId {
     or any _, job in queued { job.labels == labels }
   claim succeeds == (queued.size < 100_000 and has_room_for_labels)
 
+  // Whatever else is in line, a job that a connected runner could take finds room below 1,200 sets.
+  claim if queued.size < 100_000 and (old @line).label_set_count() < 1_200 {
+    every _, runner in old @runners {
+      if runner.presence is :connected(_) and runner.labels.includes(labels) {
+        runner.is_drained or succeeds
+      }
+    }
+  }
+
   if @line.jobs.size >= max_queued_jobs { fail Refusal.full }
   if @line.queue_count() >= max_label_sets and not @line.has_queue(labels) { fail Refusal.full }
   @last_id += 1
