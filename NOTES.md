@@ -3,7 +3,6 @@
 ## Open questions
 
 - **Should a drain ever expire?** Here it lasts until `RESUME`, and a drained runner is never forgotten. A farm that drains each short-lived machine before removing it will use up the runner quota, and from then on no new name can sign in. No command lists drained runners. The alternative is to forget one after a long absence, and it could then take jobs if it came back.
-- **Is 1,000 label sets in line enough, and should stuck jobs count toward it?** Here they do, and all pipelines share it. So 1,000 jobs with different mistyped labels block any job whose labels aren't already in line, even with a runner waiting for it, until they're canceled. A higher limit slows every command.
 - **What should happen to an acknowledged job whose runner never comes back?** It stays `running` until an administrator cancels it, since running it again could repeat its side effects. No command lists such jobs.
 - **Does a drained runner count as one that "could ever serve" a job?** Here it doesn't, so `STUCK` shows the jobs that a drain has stranded. A busy runner does count, for as long as it's connected or recently seen.
 - **How recent is "recently seen"?** Here it's ten minutes from the end of the runner's connection. If the server was stopped or its disk was full before it could save that, they start when it can. If the clock is put back, a runner counts while the clock is within ten minutes of when it left.
@@ -21,6 +20,7 @@
 8. A job keeps the labels and payload that it was submitted with.
 9. A refused request changes nothing.
 10. `STUCK` lists exactly the queued jobs that no undrained runner, connected or recently seen, could run.
+11. Below 1,200 label sets in line, a job that isn't stuck is never refused for its label set.
 
 ## Other rules
 
@@ -32,7 +32,8 @@
 - `ACK` can be repeated. `SUBMIT` can't: sending it again after a lost reply may queue a second job.
 - Any job that hasn't ended can be canceled, which frees its runner at once. The runner's `ACK` or `DONE` then gets `ERR canceled`.
 - A drained runner may still acknowledge and finish the job that it holds. Its `NEXT` gets `ERR drained`, even one that's already waiting, and reconnecting doesn't undo that. Only a runner that has signed in before can be drained.
-- `SUBMIT` gets `ERR full` once 100,000 jobs are queued, if it would need a 1,001st different label set in line, or if memory is short. That's at about half of the limit on a small server, and up to 70% on a large one, so that there's room for every connection. Any change gets it while the disk is full, including a runner's sign-in.
+- `SUBMIT` gets `ERR full` once 100,000 jobs are queued, or if memory is short. That's at about half of the limit on a small server, and up to 70% on a large one, so that there's room for every connection. Any change gets it while the disk is full, including a runner's sign-in.
+- A job whose label set isn't yet in line also gets `ERR full` if 1,200 sets are, or if 1,000 are and `STUCK` would list it at that moment. A job that has been accepted stays, even if it then becomes stuck.
 - The server knows up to 10,000 runners, or one for each 64 KB of its memory limit if that's under 625 MB. To make room, it forgets those that aren't recently seen, drained or holding a job. If there's still no room, a new name gets `ERR full`.
 - `STATUS` remembers the last 100,000 jobs to end, and gives `ERR no_such_job` for earlier ones.
 - `STUCK` lists up to 1,000 jobs at a time.

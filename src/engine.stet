@@ -11,7 +11,7 @@ import ./refusal { Refusal }
 import ./runners { RunnerName, Session }
 
 pub type Command =
-  | submit(labels: Labels, payload: Payload)
+  | submit(labels: Labels, payload: Payload)               // Only older builds' logs have this.
   | join(runner: RunnerName, labels: Labels, now: Moment)  // Only older builds' logs have this.
   | leave(runner: RunnerName, session: Session, now: Moment)
   | offer(runner: RunnerName)
@@ -20,6 +20,7 @@ pub type Command =
   | cancel(id: JobId)
   | set_drained(runner: RunnerName, is_drained: Bool)
   | sign_in(runner: RunnerName, labels: Labels, now: Moment, quota: Int)
+  | enqueue(labels: Labels, payload: Payload, now: Moment)
 
 pub Command is Bytes
 
@@ -43,7 +44,7 @@ pub fn run(folder: Path, serve: concurrent fn() fails error.Error) {
     Engine,
     folder,
     Farm.new,
-    config: state_machine.Config<Command> { may_grow: is_submit },
+    config: state_machine.Config<Command> { may_grow: adds_job },
     execute: apply,
     look_up: answer,
     serve: serve,
@@ -53,11 +54,11 @@ pub fn run(folder: Path, serve: concurrent fn() fails error.Error) {
 
 // When memory is short only new jobs are refused, so that runners can still empty the queues.
 // A sign-in adds to the farm too, and `runners.quota` bounds that.
-fn is_submit(command: Command) -> Bool { command is :submit(_, _) }
+fn adds_job(command: Command) -> Bool { command is :enqueue(_, _, _) | :submit(_, _) }
 
 // After an `error.Error`, the command may or may not have been saved.
 pub fn execute(command: Command) -> Answer {
-  if is_submit(command) and memory.is_short() { fail Refusal.full }
+  if adds_job(command) and memory.is_short() { fail Refusal.full }
   state_machine.execute(Engine, command) catch error.Error { status: 507, .. } { fail Refusal.full }
 }
 
@@ -83,13 +84,22 @@ fn apply(edit farm: Farm, command: Command) -> Answer {
   claim if fails { identical(farm, old farm) }
 
   // The farm is given the labels that the client sent.
-  claim before Farm.submit(_, labels, payload) { command == :submit(labels, payload) }
+  claim before Farm.submit(_, labels, payload, now) {
+    command == :enqueue(labels, payload, now) or command == :submit(labels, payload)
+  }
+
   claim before Farm.join(_, name, labels, now, quota) {
     command == :sign_in(name, labels, now, quota) or command == :join(name, labels, now)
   }
 
   match command {
-    :submit(labels, payload) => return :submitted(farm.submit(labels, payload))
+    :enqueue(labels, payload, now) => return :submitted(farm.submit(labels, payload, now))
+    :submit(labels, payload) => {
+      // The build that logged this refused it here, so accepting it would shift every later id.
+      // Any other job is accepted whatever the time is.
+      if farm.is_crowded_for(labels) { fail Refusal.full }
+      return :submitted(farm.submit(labels, payload, Moment.epoch()))
+    }
     :sign_in(name, labels, now, quota) => return :joined(farm.join(name, labels, now, quota))
     :join(name, labels, now) => return :joined(farm.join(name, labels, now))
     :offer(name) => return :offered(farm.offer(name))

@@ -12,7 +12,8 @@ import ./runners { Runner, RunnerName, Session }
 part snapshot_proof
 
 const max_queued_jobs = 100_000
-const max_label_sets = 1_000  // Each search for a job looks at all of them.
+const max_label_sets = 1_200      // Each search for a job looks at all of them.
+const crowded_label_sets = 1_000  // The places after these are kept for jobs that aren't stuck.
 const max_listed_jobs = 1_000
 
 pub type Farm {
@@ -151,7 +152,7 @@ pub fn Farm.new() -> Farm { Farm {} }
 
 // ## Pipelines
 
-pub fn Farm.submit(edit self, labels: Labels, payload: Payload) -> JobId {
+pub fn Farm.submit(edit self, labels: Labels, payload: Payload, now: Moment) -> JobId {
   // The job joins the back of the line, and no other job appears.
   claim if succeeds {
     result == old @last_id + 1
@@ -159,14 +160,16 @@ pub fn Farm.submit(edit self, labels: Labels, payload: Payload) -> JobId {
       and @line.jobs.get(result) == Job { id: result, labels, payload }
   }
 
-  // It's refused only at one of the two quotas.
+  // It's refused only at the quota on jobs, or at one of the two on label sets.
   spec queued = old @line.jobs
-  spec has_room_for_labels = (old @line).label_set_count() < 1_000
+  spec label_sets = (old @line).label_set_count()
+  spec has_room_for_labels = label_sets < 1_000
+    or (label_sets < 1_200 and not (old self).has_nobody_for(labels, now))
     or any _, job in queued { job.labels == labels }
   claim succeeds == (queued.size < 100_000 and has_room_for_labels)
 
   // Whatever else is in line, a job that a connected runner could take finds room below 1,200 sets.
-  claim if queued.size < 100_000 and (old @line).label_set_count() < 1_200 {
+  claim if queued.size < 100_000 and label_sets < 1_200 {
     every _, runner in old @runners {
       if runner.presence is :connected(_) and runner.labels.includes(labels) {
         runner.is_drained or succeeds
@@ -175,10 +178,23 @@ pub fn Farm.submit(edit self, labels: Labels, payload: Payload) -> JobId {
   }
 
   if @line.jobs.size >= max_queued_jobs { fail Refusal.full }
-  if @line.queue_count() >= max_label_sets and not @line.has_queue(labels) { fail Refusal.full }
+  if @is_crowded_for(labels) {
+    if @line.queue_count() >= max_label_sets { fail Refusal.full }
+    if not @has_runner_for(labels, now) { fail Refusal.full }
+  }
+
   @last_id += 1
   @line.add(Job { id: @last_id, labels, payload })
   @last_id
+}
+
+// Returns whether these labels need a new queue, when there are too many to give one to any job.
+pub fn Farm.is_crowded_for(self, labels: Labels) -> Bool {
+  @line.queue_count() >= crowded_label_sets and not @line.has_queue(labels)
+}
+
+fn Farm.has_runner_for(self, labels: Labels, now: Moment) -> Bool {
+  @runners.any((_, runner) => runner.is_in_service(now) and runner.labels.satisfies(labels))
 }
 
 pub fn Farm.status(self, id: JobId) -> Status? {
@@ -387,11 +403,15 @@ fn Farm.end_held_job(edit self, id: JobId, outcome: Outcome) {
 
 // ## Administrators
 
-// Whether the job is queued, and every runner that could run it is drained or has long gone.
-spec fn Farm.is_stuck(self, id: JobId, now: Moment) -> Bool {
-  @line.jobs.get(id) is some(job) and every _, runner in @runners {
-    if runner.labels.includes(job.labels) { runner.is_drained or runner.is_long_gone(now) }
+// Whether every runner that has these labels is drained or has long gone.
+spec fn Farm.has_nobody_for(self, labels: Labels, now: Moment) -> Bool {
+  every _, runner in @runners {
+    if runner.labels.includes(labels) { runner.is_drained or runner.is_long_gone(now) }
   }
+}
+
+spec fn Farm.is_stuck(self, id: JobId, now: Moment) -> Bool {
+  @line.jobs.get(id) is some(job) and @has_nobody_for(job.labels, now)
 }
 
 // Returns one page of the queued jobs that no runner is around to take, oldest first.
@@ -410,7 +430,7 @@ pub fn Farm.stuck_jobs(self, after: JobId, now: Moment) -> List<(JobId, Labels)>
   }
 
   runner_labels = @runners.filter_map((_, runner) => {
-    if runner.is_around(now) and not runner.is_drained { runner.labels } else { none }
+    if runner.is_in_service(now) { runner.labels } else { none }
   })
 
   ids = @line.unservable(runner_labels, after)

@@ -3,16 +3,19 @@ import tasks
 
 fn labels_of(text: Str) -> Labels { Labels.parse(text) else panic("bad labels") }
 
-test "with the most label sets queued, only a job that needs another is refused" {
+test "with 1,000 label sets queued and no runner, only a job that needs another is refused" {
   var farm = Farm.new()
-  for i in 0..1_000 { _ = farm.submit(labels_of("host-{i}"), "make") }
-  expect farm.submit(labels_of("linux"), "make") fails :full
-  expect farm.submit(labels_of("host-7"), "make") == 1_001
+  for i in 0..1_000 {
+    _ = farm.submit(labels_of("host-{i}"), "make", Moment.epoch())
+  }
+
+  expect farm.submit(labels_of("linux"), "make", Moment.epoch()) fails :full
+  expect farm.submit(labels_of("host-7"), "make", Moment.epoch()) == 1_001
 }
 
 test "late news that an old connection ended doesn't affect the new one" {
   var farm = Farm.new()
-  id = farm.submit(labels_of(""), "make")
+  id = farm.submit(labels_of(""), "make", Moment.epoch())
   _ = farm.join("ann", labels_of(""), Moment.epoch())
   [(_, old_session)] = farm.sessions() else panic("ann is connected")
   _ = farm.join("ann", labels_of(""), Moment.epoch())
@@ -23,7 +26,10 @@ test "late news that an old connection ended doesn't affect the new one" {
 
 test "stuck jobs are listed a thousand at a time" {
   var farm = Farm.new()
-  for i in 0..1_001 { _ = farm.submit(labels_of("host-{i % 3}"), "make") }
+  for i in 0..1_001 {
+    _ = farm.submit(labels_of("host-{i % 3}"), "make", Moment.epoch())
+  }
+
   expect farm.stuck_jobs(0, Moment.epoch()).map(((id, _)) => id)
     == List.filled_by(1_000, i => i + 1)
   expect farm.stuck_jobs(1_000, Moment.epoch()) == [(1_001, labels_of("host-1"))]
@@ -33,7 +39,7 @@ test "with the most runners known, one that has gone makes room unless it's drai
   var farm = Farm.new()
   start = Moment.epoch()
   for i in 0..10_000 { _ = farm.join("runner-{i}", labels_of(""), start) }
-  id = farm.submit(labels_of(""), "make")
+  id = farm.submit(labels_of(""), "make", Moment.epoch())
   _ = farm.offer("runner-0")
   farm.acknowledge("runner-0", id)
   farm.set_drained("runner-1", true)
@@ -73,8 +79,8 @@ test "a refused sign-in forgets nobody, even if a snapshot had more than the mos
 
 test "a runner that signs in again loses its offer, and is judged by its new labels" {
   var farm = Farm.new()
-  gpu_job = farm.submit(labels_of("gpu"), "train")
-  mac_job = farm.submit(labels_of("mac"), "sign")
+  gpu_job = farm.submit(labels_of("gpu"), "train", Moment.epoch())
+  mac_job = farm.submit(labels_of("mac"), "sign", Moment.epoch())
   _ = farm.join("ann", labels_of("gpu"), Moment.epoch())
   expect farm.offer("ann").id == gpu_job
   expect farm.join("ann", labels_of("mac"), Moment.epoch()) is none

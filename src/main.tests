@@ -667,6 +667,52 @@ test "a thousand stuck label sets don't block a job that a runner is waiting for
   })
 }
 
+test "a drained runner makes no room for a job, and one that got in stays in after a restart" {
+  with_server(() => {
+    submit_a_thousand_stuck_jobs()
+    join("ann", "linux")
+    expect send("admin", "DRAIN ann") == "OK"
+    expect send("ci", "SUBMIT linux | make") == "ERR full"
+    expect send("admin", "RESUME ann") == "OK"
+    expect send("ci", "SUBMIT linux | make") == "OK 1001"
+
+    kill()
+    move_clock(11m)
+    start([])
+    reconnect_staff()
+    expect send("ci", "STATUS 1001\nSTATUS 1002") == "OK queued\nERR no_such_job"
+  })
+}
+
+test "a runner makes room for a job until ten minutes after it has left" {
+  with_server(() => {
+    submit_a_thousand_stuck_jobs()
+    join("ann", "linux, mac")
+    close("ann")
+    wait(10ms)
+    move_clock(9m)
+    expect send("ci", "SUBMIT linux | make") == "OK 1001"
+    move_clock(1m)
+    expect send("ci", "SUBMIT mac | make") == "ERR full"
+  })
+}
+
+test "with 1,200 label sets in line, no job may add another" {
+  with_server(() => {
+    submit_a_thousand_stuck_jobs()
+    join("big", "a,b,c,d,e,f,g,h")
+    var subsets: List<Text> = ["a"]
+    for label in ["b", "c", "d", "e", "f", "g", "h"] {
+      subsets += subsets.map(subset => "{subset},{label}") + [label]
+    }
+
+    submit_batch(subsets[..200], first_id: 1_001)
+    expect send("ci", "SUBMIT {subsets[200]} | make") == "ERR full"
+    expect send("admin", "CANCEL 1") == "OK"
+    expect send("ci", "SUBMIT {subsets[200]} | make") == "OK 1201"
+  })
+}
+
 // ## Restarts and failures
 
 test "the queues survive a restart" {

@@ -2,7 +2,7 @@
 // the Farm's code.
 import bytes
 import ./farm { Farm, SavedRow }
-import ./jobs { Outcome, Status }
+import ./jobs { Job, Outcome, Status }
 import ./labels { Labels }
 import ./refusal { Refusal }
 
@@ -27,7 +27,11 @@ type Step =
 data ModelJob { id: Int, needs: List<Label>, status: Status = :queued }
 data ModelRunner { has: List<Label> = [], left_at: Moment? = none, is_drained: Bool = false }
 
-type Model { jobs: List<ModelJob> = [], runners: Map<Who, ModelRunner> = Map() }
+type Model {
+  other_label_sets: Int,  // Those of older jobs, which nobody can run and no step names.
+  jobs: List<ModelJob> = [],
+  runners: Map<Who, ModelRunner> = Map(),
+}
 
 fn ModelRunner.can_run(self, job: ModelJob) -> Bool { job.needs.all(label => @has.has(label)) }
 
@@ -46,11 +50,30 @@ fn Model.check_holder(self, who: Who, id: Id) {
   if @job_of(who) != id { fail Refusal.not_yours }
 }
 
+fn Model.is_stuck(self, job: ModelJob, now: Moment) -> Bool {
+  around = @runners.values().filter(runner => now - 10m <= (runner.left_at else now) <= now + 10m)
+  around.all(runner => runner.is_drained or not runner.can_run(job))
+}
+
+fn ModelJob.label_set(self) -> (Bool, Bool) { (@needs.has(:gpu), @needs.has(:linux)) }
+
+fn Model.has_room_for(self, job: ModelJob, now: Moment) -> Bool {
+  in_line = Set.of(@jobs.filter(other => other.status is :queued).map(other => other.label_set()))
+  if in_line.has(job.label_set()) { return true }
+  match in_line.size + @other_label_sets {
+    0..=999 => true
+    1_000..=1_199 => not @is_stuck(job, now)
+    else => false
+  }
+}
+
 // Both versions return the job that the step's reply names, if there is one.
 fn Model.take_step(edit self, step: Step, now: Moment) -> Int? {
   match step {
     :submit(needs) => {
-      @jobs.push(ModelJob { id: @jobs.size + 1, needs })
+      job = ModelJob { id: @jobs.size + 1, needs }
+      if not @has_room_for(job, now) { fail Refusal.full }
+      @jobs.push(job)
       return @jobs.size
     }
     :join(who, has) => {
@@ -97,10 +120,7 @@ fn Model.take_step(edit self, step: Step, now: Moment) -> Int? {
 }
 
 fn Model.stuck_ids(self, now: Moment) -> List<Int> {
-  around = @runners.values().filter(runner => now - 10m <= (runner.left_at else now) <= now + 10m)
-  queued = @jobs.filter(job => job.status is :queued)
-  stuck = queued.filter(job => around.all(runner => runner.is_drained or not runner.can_run(job)))
-  stuck.map(job => job.id)
+  @jobs.filter(job => job.status is :queued and @is_stuck(job, now)).map(job => job.id)
 }
 
 fn labels_of(labels: [Label]) -> Labels {
@@ -109,7 +129,7 @@ fn labels_of(labels: [Label]) -> Labels {
 
 fn take_step(edit real: Farm, step: Step, now: Moment) -> Int? {
   match step {
-    :submit(needs) => return real.submit(labels_of(needs), "make")
+    :submit(needs) => return real.submit(labels_of(needs), "make", now)
     :join(who, has) => return real.join(who.name, labels_of(has), now)
     :leave(who) => for (name, session) in real.sessions() {
       if name == who.name { real.leave(name, session, now) }
@@ -135,8 +155,13 @@ fn take_step(edit real: Farm, step: Step, now: Moment) -> Int? {
 
 type Reply = accepted(Int?) | refused(Refusal)
 
-fn compare(steps: [Step]) {
-  var real = Farm.new(), model = Model {}, now = Moment.epoch()
+fn compare(steps: [Step], other_label_sets: Int = 0) {
+  var real = Farm.new(), model = Model { other_label_sets }, now = Moment.epoch()
+  for i in 0..other_label_sets {
+    labels = Labels.parse("run-{i}") else panic("bad labels")
+    real.restore(:queued(Job { id: -i, labels, payload: "make" }))
+  }
+
   for step in steps {
     if step is :six_minutes_pass { now += 6m }
     if step is :clock_is_put_back { now -= 8m }
@@ -155,4 +180,9 @@ test "a farm in mid-flight agrees with the model" (steps: List<Step>) {
   opening.extend([:join(:ann, [:gpu, :linux]), :join(:bo, [:linux]), :join(:cy, [:gpu])])
   opening.extend([:offer(:ann), :offer(:bo), :acknowledge(:bo, 2)])
   compare(opening + steps)
+}
+
+test "a farm that's near a limit on label sets agrees with the model" (steps: [Step; 12]) {
+  opening: List<Step> = [:join(:ann, [:gpu]), :join(:bo, [:linux]), :leave(:bo), :six_minutes_pass]
+  compare(opening + steps, other_label_sets: each(999, 1_198))
 }

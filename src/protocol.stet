@@ -34,12 +34,12 @@ pub fn parse_sign_in(line: [u8]) -> SignIn {
 spec fn may_ask(role: Role, request: Request) -> Bool {
   match request {
     :look_up(:status(_)) => true
-    :execute(:submit(_, _)) => role is :pipeline
+    :execute(:enqueue(_, _, _)) => role is :pipeline
     :next_job(runner, _) | :execute(:acknowledge(runner, _)) => is_runner(role, runner)
     :execute(:finish(runner, _, outcome)) => is_runner(role, runner) and outcome is not :canceled
     :look_up(:stuck_jobs(_, _)) | :execute(:cancel(_) | :set_drained(_, _)) => role is :admin
     :execute(:sign_in(_, _, _, _) | :join(_, _, _) | :leave(_, _, _) | :offer(_)) => false
-    :look_up(:sessions | :queue_sizes) => false
+    :execute(:submit(_, _)) | :look_up(:sessions | :queue_sizes) => false
   }
 }
 
@@ -54,7 +54,7 @@ pub fn parse_request(role: Role, line: [u8], now: Moment) -> Request {
   (command, rest) = first_word(line.utf8() else fail Refusal.unknown_command)
   match (role, command) {
     (_, "STATUS") => :look_up(:status(parse_number(rest)))
-    (:pipeline, "SUBMIT") => :execute(parse_submit(rest))
+    (:pipeline, "SUBMIT") => :execute(parse_submit(rest, now))
     (:runner(name, _), "NEXT") => :next_job(name, parse_timeout(rest))
     (:runner(name, _), "ACK") => :execute(:acknowledge(name, parse_number(rest)))
     (:runner(name, _), "DONE") => {
@@ -75,13 +75,13 @@ fn first_word(text: Str) -> (Str, Str) {
   (word, (rest else "").trim())
 }
 
-fn parse_submit(text: Str) -> Command {
+fn parse_submit(text: Str, now: Moment) -> Command {
   (labels, rest) = text.cut('|')
   payload = (rest else fail Refusal.bad_argument).trim()
 
   // With a control character, such as CR, a payload could pass for another line to its runner.
   if payload.bytes.any(byte => byte < ' ' and byte != '\t') { fail Refusal.bad_argument }
-  :submit(parse_labels(labels), Payload.of(payload) else fail Refusal.bad_argument)
+  :enqueue(parse_labels(labels), Payload.of(payload) else fail Refusal.bad_argument, now)
 }
 
 fn parse_labels(text: Str) -> Labels { Labels.parse(text) else fail Refusal.bad_labels }

@@ -29,7 +29,7 @@ test "a job reaches its runner as one line, with the payload that was submitted"
     return
   }
 
-  :execute(:submit(labels, parsed)) = request else panic("that's a SUBMIT")
+  :execute(:enqueue(labels, parsed, _)) = request else panic("that's a SUBMIT")
   line = format_answer(:offered(Job { id: 7, labels, payload: parsed }))
   expect line == "JOB 7 gpu,linux|{payload.trim()}\n"
   expect line.count("\n") == 1 and not line.contains("\r")

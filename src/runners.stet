@@ -56,6 +56,9 @@ claim every runner: Runner, early: Moment, late: Moment {
   }
 }
 
+// Returns whether the runner keeps the jobs that it can run from being stuck.
+pub fn Runner.is_in_service(self, now: Moment) -> Bool { @is_around(now) and not @is_drained }
+
 // Returns false if the farm may forget the runner.
 pub fn Runner.matters(self, now: Moment) -> Bool {
   @is_around(now) or @is_drained or @work is not :idle
