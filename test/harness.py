@@ -3,8 +3,10 @@
 The test runner starts each script in an empty folder, and sets PROGRAM and PORT.
 """
 import os
+import shutil
 import socket
 import subprocess
+from contextlib import contextmanager
 
 PORT = int(os.environ["PORT"])
 TOKENS = {f"{role}_TOKEN": f"{role}-0123456789abcdef" for role in ["PIPELINE", "RUNNER", "ADMIN"]}
@@ -18,10 +20,10 @@ class Client:
     def __init__(self, role, description=""):
         self.socket = socket.create_connection(("127.0.0.1", PORT), timeout=60)
         self.replies = self.socket.makefile()
-        greeting = self.ask(f"{role} {TOKENS[role + '_TOKEN']} {description}")
-        if not greeting.startswith("OK"):
+        self.greeting = self.ask(f"{role} {TOKENS[role + '_TOKEN']} {description}")
+        if not self.greeting.startswith("OK"):
             self.close()
-            raise Refused(greeting)
+            raise Refused(self.greeting)
 
     def ask(self, request):
         self.socket.sendall(f"{request}\n".encode())
@@ -49,8 +51,31 @@ def list_stuck_jobs():
     return jobs
 
 
+def runner_pages():
+    """Returns the lines of each page of RUNNERS, asking after the last name until one is empty."""
+    admin = Client("ADMIN")
+    pages = []
+    while (reply := admin.ask(f"RUNNERS {pages[-1][-1].split()[0] if pages else ''}")) != "OK 0":
+        assert reply.startswith("OK "), f"RUNNERS gave {reply}"
+        pages.append([admin.read_line() for _ in range(int(reply.removeprefix("OK ")))])
+    admin.close()
+    return pages
+
+
 def start_server(**settings):
     command = [os.environ["PROGRAM"], "--listen", f"127.0.0.1:{PORT}"]
     server = subprocess.Popen(command, env=os.environ | TOKENS | settings, stdout=subprocess.PIPE)
     assert server.stdout.readline().startswith(b"listening"), "the server didn't start"
     return server
+
+
+@contextmanager
+def small_server(case, memory="32M"):
+    print(case, flush=True)
+    server = start_server(STET_MEMORY=memory)
+    try:
+        yield
+    finally:
+        server.kill()
+        server.wait()
+        shutil.rmtree("data")

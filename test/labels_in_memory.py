@@ -1,11 +1,9 @@
 #!/usr/bin/env python3
 """Spends the built server's memory on labels, in each way that it can be. Everyone must be served."""
 import itertools
-import shutil
 from concurrent.futures import ThreadPoolExecutor
-from contextlib import contextmanager
 
-from harness import Client, Refused, list_stuck_jobs, start_server
+from harness import Client, Refused, list_stuck_jobs, small_server
 
 CLIENTS = 10  # They share each wait for the disk.
 MAX_LABEL_SETS = 1_000
@@ -22,18 +20,6 @@ def labels_of(count, size, variant=0):
 def in_parallel(work):
     with ThreadPoolExecutor(CLIENTS) as pool:
         return [item for items in pool.map(work, range(CLIENTS)) for item in items]
-
-
-@contextmanager
-def small_server(case, memory="32M"):
-    print(case, flush=True)
-    server = start_server(STET_MEMORY=memory)
-    try:
-        yield
-    finally:
-        server.kill()
-        server.wait()
-        shutil.rmtree("data")
 
 
 def fill_with_jobs(label_sets):
