@@ -1,11 +1,13 @@
 #!/usr/bin/env python3
 """Fills the built server's quota of runners. An administrator must be able to free it."""
+import itertools
 import time
 from concurrent.futures import ThreadPoolExecutor
 
 from harness import Client, Refused, runner_pages, small_server
 
 CLIENTS = 10  # They share each wait for the disk.
+SMALL_QUOTA = 512  # One for each 64 KB of 32 MB.
 
 
 def sign_in(name):
@@ -18,13 +20,13 @@ def sign_in(name):
     return runner.greeting
 
 
-def for_each(names, work):
-    """Calls `work` with an administrator's connection and each name."""
+def for_each(items, work):
+    """Calls `work` with an administrator's connection and each item."""
 
     def do_share(client):
         admin = Client("ADMIN")
-        for name in names[client::CLIENTS]:
-            work(admin, name)
+        for item in items[client::CLIENTS]:
+            work(admin, item)
         admin.close()
 
     with ThreadPoolExecutor(CLIENTS) as pool:
@@ -58,3 +60,37 @@ with small_server("10,000 retired machines", memory="625M"):
     Client("ADMIN").expect("FORGET vm-1", "OK")
     assert sign_in("fresh") == "OK idle"
     assert sign_in("another") == "ERR full"
+
+
+def take_a_place(name, work, is_drained, admin, pipeline):
+    """Has a runner sign in, get as far as `work` with a job of its own, and leave."""
+    runner = Client("RUNNER", f"{name} {name}")
+    if work != "idle":
+        job = pipeline.ask(f"SUBMIT {name} | make").removeprefix("OK ")
+        runner.expect("NEXT", f"JOB {job} {name}|make")
+    if work == "running":
+        runner.expect(f"ACK {job}", "OK")
+    if is_drained:
+        admin.expect(f"DRAIN {name}", "OK")
+    runner.close()
+
+
+def free_a_place(admin, line):
+    name, _, _, work, _ = line.split(" ")
+    if work != "idle":
+        admin.expect(f"FORGET {name}", "ERR busy")
+        admin.expect(f"CANCEL {work.removeprefix('running:')}", "OK")
+    admin.expect(f"FORGET {name}", "OK")
+
+
+# Whatever the runners were doing when they left, every place can be had back by what RUNNERS says.
+with small_server("runners that left in every state"):
+    states = itertools.cycle(itertools.product(["idle", "offered", "running"], [False, True]))
+    admin, pipeline = Client("ADMIN"), Client("PIPELINE")
+    for number, (work, is_drained) in zip(range(SMALL_QUOTA), states):
+        take_a_place(f"old-{number}", work, is_drained, admin, pipeline)
+    assert sign_in("fresh") == "ERR full"
+
+    for_each(sum(pages_once_all_have_left(), []), free_a_place)
+    replies = [sign_in(f"new-{number}") for number in range(SMALL_QUOTA + 1)]
+    assert replies == ["OK idle"] * SMALL_QUOTA + ["ERR full"]
