@@ -21,6 +21,7 @@
 9. A refused request changes nothing.
 10. `STUCK` lists exactly the queued jobs that no undrained runner, connected or recently seen, could run.
 11. Below 1,200 label sets in line, a job that isn't stuck is never refused for its label set.
+12. `RUNNERS` tells the truth about every runner that the server knows, and its pages skip none.
 
 ## Other rules
 
@@ -36,6 +37,6 @@
 - A job whose label set isn't yet in line also gets `ERR full` if 1,200 sets are, or if 1,000 are and `STUCK` would list it at that moment. A job that has been accepted stays, even if it then becomes stuck.
 - The server knows up to 10,000 runners, or one for each 64 KB of its memory limit if that's under 625 MB. To make room, it forgets those that aren't recently seen, drained or holding a job. If there's still no room, a new name gets `ERR full`.
 - `STATUS` remembers the last 100,000 jobs to end, and gives `ERR no_such_job` for earlier ones.
-- `STUCK` lists up to 1,000 jobs at a time.
+- `STUCK` lists up to 1,000 jobs at a time, and `RUNNERS` up to 1,000 runners. The name that it starts after has to be well formed, but needn't be known.
 - A connection gets `ERR full` when all places are taken, even an administrator's. There's one for each 128 KB of the memory limit, up to three quarters of the limit on open files.
 - The server doesn't start unless all three tokens are set, differ and have at most 4,096 bytes. The runners' can't have a space.

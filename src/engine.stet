@@ -8,7 +8,7 @@ import ./labels { Labels }
 import ./line { QueueSize }
 import ./memory
 import ./refusal { Refusal }
-import ./runners { RunnerName, Session }
+import ./runners { RunnerName, Session, Summary }
 
 pub type Command =
   | submit(labels: Labels, payload: Payload)               // Only older builds' logs have this.
@@ -24,7 +24,12 @@ pub type Command =
 
 pub Command is Bytes
 
-pub type Query = status(JobId) | stuck_jobs(after: JobId, now: Moment) | sessions | queue_sizes
+pub type Query =
+  | status(JobId)
+  | stuck_jobs(after: JobId, now: Moment)
+  | runners(after: Text, now: Moment)
+  | sessions
+  | queue_sizes
 
 pub type Answer =
   | done
@@ -33,6 +38,7 @@ pub type Answer =
   | offered(Job)
   | status(Status?)
   | stuck_jobs(List<(JobId, Labels)>)
+  | runners(List<Summary>)
   | sessions(List<(RunnerName, Session)>)
   | queue_sizes(List<QueueSize>)
 
@@ -117,6 +123,7 @@ fn answer(farm: Farm, query: Query) -> Answer {
   match query {
     :status(id) => :status(farm.status(id))
     :stuck_jobs(after, now) => :stuck_jobs(farm.stuck_jobs(after, now))
+    :runners(after, now) => :runners(farm.list_runners(after, now))
     :sessions => :sessions(farm.sessions())
     :queue_sizes => :queue_sizes(farm.queue_sizes())
   }

@@ -7,7 +7,7 @@ import ./jobs { Job, JobId, Outcome, Payload, Status }
 import ./labels { Labels }
 import ./line { Line, QueueSize }
 import ./refusal { Refusal }
-import ./runners { Runner, RunnerName, Session }
+import ./runners { Runner, RunnerName, Session, Summary }
 
 part snapshot_proof
 
@@ -15,6 +15,7 @@ const max_queued_jobs = 100_000
 const max_label_sets = 1_200      // Each search for a job looks at all of them.
 const crowded_label_sets = 1_000  // The places after these are kept for jobs that aren't stuck.
 const max_listed_jobs = 1_000
+const max_listed_runners = 1_000
 
 pub type Farm {
   line: Line = Line.new(),
@@ -435,6 +436,30 @@ pub fn Farm.stuck_jobs(self, after: JobId, now: Moment) -> List<(JobId, Labels)>
 
   ids = @line.unservable(runner_labels, after)
   ids.first_items(max_listed_jobs).map(id => (id, @line.jobs[id].labels))
+}
+
+// Returns one page of the known runners, in byte order of name. Every name comes after "".
+pub fn Farm.list_runners(self, after: Str, now: Moment) -> List<Summary> {
+  claim result.size <= 1_000
+  claim every i in 1..result.size { result[i - 1].name < result[i].name }
+  claim every listed in result {
+    listed.name > after
+      and @runners.get(listed.name) is some(runner)
+      and listed.is_true_of(runner, now)
+  }
+
+  // A runner is only left out if it belongs on a later page.
+  claim every name, _ in @runners {
+    if name > after {
+      result.any(listed => listed.name == name)
+        or (result.size == 1_000 and result[999].name < name)
+    }
+  }
+
+  var names = @runners.keys()
+  names.retain(name => name > after)
+  names.sort()
+  names.first_items(max_listed_runners).map(name => @runners[name].summary(name, now))
 }
 
 // A runner that holds the job finds out when it next mentions it.

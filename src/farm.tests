@@ -35,6 +35,15 @@ test "stuck jobs are listed a thousand at a time" {
   expect farm.stuck_jobs(1_000, Moment.epoch()) == [(1_001, labels_of("host-1"))]
 }
 
+test "runners are listed a thousand at a time" {
+  var farm = Farm.new()
+  start = Moment.epoch()
+  for i in reverse 0..1_001 { _ = farm.join(i.zero_pad(4), labels_of(""), start) }
+  expect farm.list_runners("", start).map(runner => runner.name)
+    == List.filled_by(1_000, i => i.zero_pad(4))
+  expect farm.list_runners("0999", start).map(runner => runner.name) == ["1000"]
+}
+
 test "with the most runners known, one that has gone makes room unless it's drained or working" {
   var farm = Farm.new()
   start = Moment.epoch()

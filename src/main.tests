@@ -110,7 +110,7 @@ test "a client has to sign in first, and only has its role's commands" {
     expect send("ci", "STATUS 1") == "ERR no_such_job"
 
     join("ann", "linux")
-    expect send(each("ci", "ann"), each("STUCK", "CANCEL 1", "DRAIN ann", "RESUME ann"))
+    expect send(each("ci", "ann"), each("STUCK", "CANCEL 1", "DRAIN ann", "RESUME ann", "RUNNERS"))
       == "ERR unknown_command"
   })
 }
@@ -710,6 +710,51 @@ test "with 1,200 label sets in line, no job may add another" {
     expect send("ci", "SUBMIT {subsets[200]} | make") == "ERR full"
     expect send("admin", "CANCEL 1") == "OK"
     expect send("ci", "SUBMIT {subsets[200]} | make") == "OK 1201"
+  })
+}
+
+// ## Listing and retiring runners
+
+// bo is drained and running job 1, ann has been offered job 2, and Zed left five seconds ago.
+fn set_up_three_runners() {
+  submit(["linux", "linux"])
+  join("bo", "Linux, GPU")
+  start_job("bo", 1)
+  expect send("admin", "DRAIN bo") == "OK"
+  join("ann", "linux")
+  expect send("ann", "NEXT") == "JOB 2 linux|make"
+  join("Zed", "mac")
+  close("Zed")
+  wait(5s)
+}
+
+test "runners are listed in byte order of name, with what each is doing" {
+  with_server(() => {
+    expect send("admin", "RUNNERS") == "OK 0"
+    set_up_three_runners()
+    ann = "ann connected active offered:2 linux"
+    bo = "bo connected drained running:1 gpu,linux"
+    expect send("admin", "RUNNERS") == "OK 3\nZed recent active idle mac\n{ann}\n{bo}"
+    expect send("admin", "RUNNERS b") == "OK 1\n{bo}"
+    expect send("admin", "RUNNERS bo") == "OK 0"
+
+    move_clock(11m)
+    expect send("admin", "RUNNERS") == "OK 3\nZed gone active idle mac\n{ann}\n{bo}"
+  })
+}
+
+test "a runner with no labels still has five fields in the list" {
+  with_server(() => {
+    join("ann", "")
+    reply = write_bytes("admin", "RUNNERS\n", 1s)
+    expect reply.bytes().utf8_lossy() == "OK 1\nann connected active idle \n"
+  })
+}
+
+test "an administrator's request with a malformed name is refused" {
+  with_server(() => {
+    name = each("ann bo", "jörg", "n".repeat(129))
+    expect send("admin", "RUNNERS {name}") == "ERR bad_argument"
   })
 }
 

@@ -5,6 +5,7 @@ import ./farm { Farm, SavedRow }
 import ./jobs { Job, Outcome, Status }
 import ./labels { Labels }
 import ./refusal { Refusal }
+import ./runners { Activity, Seen, Summary }
 
 // With so few of each, random steps often meet.
 type Who = ann | bo | cy
@@ -123,6 +124,24 @@ fn Model.stuck_ids(self, now: Moment) -> List<Int> {
   @jobs.filter(job => job.status is :queued and @is_stuck(job, now)).map(job => job.id)
 }
 
+fn Model.list_runners(self, now: Moment) -> List<Summary> {
+  Who.all.filter_map(who => {
+    runner = try @runners.get(who)
+    seen: Seen = match runner.left_at {
+      none => :connected
+      some(time) => if now - 10m <= time <= now + 10m { :recent } else { :gone }
+    }
+
+    activity: Activity = match @job_of(who) {
+      none => :idle
+      some(id) => if @jobs[id - 1].status is :running(_) { :running(id) } else { :offered(id) }
+    }
+
+    labels = labels_of(runner.has)
+    Summary { name: who.name, seen, is_drained: runner.is_drained, activity, labels }
+  })
+}
+
 fn labels_of(labels: [Label]) -> Labels {
   Labels.parse(labels.map(label => label.name).join(",")) else panic("bad labels")
 }
@@ -170,6 +189,7 @@ fn compare(steps: [Step], other_label_sets: Int = 0) {
     expect reply == expected
     for job in model.jobs { expect real.status(job.id) == job.status }
     expect real.stuck_jobs(0, now).map(((id, _)) => id) == model.stuck_ids(now)
+    expect real.list_runners("", now) == model.list_runners(now)
   }
 }
 

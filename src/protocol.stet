@@ -4,7 +4,7 @@ import ./engine { Answer, Command, Query }
 import ./jobs { JobId, Outcome, Payload, Status }
 import ./labels { Labels }
 import ./refusal { Refusal }
-import ./runners { RunnerName }
+import ./runners { RunnerName, Summary }
 
 // A waiting runner sends nothing, so this also limits how long a dead one goes unnoticed.
 const max_wait_seconds = 60
@@ -37,7 +37,8 @@ spec fn may_ask(role: Role, request: Request) -> Bool {
     :execute(:enqueue(_, _, _)) => role is :pipeline
     :next_job(runner, _) | :execute(:acknowledge(runner, _)) => is_runner(role, runner)
     :execute(:finish(runner, _, outcome)) => is_runner(role, runner) and outcome is not :canceled
-    :look_up(:stuck_jobs(_, _)) | :execute(:cancel(_) | :set_drained(_, _)) => role is :admin
+    :look_up(:stuck_jobs(_, _) | :runners(_, _)) => role is :admin
+    :execute(:cancel(_) | :set_drained(_, _)) => role is :admin
     :execute(:sign_in(_, _, _, _) | :join(_, _, _) | :leave(_, _, _) | :offer(_)) => false
     :execute(:submit(_, _)) | :look_up(:sessions | :queue_sizes) => false
   }
@@ -62,6 +63,7 @@ pub fn parse_request(role: Role, line: [u8], now: Moment) -> Request {
       :execute(:finish(name, parse_number(id), parse_outcome(outcome)))
     }
     (:admin, "STUCK") => :look_up(:stuck_jobs(if rest == "" { 0 } else { parse_number(rest) }, now))
+    (:admin, "RUNNERS") => :look_up(:runners(if rest == "" { "" } else { parse_name(rest) }, now))
     (:admin, "CANCEL") => :execute(:cancel(parse_number(rest)))
     (:admin, "DRAIN") => :execute(:set_drained(parse_name(rest), true))
     (:admin, "RESUME") => :execute(:set_drained(parse_name(rest), false))
@@ -104,7 +106,7 @@ fn parse_outcome(word: Str) -> Outcome {
   }
 }
 
-// Returns the reply's first line. STUCK's is followed by `format_stuck_job` for each of its jobs.
+// Returns the reply's first line. A list's is followed by a line for each job or runner in it.
 pub fn format_answer(answer: Answer) -> Text {
   match answer {
     :done => "OK\n"
@@ -115,11 +117,23 @@ pub fn format_answer(answer: Answer) -> Text {
     :status(some(status)) => "OK {format_status(status)}\n"
     :status(none) => format_refusal(:no_such_job)
     :stuck_jobs(listed) => "OK {listed.size}\n"
+    :runners(listed) => "OK {listed.size}\n"
     :sessions(_) | :queue_sizes(_) => panic("no request asks for this")
   }
 }
 
 pub fn format_stuck_job(id: JobId, labels: Labels) -> Text { "{id} {labels.text()}\n" }
+
+pub fn format_runner(runner: Summary) -> Text {
+  drain = if runner.is_drained { "drained" } else { "active" }
+  activity = match runner.activity {
+    :idle => "idle"
+    :offered(id) => "offered:{id}"
+    :running(id) => "running:{id}"
+  }
+
+  "{runner.name} {runner.seen.name} {drain} {activity} {runner.labels.text()}\n"
+}
 
 pub fn format_refusal(refusal: Refusal) -> Text {
   if refusal is :no_job { "NONE\n" } else { "ERR {refusal.name}\n" }

@@ -64,7 +64,36 @@ pub fn Runner.matters(self, now: Moment) -> Bool {
   @is_around(now) or @is_drained or @work is not :idle
 }
 
-// These two give the rules as NOTES.md does. They're for claims, so they share nothing with the
+pub type Seen = connected | recent | gone
+
+// A runner's Work without the job's payload, which a page of runners has no memory to spare for.
+pub type Activity = idle | offered(JobId) | running(JobId)
+
+// What an administrator is told about a runner.
+pub data Summary {
+  name: RunnerName,
+  seen: Seen,
+  is_drained: Bool,
+  activity: Activity,
+  labels: Labels,
+}
+
+pub fn Runner.summary(self, name: RunnerName, now: Moment) -> Summary {
+  seen: Seen = match @presence {
+    :connected(_) => :connected
+    :left_at(_) => if @is_around(now) { :recent } else { :gone }
+  }
+
+  activity: Activity = match @work {
+    :idle => :idle
+    :offered(job) => :offered(job.id)
+    :running(job) => :running(job.id)
+  }
+
+  Summary { name, seen, is_drained: @is_drained, activity, labels: @labels }
+}
+
+// These give the rules as NOTES.md does. They're for claims, so they share nothing with the
 // code above.
 pub spec fn Runner.is_long_gone(self, now: Moment) -> Bool {
   @presence is :left_at(time) and (now - time > 10m or time - now > 10m)
@@ -72,4 +101,16 @@ pub spec fn Runner.is_long_gone(self, now: Moment) -> Bool {
 
 pub spec fn Runner.may_be_forgotten(self, now: Moment) -> Bool {
   @is_long_gone(now) and not @is_drained and @work is :idle
+}
+
+pub spec fn Summary.is_true_of(self, runner: Runner, now: Moment) -> Bool {
+  (@seen is :connected) == (runner.presence is :connected(_))
+    and (@seen is :gone) == runner.is_long_gone(now)
+    and @is_drained == runner.is_drained
+    and @labels == runner.labels
+    and match @activity {
+      :idle => runner.work is :idle
+      :offered(id) => runner.work is :offered(job) and job.id == id
+      :running(id) => runner.work is :running(job) and job.id == id
+    }
 }

@@ -90,9 +90,14 @@ fn serve_requests(edit connection: listener.Connection, role: Role) {
 fn send_answer(edit connection: listener.Connection, answer: Answer) {
   connection.send(protocol.format_answer(answer))
 
-  // A page of stuck jobs can be 2 MB of text, so it's never held all at once.
-  :stuck_jobs(listed) = answer else return
-  for (id, labels) in listed { connection.send(protocol.format_stuck_job(id, labels)) }
+  // A page can be 2 MB of text, so it's never held all at once.
+  if answer is :stuck_jobs(listed) {
+    for (id, labels) in listed { connection.send(protocol.format_stuck_job(id, labels)) }
+  }
+
+  if answer is :runners(listed) {
+    for runner in listed { connection.send(protocol.format_runner(runner)) }
+  }
 }
 
 fn next_line(edit connection: listener.Connection) -> List<u8> {
