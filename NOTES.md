@@ -2,7 +2,6 @@
 
 ## Open questions
 
-- **Should a drain ever expire?** Here it lasts until `RESUME`, and a drained runner is never forgotten. A farm that drains each short-lived machine before removing it will use up the runner quota, and from then on no new name can sign in. No command lists drained runners. The alternative is to forget one after a long absence, and it could then take jobs if it came back.
 - **What should happen to an acknowledged job whose runner never comes back?** It stays `running` until an administrator cancels it, since running it again could repeat its side effects. No command lists such jobs.
 - **Does a drained runner count as one that "could ever serve" a job?** Here it doesn't, so `STUCK` shows the jobs that a drain has stranded. A busy runner does count, for as long as it's connected or recently seen.
 - **How recent is "recently seen"?** Here it's ten minutes from the end of the runner's connection. If the server was stopped or its disk was full before it could save that, they start when it can. If the clock is put back, a runner counts while the clock is within ten minutes of when it left.
@@ -22,6 +21,7 @@
 10. `STUCK` lists exactly the queued jobs that no undrained runner, connected or recently seen, could run.
 11. Below 1,200 label sets in line, a job that isn't stuck is never refused for its label set.
 12. `RUNNERS` tells the truth about every runner that the server knows, and its pages skip none.
+13. A drain ends only by `RESUME` or `FORGET`, and forgetting a runner never loses or changes a job.
 
 ## Other rules
 
@@ -32,10 +32,11 @@
 - An offer has no deadline of its own. It lasts as long as the runner's connection, so a restart ends it. The job is back in line once the disconnect has been saved, and until then a newer job can be handed out. That's a moment, or up to a second after a full disk has room again.
 - `ACK` can be repeated. `SUBMIT` can't: sending it again after a lost reply may queue a second job.
 - Any job that hasn't ended can be canceled, which frees its runner at once. The runner's `ACK` or `DONE` then gets `ERR canceled`.
-- A drained runner may still acknowledge and finish the job that it holds. Its `NEXT` gets `ERR drained`, even one that's already waiting, and reconnecting doesn't undo that. Only a runner that has signed in before can be drained.
+- A drained runner may still acknowledge and finish the job that it holds. Its `NEXT` gets `ERR drained`, even one that's already waiting, and reconnecting doesn't undo that. Only a runner that the server knows can be drained. A drain never expires.
 - `SUBMIT` gets `ERR full` once 100,000 jobs are queued, or if memory is short. That's at about half of the limit on a small server, and up to 70% on a large one, so that there's room for every connection. Any change gets it while the disk is full, including a runner's sign-in.
 - A job whose label set isn't yet in line also gets `ERR full` if 1,200 sets are, or if 1,000 are and `STUCK` would list it at that moment. A job that has been accepted stays, even if it then becomes stuck.
 - The server knows up to 10,000 runners, or one for each 64 KB of its memory limit if that's under 625 MB. To make room, it forgets those that aren't recently seen, drained or holding a job. If there's still no room, a new name gets `ERR full`.
+- `FORGET` frees a runner's place at once, and it no longer counts for `STUCK`. An unknown name gets `ERR no_such_runner`. `FORGET` and `RUNNERS` both work when memory is short.
 - `STATUS` remembers the last 100,000 jobs to end, and gives `ERR no_such_job` for earlier ones.
 - `STUCK` lists up to 1,000 jobs at a time, and `RUNNERS` up to 1,000 runners. The name that it starts after has to be well formed, but needn't be known.
 - A connection gets `ERR full` when all places are taken, even an administrator's. There's one for each 128 KB of the memory limit, up to three quarters of the limit on open files.

@@ -21,6 +21,7 @@ pub type Command =
   | set_drained(runner: RunnerName, is_drained: Bool)
   | sign_in(runner: RunnerName, labels: Labels, now: Moment, quota: Int)
   | enqueue(labels: Labels, payload: Payload, now: Moment)
+  | forget(runner: RunnerName)
 
 pub Command is Bytes
 
@@ -98,6 +99,10 @@ fn apply(edit farm: Farm, command: Command) -> Answer {
     command == :sign_in(name, labels, now, quota) or command == :join(name, labels, now)
   }
 
+  // No other command ends a drain.
+  claim before Farm.set_drained(_, name, is_drained) { command == :set_drained(name, is_drained) }
+  claim before Farm.forget(_, name) { command == :forget(name) }
+
   match command {
     :enqueue(labels, payload, now) => return :submitted(farm.submit(labels, payload, now))
     :submit(labels, payload) => {
@@ -114,6 +119,7 @@ fn apply(edit farm: Farm, command: Command) -> Answer {
     :finish(name, id, outcome) => farm.finish(name, id, outcome)
     :cancel(id) => farm.cancel(id)
     :set_drained(name, is_drained) => farm.set_drained(name, is_drained)
+    :forget(name) => farm.forget(name)
   }
 
   :done

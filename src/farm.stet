@@ -80,15 +80,15 @@ pub type Farm {
     }
   }
 
-  // Only `join` adds or forgets a runner, or changes its labels.
-  claim every pub method except [join, restore] {
+  // Only `join` adds a runner or changes its labels, and only it and `forget` remove one.
+  claim every pub method except [join, forget, restore] {
     every name: RunnerName {
       @runners.get(name)?.labels == (old @runners).get(name)?.labels
     }
   }
 
   // Only `join` and `leave` change when a runner was last seen, and only `set_drained` drains one.
-  claim every pub method except [join, leave, restore] {
+  claim every pub method except [join, leave, forget, restore] {
     every name, was in old @runners { @runners.get(name)?.presence == was.presence }
   }
   claim every pub method except [set_drained, restore] {
@@ -121,8 +121,8 @@ pub type Farm {
     }
   }
 
-  // A runner stays drained until it's resumed, and meanwhile gets no job that it didn't have.
-  claim every pub method except [set_drained, restore] {
+  // A runner stays drained until it's resumed or forgotten, and meanwhile gets no new job.
+  claim every pub method except [set_drained, forget, restore] {
     every name, was in old @runners {
       if was.is_drained {
         @runners.get(name) is some(runner)
@@ -490,6 +490,28 @@ pub fn Farm.set_drained(edit self, name: RunnerName, is_drained: Bool) {
 
   edit runner = @runners.get(name) else fail Refusal.no_such_runner
   runner.is_drained = is_drained
+}
+
+// Removes a runner and its drain. If its name signs in again, that's a new runner.
+pub fn Farm.forget(edit self, name: RunnerName) {
+  // Any runner that has left and holds no job can be forgotten, and its place is free at once.
+  claim succeeds
+    == ((old @runners).get(name) is some(runner)
+      and runner.presence is :left_at(_)
+      and runner.work is :idle)
+  claim if succeeds {
+    not @runners.has(name) and @runners.size == old @runners.size - 1
+  }
+
+  // No job and no other runner is touched.
+  claim identical(self, Farm { ..old self, runners: @runners })
+  claim every other: RunnerName {
+    other == name or @runners.get(other) == (old @runners).get(other)
+  }
+
+  runner = @runners.get(name) else fail Refusal.no_such_runner
+  if runner.presence is :connected(_) or runner.work is not :idle { fail Refusal.busy }
+  @runners.swap_remove(name)
 }
 
 // ## Snapshots

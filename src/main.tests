@@ -110,8 +110,8 @@ test "a client has to sign in first, and only has its role's commands" {
     expect send("ci", "STATUS 1") == "ERR no_such_job"
 
     join("ann", "linux")
-    expect send(each("ci", "ann"), each("STUCK", "CANCEL 1", "DRAIN ann", "RESUME ann", "RUNNERS"))
-      == "ERR unknown_command"
+    request = each("STUCK", "CANCEL 1", "DRAIN ann", "RESUME ann", "RUNNERS", "FORGET ann")
+    expect send(each("ci", "ann"), request) == "ERR unknown_command"
   })
 }
 
@@ -728,6 +728,14 @@ fn set_up_three_runners() {
   wait(5s)
 }
 
+// Has a runner sign in, be drained and leave.
+fn retire(name: Str) {
+  join(name, "linux")
+  expect send("admin", "DRAIN {name}") == "OK"
+  close(name)
+  wait(10ms)
+}
+
 test "runners are listed in byte order of name, with what each is doing" {
   with_server(() => {
     expect send("admin", "RUNNERS") == "OK 0"
@@ -755,6 +763,61 @@ test "an administrator's request with a malformed name is refused" {
   with_server(() => {
     name = each("ann bo", "jörg", "n".repeat(129))
     expect send("admin", "RUNNERS {name}") == "ERR bad_argument"
+    expect send("admin", "FORGET {name}") == "ERR bad_argument"
+  })
+}
+
+test "a runner that has been forgotten no longer keeps a job from being stuck" {
+  with_server(() => {
+    set_up_three_runners()
+    expect send("ci", "SUBMIT mac | make") == "OK 3"
+    expect send("admin", "STUCK") == "OK 0"
+    expect send("admin", "FORGET Zed") == "OK"
+    expect send("admin", "STUCK") == "OK 1\n3 mac"
+    expect send("admin", "FORGET Zed") == "ERR no_such_runner"
+    expect send("admin", "FORGET") == "ERR bad_argument"
+  })
+}
+
+test "a runner can be forgotten once it has left and holds no job, and comes back as a new one" {
+  with_server(() => {
+    set_up_three_runners()
+    submit(["mac"])
+    expect send("admin", "FORGET Zed") == "OK"
+    expect send("admin", "FORGET ann") == "ERR busy"
+    close("bo")
+    wait(10ms)
+    expect send("admin", "FORGET bo\nSTATUS 1") == "ERR busy\nOK running bo"
+    expect send("admin", "CANCEL 1\nFORGET bo") == "OK\nOK"
+
+    restart(each(Stop.all))
+    expect send("admin", "RUNNERS") == "OK 1\nann recent active idle linux"
+    join("bo", "linux")
+    expect send("bo", "NEXT 0") == "JOB 2 linux|make"
+  })
+}
+
+test "a runner that signs in just as it's forgotten is either new, or still known and drained" {
+  with_server(() => {
+    submit(["linux"])
+    retire("ann")
+    (forgotten, greeting) = simulate(only: [], () => {
+      tasks.all(() => send("admin", "FORGET ann"), () => sign_in_runner("ann", "linux"))
+    })
+
+    expect greeting == "OK idle"
+    expect (forgotten, send("ann", "NEXT 0")) is ("OK", "JOB 1 linux|make")
+      | ("ERR busy", "ERR drained")
+  })
+}
+
+test "runners can be listed and forgotten when memory is short" {
+  with_server(() => {
+    retire("ann")
+    runtime.simulate_memory_shortage(true)
+    expect send("ci", "SUBMIT linux | make") == "ERR full"
+    expect send("admin", "RUNNERS") == "OK 1\nann recent drained idle linux"
+    expect send("admin", "FORGET ann\nRUNNERS") == "OK\nOK 0"
   })
 }
 
@@ -842,6 +905,16 @@ test "whatever fails, a confirmed cancel or drain holds" {
     for name in ["ann", "bo"] { join(name, "linux") }
     if drained == "OK" { expect send("ann", "NEXT") == "ERR drained" }
     if canceled == "OK" { expect send("bo", "NEXT") == "JOB 2 linux|make" }
+  })
+}
+
+test "whatever fails, a runner is either forgotten or still drained, and an OK means the first" {
+  with_server(() => {
+    retire("ann")
+    reply = simulate(() => send("admin", "FORGET ann"))
+    reconnect_staff()
+    listed = send("admin", "RUNNERS")
+    expect listed == "OK 0" or (listed == "OK 1\nann recent drained idle linux" and reply != "OK")
   })
 }
 

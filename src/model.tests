@@ -21,6 +21,7 @@ type Step =
   | finish(Who, Id)
   | cancel(Id)
   | set_drained(Who, Bool)
+  | forget(Who)
   | six_minutes_pass
   | clock_is_put_back
   | snapshot
@@ -114,6 +115,11 @@ fn Model.take_step(edit self, step: Step, now: Moment) -> Int? {
       edit runner = @runners.get(who) else fail Refusal.no_such_runner
       runner.is_drained = is_drained
     }
+    :forget(who) => {
+      runner = @runners.get(who) else fail Refusal.no_such_runner
+      if runner.left_at is none or @job_of(who) is not none { fail Refusal.busy }
+      @runners.swap_remove(who)
+    }
     :six_minutes_pass | :clock_is_put_back | :snapshot => {}
   }
 
@@ -158,6 +164,7 @@ fn take_step(edit real: Farm, step: Step, now: Moment) -> Int? {
     :finish(who, id) => real.finish(who.name, id, :succeeded)
     :cancel(id) => real.cancel(id)
     :set_drained(who, is_drained) => real.set_drained(who.name, is_drained)
+    :forget(who) => real.forget(who.name)
     :six_minutes_pass | :clock_is_put_back => {}
     :snapshot => {
       var restored = Farm.new()

@@ -38,7 +38,7 @@ spec fn may_ask(role: Role, request: Request) -> Bool {
     :next_job(runner, _) | :execute(:acknowledge(runner, _)) => is_runner(role, runner)
     :execute(:finish(runner, _, outcome)) => is_runner(role, runner) and outcome is not :canceled
     :look_up(:stuck_jobs(_, _) | :runners(_, _)) => role is :admin
-    :execute(:cancel(_) | :set_drained(_, _)) => role is :admin
+    :execute(:cancel(_) | :set_drained(_, _) | :forget(_)) => role is :admin
     :execute(:sign_in(_, _, _, _) | :join(_, _, _) | :leave(_, _, _) | :offer(_)) => false
     :execute(:submit(_, _)) | :look_up(:sessions | :queue_sizes) => false
   }
@@ -67,6 +67,7 @@ pub fn parse_request(role: Role, line: [u8], now: Moment) -> Request {
     (:admin, "CANCEL") => :execute(:cancel(parse_number(rest)))
     (:admin, "DRAIN") => :execute(:set_drained(parse_name(rest), true))
     (:admin, "RESUME") => :execute(:set_drained(parse_name(rest), false))
+    (:admin, "FORGET") => :execute(:forget(parse_name(rest)))
     else => fail Refusal.unknown_command
   }
 }

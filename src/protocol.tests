@@ -3,6 +3,7 @@ import ./jobs { Job }
 // Random text rarely begins with a command, so these put one in front of it.
 const commands: List<Text> = [
   "STATUS", "SUBMIT", "NEXT", "ACK", "DONE", "STUCK", "CANCEL", "DRAIN", "RESUME", "RUNNERS",
+  "FORGET",
 ]
 
 test "whatever follows a command, it's parsed or refused without a panic" (rest: List<u8>) {

@@ -8,7 +8,7 @@ pub type Refusal =
   | no_such_job
   | no_such_runner
   | name_taken  // Another connection has that runner's name.
-  | busy        // The runner already holds a job.
+  | busy        // The runner holds a job, or is to be forgotten and is still connected.
   | drained
   | not_yours    // The runner doesn't hold that job.
   | not_started  // The runner has to acknowledge the job before it reports its end.

@@ -3,7 +3,7 @@
 import itertools
 from concurrent.futures import ThreadPoolExecutor
 
-from harness import Client, Refused, list_stuck_jobs, small_server
+from harness import Client, Refused, list_stuck_jobs, runner_pages, small_server
 
 CLIENTS = 10  # They share each wait for the disk.
 MAX_LABEL_SETS = 1_000
@@ -59,6 +59,7 @@ def serve_everyone(jobs):
     admin = Client("ADMIN")
     admin.expect("DRAIN ann", "OK")
     assert list_stuck_jobs() == jobs
+    assert runner_pages()[0][0] == f"ann connected drained idle {labels}"
     admin.expect("RESUME ann", "OK")
     runner.expect("NEXT", f"JOB {first} {labels}|{PAYLOAD}")
     runner.expect(f"ACK {first}", "OK")
@@ -103,6 +104,8 @@ for order in itertools.permutations(ways_to_grow):
         assert len(accepted["jobs"]) > MIN_JOBS, "the runners left too little for jobs"
         assert len(accepted["small runners"]) > 500 and len(accepted["large runners"]) > 500
         serve_everyone(accepted["jobs"])
+        Client("ADMIN").expect(f"FORGET runner-{accepted['small runners'][0]}", "OK")
 
 with small_server("the most runners, in the least memory that allows them", memory="625M"):
     assert len(fill_with_runners(labels_of(32, 64))) == MAX_RUNNERS
+    assert sum(len(page) for page in runner_pages()) == MAX_RUNNERS
