@@ -858,6 +858,26 @@ test "a job whose runner left while the disk was full returns once there's room"
   })
 }
 
+test "a runner that left while the disk was full isn't listed as connected" {
+  with_server(() => {
+    submit(["linux"])
+    for name in ["ann", "bo"] { join(name, "linux") }
+    expect send("ann", "NEXT") == "JOB 1 linux|make"
+    set_disk_fault(:full)
+    close("ann")
+    wait(10s)
+    ann = "ann recent active offered:1 linux"
+    expect send("admin", "RUNNERS") == "OK 2\n{ann}\nbo connected active idle linux"
+
+    restart(:kill)
+    expect send("admin", "RUNNERS") == "OK 2\n{ann}\nbo recent active idle linux"
+    expect send("admin", "FORGET bo") == "ERR full"
+    set_disk_fault(:ok)
+    wait(5s)
+    expect send("admin", "FORGET bo\nRUNNERS") == "OK\nOK 1\nann recent active idle linux"
+  })
+}
+
 test "running and ended jobs survive a restart" {
   with_server(() => {
     submit(["linux", "linux"])
