@@ -878,6 +878,40 @@ test "a runner that left while the disk was full isn't listed as connected" {
   })
 }
 
+type Event = ann_comes_or_goes | bo_comes_or_goes | disk_fills | disk_has_room | server_is_killed
+
+test "whatever happens, the runners listed as connected are those that are" (events: [Event; 5]) {
+  with_server(() => {
+    var connected = Set.of<Text>(["ann", "bo"])
+    for name in connected { join(name, "linux") }
+    for event in events {
+      match event {
+        :ann_comes_or_goes | :bo_comes_or_goes => {
+          name = event.name.cut('_').0
+          if not connected.swap_remove(name) and sign_in_runner(name, "linux") == "OK idle" {
+            connected.add(name)
+          } else {
+            close(name)
+          }
+        }
+        :disk_fills => set_disk_fault(:full)
+        :disk_has_room => set_disk_fault(:ok)
+        :server_is_killed => {
+          restart(:kill)
+          for name in connected { close(name) }
+          connected.clear()
+        }
+      }
+
+      wait(2s)
+      listed = send("admin", "RUNNERS")
+      for name in ["ann", "bo"] {
+        expect listed.contains("{name} {if connected.has(name) { "connected" } else { "recent" }}")
+      }
+    }
+  })
+}
+
 test "running and ended jobs survive a restart" {
   with_server(() => {
     submit(["linux", "linux"])
