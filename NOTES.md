@@ -37,6 +37,7 @@
 - A job whose label set isn't yet in line also gets `ERR full` if 1,200 sets are, or if 1,000 are and `STUCK` would list it at that moment. A job that has been accepted stays, even if it then becomes stuck.
 - The server knows up to 10,000 runners, or one for each 64 KB of its memory limit if that's under 625 MB. To make room, it forgets those that aren't recently seen, drained or holding a job. If there's still no room, a new name gets `ERR full`.
 - `FORGET` frees a runner's place at once, and it no longer counts for `STUCK`. An unknown name gets `ERR no_such_runner`. `FORGET` and `RUNNERS` both work when memory is short.
+- A runner is listed as `connected`, and can't be forgotten, until its disconnect has been saved. If a full disk prevents that, it's listed as `recent`, with any offer that isn't back in line yet.
 - `STATUS` remembers the last 100,000 jobs to end, and gives `ERR no_such_job` for earlier ones.
 - `STUCK` lists up to 1,000 jobs at a time, and `RUNNERS` up to 1,000 runners. The name that it starts after has to be well formed, but needn't be known.
 - A connection gets `ERR full` when all places are taken, even an administrator's. There's one for each 128 KB of the memory limit, up to three quarters of the limit on open files.

@@ -10,7 +10,7 @@ import server/waiters { Waiters }
 import ./labels { Labels }
 import ./line { QueueSize }
 import ./memory
-import ./runners { RunnerName }
+import ./runners { RunnerName, Summary }
 
 // An empty queue stays known, so that runners are already waiting on it when its next job comes.
 const max_empty_queues = 256
@@ -21,6 +21,8 @@ pub shared port Lobby = Room {
   enter,
   leave,
   has,
+  set_is_farm_behind,
+  may_have_left_unsaved,
   keys_to_wait_on,
   update_queues,
   nudge,
@@ -41,6 +43,7 @@ pub type Room {
   sizes: Map<WaitKey, Size> = Map(),  // Only the queues that have jobs.
   queues_added: u64 = 0,
   waiting: Waiters = Waiters.new(),
+  is_farm_behind: Bool = false,  // Whether the last try at saving who has left failed.
 }
 
 pub fn Room.new() -> Room { Room {} }
@@ -73,6 +76,17 @@ fn Room.leave(edit self, name: RunnerName) {
 }
 
 fn Room.has(self, name: RunnerName) -> Bool { @guests.has(own_key(name)) }
+
+fn Room.set_is_farm_behind(edit self, is_behind: Bool) { @is_farm_behind = is_behind }
+
+fn Room.may_have_left_unsaved(self, name: RunnerName) -> Bool { @is_farm_behind and not @has(name) }
+
+// While the disk is full, the farm takes runners that have left to be still connected. At other
+// times its word stands, so that a runner that's listed as having left can be forgotten at once.
+pub fn corrected(runner: Summary) -> Summary {
+  has_left = runner.seen is :connected and Lobby.may_have_left_unsaved(runner.name)
+  if has_left { Summary { ..runner, seen: :recent } } else { runner }
+}
 
 // ## Waiting
 

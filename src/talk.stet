@@ -96,7 +96,9 @@ fn send_answer(edit connection: listener.Connection, answer: Answer) {
   }
 
   if answer is :runners(listed) {
-    for runner in listed { connection.send(protocol.format_runner(runner)) }
+    for runner in listed {
+      connection.send(protocol.format_runner(lobby.corrected(runner)))
+    }
   }
 }
 

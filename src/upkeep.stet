@@ -20,8 +20,10 @@ pub fn record_departures() -> Bool {
   :sessions(sessions) = answer else panic("that's the answer to :sessions")
   now = Clock.now()
   gone = sessions.filter(((name, _)) => not Lobby.has(name))
-  gone.is_empty()
+  is_saved = gone.is_empty()
     or engine.execute_all(gone.map(((name, session)) => Command.leave(name, session, now)))
+  Lobby.set_is_farm_behind(not is_saved)
+  is_saved
 }
 
 // Tells the lobby how many jobs each queue has. Returns false if the farm didn't answer.
