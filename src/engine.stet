@@ -65,6 +65,8 @@ fn adds_job(command: Command) -> Bool { command is :enqueue(_, _, _) | :submit(_
 
 // After an `error.Error`, the command may or may not have been saved.
 pub fn execute(command: Command) -> Answer {
+  claim before state_machine.execute<Farm, Command>(_, sent) { sent == command }
+
   if adds_job(command) and memory.is_short() { fail Refusal.full }
   state_machine.execute(Engine, command) catch error.Error { status: 507, .. } { fail Refusal.full }
 }
@@ -96,7 +98,8 @@ fn apply(edit farm: Farm, command: Command) -> Answer {
   }
 
   claim before Farm.join(_, name, labels, now, quota) {
-    command == :sign_in(name, labels, now, quota) or command == :join(name, labels, now)
+    command == :sign_in(name, labels, now, quota)
+      or (command == :join(name, labels, now) and quota == 10_000)
   }
 
   // No other command ends a drain.

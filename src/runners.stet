@@ -11,8 +11,15 @@ pub const max_runners = 10_000
 // That fits in the room that jobs have to leave.
 const memory_per_runner = 64 << 10
 
+// The quota as NOTES.md gives it. It's for claims, so it shares nothing with the code.
+pub spec fn promised_quota(memory_limit: Int?) -> Int {
+  if memory_limit is some(bytes) and bytes < 625 * 1_024 * 1_024 { bytes / 65_536 } else { 10_000 }
+}
+
 // Returns how many runners a server with this memory limit may know.
 pub fn quota(memory_limit: Int?) -> Int {
+  claim result == promised_quota(memory_limit)
+
   bytes = memory_limit else return max_runners
   min(bytes / memory_per_runner, max_runners)
 }

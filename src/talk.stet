@@ -1,11 +1,11 @@
 // Handles one connection: it reads each line, parses it, and sends the reply.
 import error
 import net
-import runtime
 import server/listener
 import ./access { Role, Tokens }
 import ./engine { Answer }
 import ./lobby { Lobby }
+import ./memory
 import ./protocol
 import ./refusal { Refusal }
 import ./runners
@@ -47,11 +47,18 @@ fn run_session(edit connection: listener.Connection, tokens: Tokens) {
     }
   }
 
+  // The farm is given the whole quota of runners for the process's memory limit.
+  claim before engine.execute(command) {
+    if command is :sign_in(_, _, _, quota) {
+      last memory.limit returned limit and quota == runners.promised_quota(limit)
+    }
+  }
+
   sign_in = protocol.parse_sign_in(next_line(edit connection))
   tokens.verify(connection, sign_in.role, sign_in.token)
   if sign_in.role is :runner(name, labels) {
     seat = lobby.take_seat(name, labels) else fail Refusal.name_taken
-    quota = runners.quota(runtime.read(:memory_limit))
+    quota = runners.quota(memory.limit())
     greeting = engine.execute(:sign_in(seat.name, labels, Clock.now(), quota))
     send_answer(edit connection, greeting)
     return serve_requests(edit connection, sign_in.role)

@@ -94,3 +94,7 @@ with small_server("runners that left in every state"):
     for_each(sum(pages_once_all_have_left(), []), free_a_place)
     replies = [sign_in(f"new-{number}") for number in range(SMALL_QUOTA + 1)]
     assert replies == ["OK idle"] * SMALL_QUOTA + ["ERR full"]
+
+with small_server("more than 2,000 new names", memory="625M"):
+    for number in range(2_001):
+        assert sign_in(f"vm-{number}") == "OK idle"
