@@ -2,10 +2,7 @@
 
 ## Open questions
 
-- **What should happen to an acknowledged job whose runner never comes back?** It stays `running` until an administrator cancels it, since running it again could repeat its side effects. No command lists such jobs.
-- **Does a drained runner count as one that "could ever serve" a job?** Here it doesn't, so `STUCK` shows the jobs that a drain has stranded. A busy runner does count, for as long as it's connected or recently seen.
-- **How recent is "recently seen"?** Here it's ten minutes from the end of the runner's connection. If the server was stopped or its disk was full before it could save that, they start when it can. If the clock is put back, a runner counts while the clock is within ten minutes of when it left.
-- **May a runner hold several jobs?** Here it holds one. A machine with several slots connects under several names.
+None.
 
 ## Rules that must always hold
 
@@ -29,13 +26,17 @@
 - A payload is trimmed, and is 1 to 4,096 bytes of UTF-8 with no byte below a space except tab. A line has up to 8,192 bytes.
 - A runner's name is 1 to 128 printable ASCII characters with no space, and its case matters. A second connection with that name waits up to two seconds for the first to end, and then gets `ERR name_taken`. A sign-in that looks like an HTTP request, as with the name `HTTP/1.1`, is closed with no reply.
 - A runner may sign in again with other labels, and keeps its acknowledged job.
+- A runner holds one job. A machine with several slots connects under several names.
+- An acknowledged job whose runner never returns stays `running` until an administrator cancels it, since running it again could repeat its side effects. `RUNNERS` shows it.
+- "Recently seen" is ten minutes from the end of the runner's connection. If the server was stopped or its disk was full before it could save that, they start when it can. If the clock is put back, a runner counts while the clock is within ten minutes of when it left.
+- A drained runner doesn't count for `STUCK`, so that shows the jobs that a drain has stranded. A busy runner does count, for as long as it's connected or recently seen.
 - An offer has no deadline of its own. It lasts as long as the runner's connection, so a restart ends it. The job is back in line once the disconnect has been saved, and until then a newer job can be handed out. That's a moment, or up to a second after a full disk has room again.
 - `ACK` can be repeated. `SUBMIT` can't: sending it again after a lost reply may queue a second job.
 - Any job that hasn't ended can be canceled, which frees its runner at once. The runner's `ACK` or `DONE` then gets `ERR canceled`.
 - A drained runner may still acknowledge and finish the job that it holds. Its `NEXT` gets `ERR drained`, even one that's already waiting, and reconnecting doesn't undo that. Only a runner that the server knows can be drained. A drain never expires.
 - `SUBMIT` gets `ERR full` once 100,000 jobs are queued, or if memory is short. That's at about half of the limit on a small server, and up to 70% on a large one, so that there's room for every connection. Any change gets it while the disk is full, including a runner's sign-in.
 - A job whose label set isn't yet in line also gets `ERR full` if 1,200 sets are, or if 1,000 are and `STUCK` would list it at that moment. A job that has been accepted stays, even if it then becomes stuck.
-- The server knows up to 10,000 runners, or one for each 64 KB of its memory limit if that's under 625 MB. To make room, it forgets those that aren't recently seen, drained or holding a job. If there's still no room, a new name gets `ERR full`.
+- The server knows up to 10,000 runners, or one for each 64 KB of its memory limit if that's under 625 MB. To make room, it forgets those that aren't recently seen, drained or holding a job. If there's still no room, a new name gets `ERR full`. A server that's restarted with less memory keeps the runners that it knew, so it may take several `FORGET`s to get under its new quota.
 - `FORGET` frees a runner's place at once, and it no longer counts for `STUCK`. An unknown name gets `ERR no_such_runner`. `FORGET` and `RUNNERS` both work when memory is short.
 - A runner is listed as `connected`, and can't be forgotten, until its disconnect has been saved. If a full disk prevents that, it's listed as `recent`, with any offer that isn't back in line yet.
 - `STATUS` remembers the last 100,000 jobs to end, and gives `ERR no_such_job` for earlier ones.
