@@ -40,6 +40,6 @@ None.
 - `FORGET` frees a runner's place at once, and it no longer counts for `STUCK`. An unknown name gets `ERR no_such_runner`. `FORGET` and `RUNNERS` both work when memory is short.
 - A runner is listed as `connected`, and can't be forgotten, until its disconnect has been saved. If a full disk prevents that, it's listed as `recent`, with any offer that isn't back in line yet.
 - `STATUS` remembers the last 100,000 jobs to end, and gives `ERR no_such_job` for earlier ones.
-- `STUCK` lists up to 1,000 jobs at a time, and `RUNNERS` up to 1,000 runners. The name that it starts after has to be well formed, but needn't be known.
+- `STUCK` lists up to 1,000 jobs at a time, and `RUNNERS` up to 1,000 runners. The name that `RUNNERS` starts after has to be well formed, but needn't be known.
 - A connection gets `ERR full` when all places are taken, even an administrator's. There's one for each 128 KB of the memory limit, up to three quarters of the limit on open files.
 - The server doesn't start unless all three tokens are set, differ and have at most 4,096 bytes. The runners' can't have a space.
