@@ -2,7 +2,7 @@
 
 ## Open questions
 
-None.
+- Should a sign-in that we refuse because the disk is full end a runner's absence? The ticket only names a loss that can't be saved, but also says that our own trouble doesn't count against a runner. For now its connection counts as a break, so its grace starts again.
 
 ## Rules that must always hold
 
@@ -19,6 +19,9 @@ None.
 11. Below 1,200 label sets in line, a job that isn't stuck is never refused for its label set.
 12. `RUNNERS` tells the truth about every runner that the server knows, and its pages skip none.
 13. A drain ends only by `RESUME` or `FORGET`, and forgetting a runner never loses or changes a job.
+14. A job is never started more often than its tries allow, and only the runner that holds it now can report its end.
+15. Only `DONE`, `CANCEL` or `ABANDON` takes a running job from a runner that's connected or still within its grace.
+16. While the server can save, no job stays `running` more than two seconds after its grace has run out.
 
 ## Other rules
 
@@ -27,7 +30,15 @@ None.
 - A runner's name is 1 to 128 printable ASCII characters with no space, and its case matters. A second connection with that name waits up to two seconds for the first to end, and then gets `ERR name_taken`. A sign-in that looks like an HTTP request, as with the name `HTTP/1.1`, is closed with no reply.
 - A runner may sign in again with other labels, and keeps its acknowledged job.
 - A runner holds one job. A machine with several slots connects under several names.
-- An acknowledged job whose runner never returns stays `running` until an administrator cancels it, since running it again could repeat its side effects. `RUNNERS` shows it.
+- The first `ACK` of each offer uses a try, and an offer that's never acknowledged uses none. `DONE` and `CANCEL` end a job whatever tries it has left.
+- A try is lost when it's abandoned, or once its runner has been disconnected for the job's whole grace without a break. The runner becomes idle, and keeps any drain. If tries remain, the job is back at its original place, whatever the limits on jobs, label sets and memory, and any runner with its labels may take it. Otherwise it ends as `lost`.
+- A grace runs from when the server sees the connection end, even if a full disk keeps that from being saved. Changing the clock doesn't affect it.
+- After a restart every grace starts again, and none runs out while the server is shutting down. If the disk keeps a loss from being saved, that grace starts again once the server can save.
+- A runner that returns too late gets `OK idle`, and its `ACK`, `DONE` or `ABANDON` is refused like that of any runner that doesn't hold the job.
+- A runner's `ABANDON` is refused just as `DONE` would be. An administrator's gets `ERR busy` until the runner's disconnect has been saved, `ERR not_started` for a queued or offered job, and `ERR already_ended` for one that has ended.
+- `TRIES` and `ABANDON` work when memory is short.
+- A job that was saved before there were tries has one try and 600 seconds. It has used that try if it was running or had ended, even if it was canceled while queued.
+- `SUBMIT_RETRY` is like `SUBMIT` in every other rule here.
 - "Recently seen" is ten minutes from the end of the runner's connection. If the server was stopped or its disk was full before it could save that, they start when it can. If the clock is put back, a runner counts while the clock is within ten minutes of when it left.
 - A drained runner doesn't count for `STUCK`, so that shows the jobs that a drain has stranded. A busy runner does count, for as long as it's connected or recently seen.
 - An offer has no deadline of its own. It lasts as long as the runner's connection, so a restart ends it. The job is back in line once the disconnect has been saved, and until then a newer job can be handed out. That's a moment, or up to a second after a full disk has room again.
@@ -39,7 +50,7 @@ None.
 - The server knows up to 10,000 runners, or one for each 64 KB of its memory limit if that's under 625 MB. To make room, it forgets those that aren't recently seen, drained or holding a job. If there's still no room, a new name gets `ERR full`. A server that's restarted with less memory keeps the runners that it knew, so it may take several `FORGET`s to get under its new quota.
 - `FORGET` frees a runner's place at once, and it no longer counts for `STUCK`. An unknown name gets `ERR no_such_runner`. `FORGET` and `RUNNERS` both work when memory is short.
 - A runner is listed as `connected`, and can't be forgotten, until its disconnect has been saved. If a full disk prevents that, it's listed as `recent`, with any offer that isn't back in line yet.
-- `STATUS` remembers the last 100,000 jobs to end, and gives `ERR no_such_job` for earlier ones.
+- `STATUS` and `TRIES` remember the last 100,000 jobs to end, and give `ERR no_such_job` for earlier ones.
 - `STUCK` lists up to 1,000 jobs at a time, and `RUNNERS` up to 1,000 runners. The name that `RUNNERS` starts after has to be well formed, but needn't be known.
 - A connection gets `ERR full` when all places are taken, even an administrator's. There's one for each 128 KB of the memory limit, up to three quarters of the limit on open files.
 - The server doesn't start unless all three tokens are set, differ and have at most 4,096 bytes. The runners' can't have a space.
