@@ -3,7 +3,7 @@ import bytes { Bytes }
 import error
 import server/state_machine
 import ./farm { Farm }
-import ./jobs { Job, JobId, Outcome, Payload, Status }
+import ./jobs { Allowance, Job, JobId, Outcome, Payload, Status, Tries }
 import ./labels { Labels }
 import ./line { QueueSize }
 import ./memory
@@ -22,11 +22,13 @@ pub type Command =
   | sign_in(runner: RunnerName, labels: Labels, now: Moment, quota: Int)
   | enqueue(labels: Labels, payload: Payload, now: Moment)
   | forget(runner: RunnerName)
+  | enqueue_retry(labels: Labels, payload: Payload, now: Moment, allowance: Allowance)
 
 pub Command is Bytes
 
 pub type Query =
   | status(JobId)
+  | tries(JobId)
   | stuck_jobs(after: JobId, now: Moment)
   | runners(after: Text, now: Moment)
   | sessions
@@ -38,6 +40,7 @@ pub type Answer =
   | joined(running: JobId?)
   | offered(Job)
   | status(Status?)
+  | tries(Tries?)
   | stuck_jobs(List<(JobId, Labels)>)
   | runners(List<Summary>)
   | sessions(List<(RunnerName, Session)>)
@@ -61,7 +64,9 @@ pub fn run(folder: Path, serve: concurrent fn() fails error.Error) {
 
 // When memory is short only new jobs are refused, so that runners can still empty the queues.
 // A sign-in adds to the farm too, and `runners.quota` bounds that.
-fn adds_job(command: Command) -> Bool { command is :enqueue(_, _, _) | :submit(_, _) }
+fn adds_job(command: Command) -> Bool {
+  command is :enqueue(_, _, _) | :enqueue_retry(_, _, _, _) | :submit(_, _)
+}
 
 // After an `error.Error`, the command may or may not have been saved.
 pub fn execute(command: Command) -> Answer {
@@ -92,9 +97,11 @@ fn apply(edit farm: Farm, command: Command) -> Answer {
   // too.
   claim if fails { identical(farm, old farm) }
 
-  // The farm is given the labels that the client sent.
-  claim before Farm.submit(_, labels, payload, now) {
-    command == :enqueue(labels, payload, now) or command == :submit(labels, payload)
+  // The farm is given the labels, tries and grace that the client sent.
+  claim before Farm.submit(_, labels, payload, now, allowance) {
+    command == :enqueue_retry(labels, payload, now, allowance)
+      or ((command == :enqueue(labels, payload, now) or command == :submit(labels, payload))
+        and allowance == Allowance { tries: 1, grace_seconds: 600 })
   }
 
   claim before Farm.join(_, name, labels, now, quota) {
@@ -108,6 +115,9 @@ fn apply(edit farm: Farm, command: Command) -> Answer {
 
   match command {
     :enqueue(labels, payload, now) => return :submitted(farm.submit(labels, payload, now))
+    :enqueue_retry(labels, payload, now, allowance) => {
+      return :submitted(farm.submit(labels, payload, now, allowance))
+    }
     :submit(labels, payload) => {
       // The build that logged this refused it here, so accepting it would shift every later id.
       // Any other job is accepted whatever the time is.
@@ -131,6 +141,7 @@ fn apply(edit farm: Farm, command: Command) -> Answer {
 fn answer(farm: Farm, query: Query) -> Answer {
   match query {
     :status(id) => :status(farm.status(id))
+    :tries(id) => :tries(farm.tries(id))
     :stuck_jobs(after, now) => :stuck_jobs(farm.stuck_jobs(after, now))
     :runners(after, now) => :runners(farm.list_runners(after, now))
     :sessions => :sessions(farm.sessions())

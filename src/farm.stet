@@ -3,7 +3,7 @@
 import bytes { Bytes }
 import server/state_machine
 import ./history { History }
-import ./jobs { Job, JobId, Outcome, Payload, Status }
+import ./jobs { Allowance, Ending, Job, JobId, Outcome, Payload, Status, Tries }
 import ./labels { Labels }
 import ./line { Line, QueueSize }
 import ./refusal { Refusal }
@@ -45,7 +45,7 @@ pub type Farm {
   claim every id: JobId {
     if @is_open(id) { id <= @last_id }
   }
-  claim every id, _ in @history.outcomes { id <= @last_id and not @is_open(id) }
+  claim every id, _ in @history.endings { id <= @last_id and not @is_open(id) }
 
   // A refused request changes nothing.
   claim every pub method {
@@ -66,8 +66,8 @@ pub type Farm {
 
   // How a job ended never changes.
   claim every pub method {
-    every id, outcome in old @history.outcomes {
-      if @history.outcomes.has(id) { @history.outcomes[id] == outcome }
+    every id, ending in old @history.endings {
+      if @history.endings.has(id) { @history.endings[id] == ending }
     }
   }
   claim every pub method except [finish, cancel, restore] { identical(@history, old @history) }
@@ -77,6 +77,18 @@ pub type Farm {
   claim every pub method {
     every id: JobId {
       if (old self).is_open(id) and @is_open(id) { @job(id) == (old self).job(id) }
+    }
+  }
+
+  // A job uses a try each time that it's started, and at no other time. Its allowance never
+  // changes, and the type Tries keeps the count within it.
+  claim every pub method {
+    every id: JobId {
+      if (old self).tries(id) is some(before) and @tries(id) is some(after) {
+        has_started = @is_running(id) and not (old self).is_running(id)
+        after.allowance == before.allowance
+          and after.used == before.used + if has_started { 1 } else { 0 }
+      }
     }
   }
 
@@ -135,6 +147,10 @@ pub type Farm {
 // Whether the job is queued or held.
 pub spec fn Farm.is_open(self, id: JobId) -> Bool { @line.jobs.has(id) or @holders.has(id) }
 
+pub spec fn Farm.is_running(self, id: JobId) -> Bool {
+  @holders.get(id) is some(name) and @runners.get(name)?.work is some(:running(_))
+}
+
 // The job with this id, if it's queued or held.
 pub spec fn Farm.job(self, id: JobId) -> Job? {
   name = @holders.get(id) else return @line.jobs.get(id)
@@ -153,12 +169,19 @@ pub fn Farm.new() -> Farm { Farm {} }
 
 // ## Pipelines
 
-pub fn Farm.submit(edit self, labels: Labels, payload: Payload, now: Moment) -> JobId {
+pub fn Farm.submit(
+  edit self,
+  labels: Labels,
+  payload: Payload,
+  now: Moment,
+  allowance: Allowance = Allowance {},
+) -> JobId {
   // The job joins the back of the line, and no other job appears.
   claim if succeeds {
     result == old @last_id + 1
       and @last_id == result
-      and @line.jobs.get(result) == Job { id: result, labels, payload }
+      and @line.jobs.get(result) == Job { id: result, labels, payload, allowance }
+      and @tries(result) == Tries { used: 0, allowance }
   }
 
   // It's refused only at the quota on jobs, or at one of the two on label sets.
@@ -185,7 +208,7 @@ pub fn Farm.submit(edit self, labels: Labels, payload: Payload, now: Moment) -> 
   }
 
   @last_id += 1
-  @line.add(Job { id: @last_id, labels, payload })
+  @line.add(Job { id: @last_id, labels, payload, allowance })
   @last_id
 }
 
@@ -207,12 +230,20 @@ pub fn Farm.status(self, id: JobId) -> Status? {
   }
 
   claim every outcome: Outcome {
-    (result == :ended(outcome)) == (@history.outcomes.get(id) == outcome)
+    (result == :ended(outcome)) == (@history.endings.get(id)?.outcome == outcome)
   }
 
   if @line.jobs.has(id) { return :queued }
-  name = @holders.get(id) else return :ended(try @history.outcomes.get(id))
+  name = @holders.get(id) else return :ended(try @history.endings.get(id)?.outcome)
   if @runners[name].work is :running(_) { :running(name) } else { :offered(name) }
+}
+
+pub fn Farm.tries(self, id: JobId) -> Tries? {
+  claim (result is none) == (@status(id) is none)
+
+  if @line.jobs.get(id) is some(job) { return job.tries(is_running: false) }
+  name = @holders.get(id) else return @history.endings.get(id)?.tries
+  @runners[name].work.tries()
 }
 
 // ## Runners
@@ -389,7 +420,7 @@ pub fn Farm.finish(edit self, name: RunnerName, id: JobId, outcome: Outcome) {
 
 fn Farm.check_holder(self, name: RunnerName, id: JobId) {
   if @holders.get(id) == name { return }
-  fail if @history.outcomes.get(id) is some(:canceled) {
+  fail if @history.endings.get(id)?.outcome is some(:canceled) {
     Refusal.canceled
   } else {
     Refusal.not_yours
@@ -398,8 +429,9 @@ fn Farm.check_holder(self, name: RunnerName, id: JobId) {
 
 fn Farm.end_held_job(edit self, id: JobId, outcome: Outcome) {
   name = @holders.swap_remove(id) else panic("the job is held")
+  tries = @runners[name].work.tries() else panic("its holder has it")
   @runners[name].work = :idle
-  @history.record(id, outcome)
+  @history.record(id, Ending { outcome, tries })
 }
 
 // ## Administrators
@@ -473,8 +505,8 @@ pub fn Farm.cancel(edit self, id: JobId) {
   status = @status(id) else fail Refusal.no_such_job
   match status {
     :queued => {
-      _ = @line.remove(id)
-      @history.record(id, :canceled)
+      job = @line.remove(id) else panic("a queued job is in line")
+      @history.record(id, Ending { outcome: :canceled, tries: job.tries(is_running: false) })
     }
     :offered(_) | :running(_) => @end_held_job(id, :canceled)
     :ended(_) => fail Refusal.already_ended
@@ -520,7 +552,8 @@ pub type SavedRow =
   | counters(last_id: JobId, last_session: Session)
   | queued(Job)
   | runner(name: RunnerName, runner: Runner)
-  | ended(id: JobId, outcome: Outcome)
+  | ended(id: JobId, outcome: Outcome)  // Only older builds' snapshots have this.
+  | remembered(id: JobId, ending: Ending)
 
 pub SavedRow is Bytes
 
@@ -531,7 +564,7 @@ pub Farm is state_machine.InRows {
     save(:counters(@last_id, @last_session))
     for _, job in @line.jobs { save(:queued(job)) }
     for name, runner in @runners { save(:runner(name, runner)) }
-    for id in @history.order { save(:ended(id, @history.outcomes[id])) }
+    for id in @history.order { save(:remembered(id, @history.endings[id])) }
   }
 
   fn restore(edit self, row: SavedRow) {
@@ -557,14 +590,18 @@ pub Farm is state_machine.InRows {
       }
       :ended(id, outcome) => {
         @check_restored_id(id)
-        @history.record(id, outcome)
+        @history.record(id, Ending { outcome, tries: Tries { used: 1, allowance: Allowance {} } })
+      }
+      :remembered(id, ending) => {
+        @check_restored_id(id)
+        @history.record(id, ending)
       }
     }
   }
 }
 
 inline fn Farm.check_restored_id(self, id: JobId) {
-  if id > @last_id or @line.jobs.has(id) or @holders.has(id) or @history.outcomes.has(id) {
+  if id > @last_id or @line.jobs.has(id) or @holders.has(id) or @history.endings.has(id) {
     panic("a snapshot has each job once, after its counters")
   }
 }

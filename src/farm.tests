@@ -119,6 +119,7 @@ test "a snapshot that breaks a rule isn't loaded" {
     [:runner("ann", ann), :runner("bo", ann)],
     [:runner("ann", ann), :runner("ann", Runner { ..ann, work: :idle })],
     [:ended(1, :failed), :ended(1, :succeeded)],
+    [:queued(gpu_job), :remembered(1, Ending { outcome: :failed, tries: gpu_job.tries(true) })],
     [:ended(2, :failed), :queued(Job { ..gpu_job, id: 3 })],
     [:ended(2, :failed), :runner("ann", Runner { ..ann, labels: labels_of("mac") })],
     [:ended(2, :failed), :runner("ann", Runner { ..ann, presence: :left_at(Moment.epoch()) })],

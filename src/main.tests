@@ -1,4 +1,5 @@
 // These tests run the real main on a simulated network, disk and clock.
+import codec
 import runtime
 import tasks
 import server/scenarios {
@@ -504,6 +505,88 @@ test "an acknowledged job stays with its runner through a disconnect" {
     expect send("bo", "NEXT 0") == "NONE"
     expect sign_in_runner("ann", "linux") == "OK running 1"
     expect send("ann", "DONE 1 succeeded") == "OK"
+  })
+}
+
+// ## Counting tries
+
+test "a job's tries and grace have to be in range, and only SUBMIT_RETRY gives them" {
+  with_server(() => {
+    for allowance in [
+      "0 5", "11 5", "2 0", "2 3601", "2", "", "257 5", "2 65537", "-1 5", "2 1.5",
+    ] {
+      expect send("ci", "SUBMIT_RETRY {allowance} linux | make") == "ERR bad_argument"
+    }
+
+    expect send("ci", "SUBMIT_RETRY 10 3600 a,,b | make") == "ERR bad_labels"
+    expect send("ci", "SUBMIT_RETRY 10 3600 a | make") == "OK 1"
+    expect send("ci", "SUBMIT 2 5 linux | make") == "OK 2"
+    expect send("admin", "STUCK 1") == "OK 1\n2 2 5 linux"
+    expect send("admin", "TRIES 1\nTRIES 2") == "OK 0 10 3600\nOK 0 1 600"
+    expect send("ci", "TRIES 3\nTRIES x") == "ERR no_such_job\nERR bad_argument"
+  })
+}
+
+test "only a pipeline may send SUBMIT_RETRY, and not while memory is short" {
+  with_server(() => {
+    join("ann", "linux")
+    expect send(each("ann", "admin"), "SUBMIT_RETRY 2 5 | make") == "ERR unknown_command"
+    expect send("ci", "SUBMIT_RETRY 1 1 | make") == "OK 1"
+    runtime.simulate_memory_shortage(true)
+    expect send("ci", "SUBMIT_RETRY 1 1 | make\nTRIES 1") == "ERR full\nOK 0 1 1"
+  })
+}
+
+test "only an offer's first ACK uses a try, and the count outlasts the job and a restart" {
+  with_server(() => {
+    for id in 1..=3 {
+      expect send("ci", "SUBMIT_RETRY 3 60 linux | make") == "OK {id}"
+    }
+
+    join("ann", "linux")
+    expect send("ann", "NEXT\nTRIES 1") == "JOB 1 linux|make\nOK 0 3 60"
+    expect send("ann", "ACK 1\nACK 1\nTRIES 1") == "OK\nOK\nOK 1 3 60"
+    expect send("ann", "DONE 1 failed") == "OK"
+    start_job("ann", 2)
+    expect send("admin", "CANCEL 3") == "OK"
+
+    restart(each(Stop.all))
+    expect send("ci", "TRIES 1\nTRIES 2\nTRIES 3") == "OK 1 3 60\nOK 1 3 60\nOK 0 3 60"
+  })
+}
+
+// What the last build without tries left after SIGTERM, in base64. Job 1 failed, 2 was canceled
+// while it was queued, ann is running 3, and 4 and 5 are queued.
+const snapshot_without_tries: List<Text> = [
+  "CgoKCgoKCgoKCgoKCgoKCgoKCgoKCgoKCgoKCgoKCgoKCgoKCgoKCgoKCgoKCgoKMjc3MTk3OTAgIzIgMjcwCgoyNj",
+  "M1NjU4Nzc0IDAgUsLRAwUCwWRag6pE2F1QqURtYWtlBYH2CWFFbGludXjBZFqDqkTYXVCpRG1ha2UEgfYJYUVsaW51",
+  "eMIZYUNhbm6E+IlQqVfDuMfBMqODqkTYXVCpRG1ha2UDgfYJYUVsaW51eIH2CWFFbGludXjBwhweKYdm/XtkBgDCGW",
+  "FCYm+E+IlQqVfDuMfAkgyB9glhRWxpbnV4wcIcHimHZv17ZAYAwgulAcAYL8ILpQLAdCUKCjIxODQyMTM0OTYgMSAK",
+]
+
+// Starts the server on that snapshot.
+fn with_upgraded_server(scenario: fn()) {
+  snapshot = codec.from_base64(snapshot_without_tries.join("")) else panic("bad base64")
+  retired = "\n{"-".repeat(62)}\n"
+  scenarios.run(
+    main,
+    settings: server_settings.map(setting => setting[..]),
+    files: [("data/state_machine.0", retired.bytes), ("data/state_machine.1", snapshot[..])],
+    () => {
+      sign_in_staff()
+      scenario()
+    },
+  )
+}
+
+test "a job that an older build saved has one try, which is used if it's running or has ended" {
+  with_upgraded_server(() => {
+    if each(false, true) { restart(:sigterm) }
+    for i, status in ["failed", "canceled", "running ann", "queued", "queued"] {
+      expect send("ci", "STATUS {i + 1}") == "OK {status}"
+      expect send("ci", "TRIES {i + 1}")
+        == if status == "queued" { "OK 0 1 600" } else { "OK 1 1 600" }
+    }
   })
 }
 

@@ -2,7 +2,7 @@
 // the Farm's code.
 import bytes
 import ./farm { Farm, SavedRow }
-import ./jobs { Job, Outcome, Status }
+import ./jobs { Allowance, Job, Outcome, Status, Tries }
 import ./labels { Labels }
 import ./refusal { Refusal }
 import ./runners { Activity, Seen, Summary }
@@ -11,9 +11,11 @@ import ./runners { Activity, Seen, Summary }
 type Who = ann | bo | cy
 type Label = gpu | linux
 type Id = Int where 1 <= it <= 6
+type FewTries = u8 where 1 <= it <= 3
 
 type Step =
   | submit(List<Label>)
+  | submit_retry(List<Label>, FewTries)
   | join(Who, List<Label>)
   | leave(Who)
   | offer(Who)
@@ -26,7 +28,15 @@ type Step =
   | clock_is_put_back
   | snapshot
 
-data ModelJob { id: Int, needs: List<Label>, status: Status = :queued }
+data ModelJob {
+  id: Int,
+  needs: List<Label>,
+  status: Status = :queued,
+  allowed: FewTries = 1,
+  grace: u16 = 600,
+  used: u8 = 0,
+}
+
 data ModelRunner { has: List<Label> = [], left_at: Moment? = none, is_drained: Bool = false }
 
 type Model {
@@ -69,14 +79,18 @@ fn Model.has_room_for(self, job: ModelJob, now: Moment) -> Bool {
   }
 }
 
+fn Model.submit(edit self, job: ModelJob, now: Moment) -> Int {
+  if not @has_room_for(job, now) { fail Refusal.full }
+  @jobs.push(job)
+  job.id
+}
+
 // Both versions return the job that the step's reply names, if there is one.
 fn Model.take_step(edit self, step: Step, now: Moment) -> Int? {
   match step {
-    :submit(needs) => {
-      job = ModelJob { id: @jobs.size + 1, needs }
-      if not @has_room_for(job, now) { fail Refusal.full }
-      @jobs.push(job)
-      return @jobs.size
+    :submit(needs) => return @submit(ModelJob { id: @jobs.size + 1, needs }, now)
+    :submit_retry(needs, allowed) => {
+      return @submit(ModelJob { id: @jobs.size + 1, needs, allowed, grace: 5 }, now)
     }
     :join(who, has) => {
       @requeue_offer(who)
@@ -99,6 +113,7 @@ fn Model.take_step(edit self, step: Step, now: Moment) -> Int? {
     }
     :acknowledge(who, id) => {
       @check_holder(who, id)
+      if @jobs[id - 1].status is :offered(_) { @jobs[id - 1].used += 1 }
       @jobs[id - 1].status = :running(who.name)
     }
     :finish(who, id) => {
@@ -155,6 +170,9 @@ fn labels_of(labels: [Label]) -> Labels {
 fn take_step(edit real: Farm, step: Step, now: Moment) -> Int? {
   match step {
     :submit(needs) => return real.submit(labels_of(needs), "make", now)
+    :submit_retry(needs, tries) => {
+      return real.submit(labels_of(needs), "make", now, Allowance { tries, grace_seconds: 5 })
+    }
     :join(who, has) => return real.join(who.name, labels_of(has), now)
     :leave(who) => for (name, session) in real.sessions() {
       if name == who.name { real.leave(name, session, now) }
@@ -194,7 +212,12 @@ fn compare(steps: [Step], other_label_sets: Int = 0) {
     reply = Reply.accepted(take_step(edit real, step, now)) catch why { Reply.refused(why) }
     expected = Reply.accepted(model.take_step(step, now)) catch why { Reply.refused(why) }
     expect reply == expected
-    for job in model.jobs { expect real.status(job.id) == job.status }
+    for job in model.jobs {
+      expect real.status(job.id) == job.status
+      allowance = Allowance { tries: job.allowed, grace_seconds: job.grace }
+      expect real.tries(job.id) == Tries { used: job.used, allowance }
+    }
+
     expect real.stuck_jobs(0, now).map(((id, _)) => id) == model.stuck_ids(now)
     expect real.list_runners("", now) == model.list_runners(now)
   }

@@ -1,7 +1,7 @@
 // Reads requests and writes replies. README.md describes both.
 import ./access { Role }
 import ./engine { Answer, Command, Query }
-import ./jobs { JobId, Outcome, Payload, Status }
+import ./jobs { Allowance, GraceSeconds, JobId, Outcome, Payload, Status, TryLimit }
 import ./labels { Labels }
 import ./refusal { Refusal }
 import ./runners { RunnerName, Summary }
@@ -33,8 +33,8 @@ pub fn parse_sign_in(line: [u8]) -> SignIn {
 // What README.md lets each role ask for. A runner only speaks for itself, and can't cancel a job.
 spec fn may_ask(role: Role, request: Request) -> Bool {
   match request {
-    :look_up(:status(_)) => true
-    :execute(:enqueue(_, _, _)) => role is :pipeline
+    :look_up(:status(_) | :tries(_)) => true
+    :execute(:enqueue(_, _, _) | :enqueue_retry(_, _, _, _)) => role is :pipeline
     :next_job(runner, _) | :execute(:acknowledge(runner, _)) => is_runner(role, runner)
     :execute(:finish(runner, _, outcome)) => is_runner(role, runner) and outcome is not :canceled
     :look_up(:stuck_jobs(_, _) | :runners(_, _)) => role is :admin
@@ -55,7 +55,16 @@ pub fn parse_request(role: Role, line: [u8], now: Moment) -> Request {
   (command, rest) = first_word(line.utf8() else fail Refusal.unknown_command)
   match (role, command) {
     (_, "STATUS") => :look_up(:status(parse_number(rest)))
-    (:pipeline, "SUBMIT") => :execute(parse_submit(rest, now))
+    (_, "TRIES") => :look_up(:tries(parse_number(rest)))
+    (:pipeline, "SUBMIT") => {
+      (labels, payload) = parse_job(rest)
+      :execute(:enqueue(labels, payload, now))
+    }
+    (:pipeline, "SUBMIT_RETRY") => {
+      (allowance, job) = parse_allowance(rest)
+      (labels, payload) = parse_job(job)
+      :execute(:enqueue_retry(labels, payload, now, allowance))
+    }
     (:runner(name, _), "NEXT") => :next_job(name, parse_timeout(rest))
     (:runner(name, _), "ACK") => :execute(:acknowledge(name, parse_number(rest)))
     (:runner(name, _), "DONE") => {
@@ -78,13 +87,25 @@ fn first_word(text: Str) -> (Str, Str) {
   (word, (rest else "").trim())
 }
 
-fn parse_submit(text: Str, now: Moment) -> Command {
+// Returns the allowance that the text begins with, and the rest of the text.
+fn parse_allowance(text: Str) -> (Allowance, Str) {
+  (tries, after_tries) = first_word(text)
+  (grace, rest) = first_word(after_tries)
+  allowance = Allowance {
+    tries: TryLimit.of(parse_number(tries)) else fail Refusal.bad_argument,
+    grace_seconds: GraceSeconds.of(parse_number(grace)) else fail Refusal.bad_argument,
+  }
+
+  (allowance, rest)
+}
+
+fn parse_job(text: Str) -> (Labels, Payload) {
   (labels, rest) = text.cut('|')
   payload = (rest else fail Refusal.bad_argument).trim()
 
   // With a control character, such as CR, a payload could pass for another line to its runner.
   if payload.bytes.any(byte => byte < ' ' and byte != '\t') { fail Refusal.bad_argument }
-  :enqueue(parse_labels(labels), Payload.of(payload) else fail Refusal.bad_argument, now)
+  (parse_labels(labels), Payload.of(payload) else fail Refusal.bad_argument)
 }
 
 fn parse_labels(text: Str) -> Labels { Labels.parse(text) else fail Refusal.bad_labels }
@@ -116,7 +137,9 @@ pub fn format_answer(answer: Answer) -> Text {
     :joined(some(id)) => "OK running {id}\n"
     :offered(job) => "JOB {job.id} {job.labels.text()}|{job.payload}\n"
     :status(some(status)) => "OK {format_status(status)}\n"
-    :status(none) => format_refusal(:no_such_job)
+    :tries(some(tries)) =>
+      "OK {tries.used} {tries.allowance.tries} {tries.allowance.grace_seconds}\n"
+    :status(none) | :tries(none) => format_refusal(:no_such_job)
     :stuck_jobs(listed) => "OK {listed.size}\n"
     :runners(listed) => "OK {listed.size}\n"
     :sessions(_) | :queue_sizes(_) => panic("no request asks for this")

@@ -1,5 +1,5 @@
 // What the farm knows about a runner.
-import ./jobs { Job, JobId }
+import ./jobs { Job, JobId, Tries }
 import ./labels { Labels }
 
 const max_name_size = 128
@@ -42,6 +42,14 @@ pub fn Work.job_id(self) -> JobId? {
   match self {
     :idle => none
     :offered(job) | :running(job) => job.id
+  }
+}
+
+pub fn Work.tries(self) -> Tries? {
+  match self {
+    :idle => none
+    :offered(job) => job.tries(is_running: false)
+    :running(job) => job.tries(is_running: true)
   }
 }
 

@@ -10,7 +10,7 @@ pub fn Farm.through_snapshot(self) -> Farm {
   claim every id: JobId { result.line.jobs.get(id) == @line.jobs.get(id) }
   claim every name: RunnerName { result.runners.get(name) == @runners.get(name) }
   claim every id: JobId { result.holders.get(id) == @holders.get(id) }
-  claim every id: JobId { result.history.outcomes.get(id) == @history.outcomes.get(id) }
+  claim every id: JobId { result.history.endings.get(id) == @history.endings.get(id) }
   claim result.history.order.items() == @history.order.items()
 
   var restored = Farm.new()
@@ -35,7 +35,7 @@ pub fn Farm.through_snapshot(self) -> Farm {
       @holders.get(id) == name and id <= @last_id and not restored.holders.has(id)
     }
 
-    prove if row is :ended(id, _) { not restored.history.outcomes.has(id) and not @is_open(id) }
+    prove if row is :remembered(id, _) { not restored.history.endings.has(id) and not @is_open(id) }
     restored.restore(row)
   }
 
@@ -66,9 +66,10 @@ spec fn Farm.is_row_at(self, at: Int, row: SavedRow) -> Bool {
         and entry.key == name
         and entry.value == runner
     }
-    :ended(id, outcome) => {
+    :ended(_, _) => false
+    :remembered(id, ending) => {
       @history.order.items().get(at - @first_ended_row()) == id
-        and @history.outcomes.get(id) == outcome
+        and @history.endings.get(id) == ending
     }
   }
 }
@@ -91,5 +92,5 @@ spec fn Farm.has_first_rows_of(self, saved: Farm, count: Int) -> Bool {
     })
     and @history.order.items()
       == saved.history.order.items().first_items(max(count - saved.first_ended_row(), 0))
-    and (every id, outcome in @history.outcomes { saved.history.outcomes.get(id) == outcome })
+    and (every id, ending in @history.endings { saved.history.endings.get(id) == ending })
 }
