@@ -23,6 +23,8 @@ pub type Command =
   | enqueue(labels: Labels, payload: Payload, now: Moment)
   | forget(runner: RunnerName)
   | enqueue_retry(labels: Labels, payload: Payload, now: Moment, allowance: Allowance)
+  | abandon(runner: RunnerName, id: JobId)
+  | take_back(id: JobId)
 
 pub Command is Bytes
 
@@ -113,6 +115,12 @@ fn apply(edit farm: Farm, command: Command) -> Answer {
   claim before Farm.set_drained(_, name, is_drained) { command == :set_drained(name, is_drained) }
   claim before Farm.forget(_, name) { command == :forget(name) }
 
+  // No other command takes a job from the runner that has started it.
+  claim before Farm.finish(_, name, id, outcome) { command == :finish(name, id, outcome) }
+  claim before Farm.cancel(_, id) { command == :cancel(id) }
+  claim before Farm.abandon(_, name, id) { command == :abandon(name, id) }
+  claim before Farm.take_back(_, id) { command == :take_back(id) }
+
   match command {
     :enqueue(labels, payload, now) => return :submitted(farm.submit(labels, payload, now))
     :enqueue_retry(labels, payload, now, allowance) => {
@@ -133,6 +141,8 @@ fn apply(edit farm: Farm, command: Command) -> Answer {
     :cancel(id) => farm.cancel(id)
     :set_drained(name, is_drained) => farm.set_drained(name, is_drained)
     :forget(name) => farm.forget(name)
+    :abandon(name, id) => farm.abandon(name, id)
+    :take_back(id) => farm.take_back(id)
   }
 
   :done

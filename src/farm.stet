@@ -53,7 +53,7 @@ pub type Farm {
   }
 
   // A job doesn't vanish, and one that has ended or been canceled never comes back.
-  claim every pub method except [finish, cancel] {
+  claim every pub method except [finish, cancel, abandon, take_back] {
     every id: JobId {
       if (old self).is_open(id) { @is_open(id) }
     }
@@ -70,13 +70,21 @@ pub type Farm {
       if @history.endings.has(id) { @history.endings[id] == ending }
     }
   }
-  claim every pub method except [finish, cancel, restore] { identical(@history, old @history) }
+  claim every pub method except [finish, cancel, abandon, take_back, restore] {
+    identical(@history, old @history)
+  }
 
   // Only `submit` makes a job, and it keeps its labels and payload wherever it goes.
   claim every pub method except [submit, restore] { @last_id == old @last_id }
   claim every pub method {
     every id: JobId {
-      if (old self).is_open(id) and @is_open(id) { @job(id) == (old self).job(id) }
+      if (old self).is_open(id) and @is_open(id) {
+        (old self).job(id) is some(was)
+          and @job(id) is some(job)
+          and job.id == was.id
+          and job.labels == was.labels
+          and job.payload == was.payload
+      }
     }
   }
 
@@ -109,11 +117,12 @@ pub type Farm {
     }
   }
 
-  // Only `offer` gives a runner a job, and a job that has started stays with it until it ends.
+  // Only `offer` gives a runner a job, and a job that has started stays with it until it ends or
+  // the try is lost.
   claim every pub method except [offer, restore] {
     every id, name in @holders { (old @holders).get(id) == name }
   }
-  claim every pub method {
+  claim every pub method except [abandon, take_back] {
     every name, was in old @runners {
       if was.work is :running(job) and @is_open(job.id) { @runners.get(name)?.work == was.work }
     }
@@ -129,7 +138,7 @@ pub type Farm {
   // An offer is only taken back when its own runner leaves or signs in again.
   claim every pub method except [join, leave] {
     every id, name in old @holders {
-      if @is_open(id) { @holders.get(id) == name }
+      if @is_open(id) and not (old self).is_running(id) { @holders.get(id) == name }
     }
   }
 
@@ -163,6 +172,21 @@ pub spec fn Farm.job(self, id: JobId) -> Job? {
 // Whether the runner's offer, if it had one in `before`, is now in line under its old id.
 spec fn Farm.has_requeued_offer(self, before: Farm, name: RunnerName) -> Bool {
   if before.runners.get(name)?.work is some(:offered(job)) { @line.jobs.get(job.id) == job }
+}
+
+// Whether this is `before`, but for the loss of the try that this runner was on. The runner is
+// idle, and its job is in line under its old id, or is `lost` if that was its last try.
+spec fn Farm.has_lost_try(self, before: Farm, name: RunnerName) -> Bool {
+  was = before.runners.get(name) else return false
+  :running(job) = was.work else return false
+  tries = before.tries(job.id) else return false
+  @runners.get(name) == Runner { ..was, work: :idle }
+    and @status(job.id)
+      == (if tries.used < tries.allowance.tries { :queued } else { :ended(:lost) })
+    and (every other: RunnerName {
+      other == name or @runners.get(other) == before.runners.get(other)
+    })
+    and (every other: JobId { other == job.id or @is_open(other) == before.is_open(other) })
 }
 
 pub fn Farm.new() -> Farm { Farm {} }
@@ -413,9 +437,32 @@ pub fn Farm.finish(edit self, name: RunnerName, id: JobId, outcome: Outcome) {
     @is_open(other) == ((old self).is_open(other) and (fails or other != id))
   }
 
+  @check_running(name, id)
+  @end_held_job(id, outcome)
+}
+
+// Gives up the runner's own try.
+pub fn Farm.abandon(edit self, name: RunnerName, id: JobId) {
+  claim succeeds == ((old @runners).get(name)?.work is some(:running(job)) and job.id == id)
+  claim if succeeds { @has_lost_try(old self, name) }
+
+  @check_running(name, id)
+  @lose_try(name)
+}
+
+// The job was accepted once, so no quota keeps it out of the line.
+fn Farm.lose_try(edit self, name: RunnerName) {
+  :running(job) = @runners[name].work else panic("the runner has started a job")
+  lost_tries = job.lost_tries + 1
+  if lost_tries == job.allowance.tries { return @end_held_job(job.id, :lost) }
+  @holders.swap_remove(job.id)
+  @line.add(Job { ..job, lost_tries })
+  @runners[name].work = :idle
+}
+
+fn Farm.check_running(self, name: RunnerName, id: JobId) {
   @check_holder(name, id)
   if @runners[name].work is not :running(_) { fail Refusal.not_started }
-  @end_held_job(id, outcome)
 }
 
 fn Farm.check_holder(self, name: RunnerName, id: JobId) {
@@ -509,6 +556,23 @@ pub fn Farm.cancel(edit self, id: JobId) {
       @history.record(id, Ending { outcome: :canceled, tries: job.tries(is_running: false) })
     }
     :offered(_) | :running(_) => @end_held_job(id, :canceled)
+    :ended(_) => fail Refusal.already_ended
+  }
+}
+
+// Gives up the try of a runner that has left, without waiting for its grace to run out.
+pub fn Farm.take_back(edit self, id: JobId) {
+  spec name = (old @holders)[id]
+  claim succeeds == ((old self).is_running(id) and (old @runners)[name].presence is :left_at(_))
+  claim if succeeds { @has_lost_try(old self, name) }
+
+  status = @status(id) else fail Refusal.no_such_job
+  match status {
+    :queued | :offered(_) => fail Refusal.not_started
+    :running(holder) => {
+      if @runners[holder].presence is :connected(_) { fail Refusal.busy }
+      @lose_try(holder)
+    }
     :ended(_) => fail Refusal.already_ended
   }
 }

@@ -13,6 +13,23 @@ test "with 1,000 label sets queued and no runner, only a job that needs another 
   expect farm.submit(labels_of("host-7"), "make", Moment.epoch()) == 1_001
 }
 
+test "a job that has lost a try returns to a line that's at both of its limits" {
+  var farm = Farm.new()
+  start = Moment.epoch()
+  _ = farm.join("ann", labels_of("gpu"), start)
+  id = farm.submit(labels_of("gpu"), "train", start, Allowance { tries: 2 })
+  _ = farm.offer("ann")
+  farm.acknowledge("ann", id)
+  label_sets = List.filled_by(1_200, i => labels_of("host-{i}"))
+  for i in 0..100_000 {
+    farm.restore(:queued(Job { id: -i, labels: label_sets[i % 1_200], payload: "make" }))
+  }
+
+  farm.abandon("ann", id)
+  expect farm.line.jobs.size == 100_001 and farm.line.queue_count() == 1_201
+  expect farm.offer("ann").id == id
+}
+
 test "late news that an old connection ended doesn't affect the new one" {
   var farm = Farm.new()
   id = farm.submit(labels_of(""), "make", Moment.epoch())

@@ -21,13 +21,20 @@ pub data Allowance { tries: TryLimit = 1, grace_seconds: GraceSeconds = 600 }
 
 pub data Tries { used: u8, allowance: Allowance } where used <= allowance.tries
 
-pub data Job { id: JobId, labels: Labels, payload: Payload, allowance: Allowance = Allowance {} }
+// A job that loses its last try ends, so any other has one left, or is using it.
+pub data Job {
+  id: JobId,
+  labels: Labels,
+  payload: Payload,
+  allowance: Allowance = Allowance {},
+  lost_tries: u8 = 0,
+} where lost_tries < allowance.tries
 
 pub fn Job.tries(self, is_running: Bool) -> Tries {
-  Tries { used: if is_running { 1 } else { 0 }, allowance: @allowance }
+  Tries { used: @lost_tries + if is_running { 1 } else { 0 }, allowance: @allowance }
 }
 
-pub type Outcome = succeeded | failed | canceled
+pub type Outcome = succeeded | failed | canceled | lost
 
 // What's remembered of a job that has ended.
 pub data Ending { outcome: Outcome, tries: Tries }

@@ -471,7 +471,7 @@ test "a runner acknowledges its job, reports its end, and can then take another"
     expect send("ann", "ACK 1\nACK 1") == "OK\nOK"
     expect send("ci", "STATUS 1") == "OK running ann"
     expect send("ann", "NEXT") == "ERR busy"
-    expect send("ann", "DONE 1 maybe") == "ERR bad_argument"
+    for word in ["maybe", "lost"] { expect send("ann", "DONE 1 {word}") == "ERR bad_argument" }
 
     outcome = each("succeeded", "failed")
     expect send("ann", "DONE 1 {outcome}") == "OK"
@@ -587,6 +587,86 @@ test "a job that an older build saved has one try, which is used if it's running
       expect send("ci", "TRIES {i + 1}")
         == if status == "queued" { "OK 0 1 600" } else { "OK 1 1 600" }
     }
+  })
+}
+
+// ## Abandoning a try
+
+fn disconnect(name: Str) {
+  close(name)
+  wait(10ms)
+}
+
+test "a runner may abandon its own try, and an administrator that of a runner that has left" {
+  with_server(() => {
+    expect send("ci", "SUBMIT_RETRY 2 600 linux | make") == "OK 1"
+    for name in ["ann", "bo"] { join(name, "linux") }
+    expect send("admin", "ABANDON 1\nABANDON 3") == "ERR not_started\nERR no_such_job"
+    expect send("ann", "NEXT") == "JOB 1 linux|make"
+    for sender in ["ann", "admin"] {
+      expect send(sender, "ABANDON 1\nABANDON x") == "ERR not_started\nERR bad_argument"
+    }
+
+    expect send("ann", "ACK 1") == "OK"
+    expect send("admin", "DRAIN ann") == "OK"
+    expect send("bo", "ABANDON 1") == "ERR not_yours"
+    expect send("admin", "ABANDON 1") == "ERR busy"
+    expect send("ci", "ABANDON 1") == "ERR unknown_command"
+    expect send("ann", "ABANDON 1\nABANDON 1\nNEXT 0") == "OK\nERR not_yours\nERR drained"
+
+    start_job("bo", 1)
+    close("bo")
+    wait(1s)
+    expect send("admin", "ABANDON 1\nABANDON 1") == "OK\nERR already_ended"
+    expect send("admin", "STATUS 1\nTRIES 1") == "OK lost\nOK 2 2 600"
+  })
+}
+
+test "a rebooted runner can abandon its job and take it again, ahead of newer ones" {
+  with_server(() => {
+    expect send("ci", "SUBMIT_RETRY 2 600 linux | make") == "OK 1"
+    submit(["linux"])
+    join("ann", "linux")
+    start_job("ann", 1)
+    disconnect("ann")
+    expect sign_in_runner("ann", "linux") == "OK running 1"
+    expect send("ann", "ABANDON 1") == "OK"
+
+    restart(each(Stop.all))
+    close("ann")
+    join("ann", "linux")
+    start_job("ann", 1)
+    expect send("admin", "CANCEL 1\nTRIES 1") == "OK\nOK 2 2 600"
+    expect send("ann", "ABANDON 1") == "ERR canceled"
+  })
+}
+
+test "an abandoned job goes to a waiting runner at once, even when memory is short" {
+  with_server(() => {
+    expect send("ci", "SUBMIT_RETRY 2 600 linux | make") == "OK 1"
+    for name in ["ann", "bo"] { join(name, "linux") }
+    start_job("ann", 1)
+    runtime.simulate_memory_shortage(true)
+    start_waiting("bo")
+    sender = each("ann", "admin")
+    if sender == "admin" { disconnect("ann") }
+    expect send(sender, "ABANDON 1") == "OK"
+    expect receive("bo") == "JOB 1 linux|make"
+  })
+}
+
+test "a runner that signs in just as its job is abandoned for it is told who won" {
+  with_server(() => {
+    submit(["linux"])
+    join("ann", "linux")
+    start_job("ann", 1)
+    disconnect("ann")
+    (abandoned, greeting) = simulate(only: [], () => {
+      tasks.all(() => send("admin", "ABANDON 1"), () => sign_in_runner("ann", "linux"))
+    })
+
+    expect (abandoned, greeting, send("ci", "STATUS 1")) is ("OK", "OK idle", "OK lost")
+      | ("ERR busy", "OK running 1", "OK running ann")
   })
 }
 

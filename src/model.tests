@@ -21,6 +21,8 @@ type Step =
   | offer(Who)
   | acknowledge(Who, Id)
   | finish(Who, Id)
+  | abandon(Who, Id)
+  | take_back(Id)
   | cancel(Id)
   | set_drained(Who, Bool)
   | forget(Who)
@@ -46,6 +48,14 @@ type Model {
 }
 
 fn ModelRunner.can_run(self, job: ModelJob) -> Bool { job.needs.all(label => @has.has(label)) }
+
+fn ModelJob.lose_try(edit self) {
+  @status = if @used < @allowed { :queued } else { :ended(:lost) }
+}
+
+fn Model.is_connected(self, name: Str) -> Bool {
+  @runners.any((who, runner) => who.name == name and runner.left_at is none)
+}
 
 fn Model.requeue_offer(edit self, who: Who) {
   for edit job in @jobs {
@@ -121,6 +131,18 @@ fn Model.take_step(edit self, step: Step, now: Moment) -> Int? {
       if @jobs[id - 1].status is :offered(_) { fail Refusal.not_started }
       @jobs[id - 1].status = :ended(:succeeded)
     }
+    :abandon(who, id) => {
+      @check_holder(who, id)
+      if @jobs[id - 1].status is :offered(_) { fail Refusal.not_started }
+      @jobs[id - 1].lose_try()
+    }
+    :take_back(id) => {
+      job = @jobs.get(id - 1) else fail Refusal.no_such_job
+      if job.status is :ended(_) { fail Refusal.already_ended }
+      :running(name) = job.status else fail Refusal.not_started
+      if @is_connected(name) { fail Refusal.busy }
+      @jobs[id - 1].lose_try()
+    }
     :cancel(id) => {
       edit job = @jobs.get(id - 1) else fail Refusal.no_such_job
       if job.status is :ended(_) { fail Refusal.already_ended }
@@ -180,6 +202,8 @@ fn take_step(edit real: Farm, step: Step, now: Moment) -> Int? {
     :offer(who) => return real.offer(who.name).id
     :acknowledge(who, id) => real.acknowledge(who.name, id)
     :finish(who, id) => real.finish(who.name, id, :succeeded)
+    :abandon(who, id) => real.abandon(who.name, id)
+    :take_back(id) => real.take_back(id)
     :cancel(id) => real.cancel(id)
     :set_drained(who, is_drained) => real.set_drained(who.name, is_drained)
     :forget(who) => real.forget(who.name)
@@ -230,6 +254,19 @@ test "a farm in mid-flight agrees with the model" (steps: List<Step>) {
   opening.extend([:join(:ann, [:gpu, :linux]), :join(:bo, [:linux]), :join(:cy, [:gpu])])
   opening.extend([:offer(:ann), :offer(:bo), :acknowledge(:bo, 2)])
   compare(opening + steps)
+}
+
+// Random steps seldom start one job twice, so this has runners take jobs up between them.
+test "a farm whose jobs are tried again and again agrees with the model" (
+  turns: List<(Who, Step)>,
+) {
+  opening: List<Step> = [:submit_retry([], 3), :submit_retry([], 2), :submit([])]
+  compare(
+    opening + turns.flat_map(((who, step)) => {
+      acknowledgments = List.filled_by(3, i => Step.acknowledge(who, i + 1))
+      [Step.join(who, []), :offer(who)] + acknowledgments + [:leave(who), step]
+    })
+  )
 }
 
 test "a farm that's near a limit on label sets agrees with the model" (steps: [Step; 12]) {

@@ -36,9 +36,11 @@ spec fn may_ask(role: Role, request: Request) -> Bool {
     :look_up(:status(_) | :tries(_)) => true
     :execute(:enqueue(_, _, _) | :enqueue_retry(_, _, _, _)) => role is :pipeline
     :next_job(runner, _) | :execute(:acknowledge(runner, _)) => is_runner(role, runner)
-    :execute(:finish(runner, _, outcome)) => is_runner(role, runner) and outcome is not :canceled
+    :execute(:finish(runner, _, outcome)) =>
+      is_runner(role, runner) and outcome is :succeeded | :failed
+    :execute(:abandon(runner, _)) => is_runner(role, runner)
     :look_up(:stuck_jobs(_, _) | :runners(_, _)) => role is :admin
-    :execute(:cancel(_) | :set_drained(_, _) | :forget(_)) => role is :admin
+    :execute(:cancel(_) | :set_drained(_, _) | :forget(_) | :take_back(_)) => role is :admin
     :execute(:sign_in(_, _, _, _) | :join(_, _, _) | :leave(_, _, _) | :offer(_)) => false
     :execute(:submit(_, _)) | :look_up(:sessions | :queue_sizes) => false
   }
@@ -71,6 +73,8 @@ pub fn parse_request(role: Role, line: [u8], now: Moment) -> Request {
       (id, outcome) = first_word(rest)
       :execute(:finish(name, parse_number(id), parse_outcome(outcome)))
     }
+    (:runner(name, _), "ABANDON") => :execute(:abandon(name, parse_number(rest)))
+    (:admin, "ABANDON") => :execute(:take_back(parse_number(rest)))
     (:admin, "STUCK") => :look_up(:stuck_jobs(if rest == "" { 0 } else { parse_number(rest) }, now))
     (:admin, "RUNNERS") => :look_up(:runners(if rest == "" { "" } else { parse_name(rest) }, now))
     (:admin, "CANCEL") => :execute(:cancel(parse_number(rest)))

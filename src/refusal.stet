@@ -8,10 +8,10 @@ pub type Refusal =
   | no_such_job
   | no_such_runner
   | name_taken  // Another connection has that runner's name.
-  | busy        // The runner holds a job, or is to be forgotten and is still connected.
+  | busy        // The runner holds a job, or is still connected.
   | drained
   | not_yours    // The runner doesn't hold that job.
-  | not_started  // The runner has to acknowledge the job before it reports its end.
+  | not_started  // A job has to be acknowledged before it's reported done or abandoned.
   | canceled
   | already_ended
   | no_job  // Nothing is queued that the runner can run. The client gets `NONE`.
