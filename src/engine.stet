@@ -8,7 +8,7 @@ import ./labels { Labels }
 import ./line { QueueSize }
 import ./memory
 import ./refusal { Refusal }
-import ./runners { RunnerName, Session, Summary }
+import ./runners { Attempt, RunnerName, Session, Summary }
 
 pub type Command =
   | submit(labels: Labels, payload: Payload)               // Only older builds' logs have this.
@@ -25,6 +25,7 @@ pub type Command =
   | enqueue_retry(labels: Labels, payload: Payload, now: Moment, allowance: Allowance)
   | abandon(runner: RunnerName, id: JobId)
   | take_back(id: JobId)
+  | expire(Attempt)
 
 pub Command is Bytes
 
@@ -34,6 +35,7 @@ pub type Query =
   | stuck_jobs(after: JobId, now: Moment)
   | runners(after: Text, now: Moment)
   | sessions
+  | attempts
   | queue_sizes
 
 pub type Answer =
@@ -46,6 +48,7 @@ pub type Answer =
   | stuck_jobs(List<(JobId, Labels)>)
   | runners(List<Summary>)
   | sessions(List<(RunnerName, Session)>)
+  | attempts(List<Attempt>)
   | queue_sizes(List<QueueSize>)
 
 pub shared port Engine = state_machine.Machine<Farm, Command, Query, Answer, Refusal, Answer>
@@ -120,6 +123,7 @@ fn apply(edit farm: Farm, command: Command) -> Answer {
   claim before Farm.cancel(_, id) { command == :cancel(id) }
   claim before Farm.abandon(_, name, id) { command == :abandon(name, id) }
   claim before Farm.take_back(_, id) { command == :take_back(id) }
+  claim before Farm.expire(_, attempt) { command == :expire(attempt) }
 
   match command {
     :enqueue(labels, payload, now) => return :submitted(farm.submit(labels, payload, now))
@@ -143,6 +147,7 @@ fn apply(edit farm: Farm, command: Command) -> Answer {
     :forget(name) => farm.forget(name)
     :abandon(name, id) => farm.abandon(name, id)
     :take_back(id) => farm.take_back(id)
+    :expire(attempt) => farm.expire(attempt)
   }
 
   :done
@@ -155,6 +160,7 @@ fn answer(farm: Farm, query: Query) -> Answer {
     :stuck_jobs(after, now) => :stuck_jobs(farm.stuck_jobs(after, now))
     :runners(after, now) => :runners(farm.list_runners(after, now))
     :sessions => :sessions(farm.sessions())
+    :attempts => :attempts(farm.attempts())
     :queue_sizes => :queue_sizes(farm.queue_sizes())
   }
 }

@@ -7,7 +7,7 @@ import ./jobs { Allowance, Ending, Job, JobId, Outcome, Payload, Status, Tries }
 import ./labels { Labels }
 import ./line { Line, QueueSize }
 import ./refusal { Refusal }
-import ./runners { Runner, RunnerName, Session, Summary }
+import ./runners { Attempt, Runner, RunnerName, Session, Summary }
 
 part snapshot_proof
 
@@ -53,7 +53,7 @@ pub type Farm {
   }
 
   // A job doesn't vanish, and one that has ended or been canceled never comes back.
-  claim every pub method except [finish, cancel, abandon, take_back] {
+  claim every pub method except [finish, cancel, abandon, expire, take_back] {
     every id: JobId {
       if (old self).is_open(id) { @is_open(id) }
     }
@@ -70,7 +70,7 @@ pub type Farm {
       if @history.endings.has(id) { @history.endings[id] == ending }
     }
   }
-  claim every pub method except [finish, cancel, abandon, take_back, restore] {
+  claim every pub method except [finish, cancel, abandon, expire, take_back, restore] {
     identical(@history, old @history)
   }
 
@@ -122,7 +122,7 @@ pub type Farm {
   claim every pub method except [offer, restore] {
     every id, name in @holders { (old @holders).get(id) == name }
   }
-  claim every pub method except [abandon, take_back] {
+  claim every pub method except [abandon, expire, take_back] {
     every name, was in old @runners {
       if was.work is :running(job) and @is_open(job.id) { @runners.get(name)?.work == was.work }
     }
@@ -172,6 +172,14 @@ pub spec fn Farm.job(self, id: JobId) -> Job? {
 // Whether the runner's offer, if it had one in `before`, is now in line under its old id.
 spec fn Farm.has_requeued_offer(self, before: Farm, name: RunnerName) -> Bool {
   if before.runners.get(name)?.work is some(:offered(job)) { @line.jobs.get(job.id) == job }
+}
+
+spec fn Farm.is_current(self, attempt: Attempt) -> Bool {
+  @runners.get(attempt.runner) is some(runner)
+    and runner.presence == attempt.presence
+    and runner.work is :running(job)
+    and job.id == attempt.id
+    and job.allowance.grace_seconds == attempt.grace_seconds
 }
 
 // Whether this is `before`, but for the loss of the try that this runner was on. The runner is
@@ -448,6 +456,39 @@ pub fn Farm.abandon(edit self, name: RunnerName, id: JobId) {
 
   @check_running(name, id)
   @lose_try(name)
+}
+
+pub fn Farm.attempts(self) -> List<Attempt> {
+  claim every attempt in result { @is_current(attempt) }
+
+  // A try that's left out here would never be lost.
+  claim every name, runner in @runners {
+    if runner.work is :running(_) {
+      any attempt in result { attempt.runner == name }
+    }
+  }
+
+  @holders.filter_map((_, name) => @attempt_of(name))
+}
+
+fn Farm.attempt_of(self, name: RunnerName) -> Attempt? {
+  runner = try @runners.get(name)
+  :running(job) = runner.work else return none
+  grace_seconds = job.allowance.grace_seconds
+  Attempt { runner: name, presence: runner.presence, id: job.id, grace_seconds }
+}
+
+// Loses a try whose grace has run out. The news may be late, so this does nothing if the runner has
+// been back since the try was listed.
+pub fn Farm.expire(edit self, attempt: Attempt) {
+  claim if (old self).is_current(attempt) and attempt.presence is :left_at(_) {
+    @has_lost_try(old self, attempt.runner)
+  } else {
+    identical(self, old self)
+  }
+
+  if attempt.presence is :connected(_) or @attempt_of(attempt.runner) != attempt { return }
+  @lose_try(attempt.runner)
 }
 
 // The job was accepted once, so no quota keeps it out of the line.

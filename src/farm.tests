@@ -41,6 +41,22 @@ test "late news that an old connection ended doesn't affect the new one" {
   expect farm.status(id) == :offered("ann")
 }
 
+test "late news that a grace has run out doesn't affect a runner that has been back since" {
+  var farm = Farm.new()
+  start = Moment.epoch()
+  id = farm.submit(labels_of(""), "make", start)
+  _ = farm.join("ann", labels_of(""), start)
+  _ = farm.offer("ann")
+  farm.acknowledge("ann", id)
+  farm.leave("ann", farm.last_session, start)
+  [attempt] = farm.attempts() else panic("ann has started a job")
+
+  _ = farm.join("ann", labels_of(""), start + 10m)
+  if each(false, true) { farm.leave("ann", farm.last_session, start + 10m) }
+  farm.expire(attempt)
+  expect farm.status(id) == :running("ann")
+}
+
 test "stuck jobs are listed a thousand at a time" {
   var farm = Farm.new()
   for i in 0..1_001 {

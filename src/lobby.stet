@@ -1,5 +1,5 @@
-// The runners that are connected right now, and those of them that are waiting for a job. This
-// isn't saved, and upkeep.stet keeps it in step with the farm.
+// The runners that are connected right now, those of them that are waiting for a job, and how
+// long the others have been away. This isn't saved, and upkeep.stet keeps it in step with the farm.
 //
 // A runner waits on one key for each known label set that it satisfies, so a new job wakes one
 // runner and not all of them. It also waits on a key of its own, which tells it to look again, as
@@ -7,10 +7,11 @@
 // who wakes up. Which job a runner gets is always decided by the farm.
 import tasks
 import server/waiters { Waiters }
+import ./graces { Graces }
 import ./labels { Labels }
 import ./line { QueueSize }
 import ./memory
-import ./runners { RunnerName, Summary }
+import ./runners { Attempt, RunnerName, Summary }
 
 // An empty queue stays known, so that runners are already waiting on it when its next job comes.
 const max_empty_queues = 256
@@ -23,6 +24,9 @@ pub shared port Lobby = Room {
   has,
   set_is_farm_behind,
   may_have_left_unsaved,
+  track_attempts,
+  has_absentees,
+  overdue_attempts,
   keys_to_wait_on,
   update_queues,
   nudge,
@@ -44,6 +48,7 @@ pub type Room {
   queues_added: u64 = 0,
   waiting: Waiters = Waiters.new(),
   is_farm_behind: Bool = false,  // Whether the last try at saving who has left failed.
+  graces: Graces = Graces.new(),
 }
 
 pub fn Room.new() -> Room { Room {} }
@@ -72,6 +77,7 @@ fn Room.enter(edit self, name: RunnerName, labels: Labels) -> Seat? {
 
 fn Room.leave(edit self, name: RunnerName) {
   @guests.swap_remove(own_key(name))
+  @graces.start(name, Clock.monotonic())
   runner_left.wake_all()
 }
 
@@ -86,6 +92,19 @@ fn Room.may_have_left_unsaved(self, name: RunnerName) -> Bool { @is_farm_behind 
 pub fn corrected(runner: Summary) -> Summary {
   has_left = runner.seen is :connected and Lobby.may_have_left_unsaved(runner.name)
   if has_left { Summary { ..runner, seen: :recent } } else { runner }
+}
+
+// ## Graces
+
+fn Room.track_attempts(edit self, take attempts: List<Attempt>, now: MonotonicTime) {
+  @graces.track(attempts, now)
+}
+
+fn Room.has_absentees(self) -> Bool { @graces.attempts.any(attempt => not @has(attempt.runner)) }
+
+// A runner that has a seat is in time, even if its sign-in hasn't reached the farm yet.
+fn Room.overdue_attempts(self, now: MonotonicTime) -> List<Attempt> {
+  @graces.attempts.filter(attempt => @graces.has_run_out(attempt, now) and not @has(attempt.runner))
 }
 
 // ## Waiting

@@ -670,6 +670,153 @@ test "a runner that signs in just as its job is abandoned for it is told who won
   })
 }
 
+// ## Running out of grace
+
+// Has ann start job 1, which gets these tries and seconds of grace.
+fn start_first_job(tries: Int, grace: Int) {
+  expect send("ci", "SUBMIT_RETRY {tries} {grace} linux | make") == "OK 1"
+  join("ann", "linux")
+  start_job("ann", 1)
+}
+
+// Expects ann's try at job 1 to last for this much longer, and to be lost within two seconds after.
+fn expect_loss_after(grace: Duration, status: Str) {
+  wait(grace - 100ms)
+  expect send("ci", "STATUS 1") == "OK running ann"
+  wait(1900ms)
+  expect send("ci", "STATUS 1") == "OK {status}"
+}
+
+test "a job whose runner stays away goes to another, and is lost with its last try" {
+  with_server(() => {
+    expect send("ci", "SUBMIT_RETRY 2 2 Linux | make\nSUBMIT linux | later") == "OK 1\nOK 2"
+    expect send("ci", "TRIES 1\nTRIES 2") == "OK 0 2 2\nOK 0 1 600"
+    join("ann", "linux")
+    start_job("ann", 1)
+    expect send("ann", "ACK 1") == "OK"
+    close("ann")
+    wait(1s)
+    expect send("ci", "STATUS 1\nTRIES 1") == "OK running ann\nOK 1 2 2"
+    wait(4s)
+    expect send("admin", "STATUS 1\nRUNNERS") == "OK queued\nOK 1\nann recent active idle linux"
+    join("bo", "linux")
+    expect send("bo", "NEXT 0\nACK 1") == "JOB 1 linux|make\nOK"
+
+    join("ann", "linux")
+    expect send("ann", "ACK 1\nDONE 1 succeeded") == "ERR not_yours\nERR not_yours"
+    expect send("ci", "STATUS 1") == "OK running bo"
+    close("bo")
+    wait(5s)
+    expect send("ci", "STATUS 1\nTRIES 1") == "OK lost\nOK 2 2 2"
+    expect send("admin", "CANCEL 1\nFORGET bo") == "ERR already_ended\nOK"
+    restart(each(Stop.all))
+    expect send("ci", "STATUS 1\nTRIES 1") == "OK lost\nOK 2 2 2"
+  })
+}
+
+test "a runner that's back in time keeps its job, and each absence gets a whole grace" {
+  with_server(() => {
+    expect send("ci", "SUBMIT_RETRY 3 3 | make") == "OK 1"
+    join("ann", "linux")
+    expect send("ann", "NEXT") == "JOB 1 |make"
+    disconnect("ann")
+    expect send("ci", "TRIES 1") == "OK 0 3 3"
+    join("ann", "linux")
+    start_job("ann", 1)
+    for _ in 0..3 {
+      close("ann")
+      wait(each(2s, 2990ms))
+      expect sign_in_runner("ann", "linux") == "OK running 1"
+    }
+
+    wait(10s)
+    expect send("ann", "DONE 1 failed\nSTATUS 1\nTRIES 1") == "OK\nOK failed\nOK 1 3 3"
+    expect send("ann", "NEXT 0") == "NONE"
+  })
+}
+
+test "after a restart a grace starts again, and runs out with no request" {
+  with_server(() => {
+    start_first_job(tries: 2, grace: 3)
+    close("ann")
+    wait(1s)
+    if each(true, false) { kill() } else { send_sigterm() }
+    wait(1h)
+    start([])
+    started_at = checkpoint().at
+    join("bo", "linux")
+    expect write_bytes("bo", "NEXT 9\n", 9s).bytes().utf8_lossy() == "JOB 1 linux|make\n"
+    expect 3_000 <= checkpoint().at - started_at <= 5_000
+  })
+}
+
+test "a job that's canceled during its grace stays canceled, and a plain one has ten minutes" {
+  with_server(() => {
+    start_first_job(tries: 3, grace: 2)
+    close("ann")
+    expect send("admin", "CANCEL 1") == "OK"
+    wait(5s)
+    expect send("ci", "STATUS 1\nTRIES 1") == "OK canceled\nOK 1 3 2"
+    join("bo", "linux")
+    expect send("bo", "NEXT 0") == "NONE"
+
+    expect send("ci", "SUBMIT linux | deploy") == "OK 2"
+    start_job("bo", 2)
+    close("bo")
+    for (time, status) in [(9m, "running bo"), (59s, "running bo"), (2s, "lost")] {
+      wait(time)
+      reconnect_staff()
+      expect send("ci", "STATUS 2") == "OK {status}"
+    }
+  })
+}
+
+test "a job that loses a try is back in line though its label set has no room, and the drain stays" {
+  with_server(() => {
+    expect send("ci", "SUBMIT_RETRY 2 1 gpu | train") == "OK 1"
+    join("ann", "gpu")
+    start_job("ann", 1)
+    expect send("admin", "DRAIN ann") == "OK"
+    submit_batch(List.filled_by(1_000, i => "run-{i + 1}"), first_id: 2)
+    expect send("ci", "SUBMIT_RETRY 2 1 gpu | again") == "ERR full"
+    runtime.simulate_memory_shortage(each(false, true))
+    close("ann")
+    wait(4s)
+    expect send("ci", "STATUS 1") == "OK queued"
+    expect send("admin", "RUNNERS") == "OK 1\nann recent drained idle gpu"
+    expect send("admin", "STUCK").lines()[1] == "1 gpu"
+  })
+}
+
+test "changing the clock neither shortens nor lengthens a grace" {
+  with_server(() => {
+    start_first_job(tries: 1, grace: 5)
+    close("ann")
+    wait(1s)
+    move_clock(each(1h, -1h))
+    expect_loss_after(4s, "lost")
+  })
+}
+
+test "a runner that goes silent has its grace once the server has closed its connection" {
+  with_server(() => {
+    start_first_job(tries: 1, grace: 5)
+    wait(55s)
+    reconnect_staff()
+    expect_loss_after(9s, "lost")
+  })
+}
+
+test "a job that an older build saved as running is lost ten minutes after the upgrade" {
+  with_upgraded_server(() => {
+    for (time, status) in [(599s, "running ann"), (2s, "lost")] {
+      wait(time)
+      reconnect_staff()
+      expect send("ci", "STATUS 3") == "OK {status}"
+    }
+  })
+}
+
 // ## Canceling and draining
 
 test "a canceled job leaves the line" {

@@ -23,6 +23,7 @@ type Step =
   | finish(Who, Id)
   | abandon(Who, Id)
   | take_back(Id)
+  | grace_runs_out(Who)
   | cancel(Id)
   | set_drained(Who, Bool)
   | forget(Who)
@@ -143,6 +144,9 @@ fn Model.take_step(edit self, step: Step, now: Moment) -> Int? {
       if @is_connected(name) { fail Refusal.busy }
       @jobs[id - 1].lose_try()
     }
+    :grace_runs_out(who) => for edit job in @jobs {
+      if job.status == :running(who.name) and @runners[who].left_at is not none { job.lose_try() }
+    }
     :cancel(id) => {
       edit job = @jobs.get(id - 1) else fail Refusal.no_such_job
       if job.status is :ended(_) { fail Refusal.already_ended }
@@ -204,6 +208,9 @@ fn take_step(edit real: Farm, step: Step, now: Moment) -> Int? {
     :finish(who, id) => real.finish(who.name, id, :succeeded)
     :abandon(who, id) => real.abandon(who.name, id)
     :take_back(id) => real.take_back(id)
+    :grace_runs_out(who) => for attempt in real.attempts() {
+      if attempt.runner == who.name { real.expire(attempt) }
+    }
     :cancel(id) => real.cancel(id)
     :set_drained(who, is_drained) => real.set_drained(who.name, is_drained)
     :forget(who) => real.forget(who.name)

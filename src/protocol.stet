@@ -42,7 +42,7 @@ spec fn may_ask(role: Role, request: Request) -> Bool {
     :look_up(:stuck_jobs(_, _) | :runners(_, _)) => role is :admin
     :execute(:cancel(_) | :set_drained(_, _) | :forget(_) | :take_back(_)) => role is :admin
     :execute(:sign_in(_, _, _, _) | :join(_, _, _) | :leave(_, _, _) | :offer(_)) => false
-    :execute(:submit(_, _)) | :look_up(:sessions | :queue_sizes) => false
+    :execute(:submit(_, _) | :expire(_)) | :look_up(:sessions | :attempts | :queue_sizes) => false
   }
 }
 
@@ -146,7 +146,7 @@ pub fn format_answer(answer: Answer) -> Text {
     :status(none) | :tries(none) => format_refusal(:no_such_job)
     :stuck_jobs(listed) => "OK {listed.size}\n"
     :runners(listed) => "OK {listed.size}\n"
-    :sessions(_) | :queue_sizes(_) => panic("no request asks for this")
+    :sessions(_) | :attempts(_) | :queue_sizes(_) => panic("no request asks for this")
   }
 }
 

@@ -1,5 +1,5 @@
 // What the farm knows about a runner.
-import ./jobs { Job, JobId, Tries }
+import ./jobs { GraceSeconds, Job, JobId, Tries }
 import ./labels { Labels }
 
 const max_name_size = 128
@@ -78,6 +78,9 @@ pub fn Runner.is_in_service(self, now: Moment) -> Bool { @is_around(now) and not
 pub fn Runner.matters(self, now: Moment) -> Bool {
   @is_around(now) or @is_drained or @work is not :idle
 }
+
+// A try that's in progress.
+pub data Attempt { runner: RunnerName, presence: Presence, id: JobId, grace_seconds: GraceSeconds }
 
 pub type Seen = connected | recent | gone
 

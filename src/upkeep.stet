@@ -6,11 +6,13 @@ import ./engine { Command }
 import ./lobby { Lobby }
 
 const retry_delay = 1s
+const grace_check_interval = 250ms  // A loss has to take effect within two seconds.
 
 pub fn run() {
   _ = tasks.all(
     () => repeat_on(lobby.runner_left, record_departures),
     () => repeat_on(state_machine.on_change(), publish_queue_sizes),
+    watch_graces,
   )
 }
 
@@ -32,6 +34,33 @@ fn publish_queue_sizes() -> Bool {
   :queue_sizes(sizes) = answer else panic("that's the answer to :queue_sizes")
   Lobby.update_queues(sizes)
   true
+}
+
+// Each check goes through all the running jobs, so however many runners leave, they're spaced out.
+fn watch_graces() {
+  while not tasks.is_canceled() {
+    lobby.runner_left.watch(watch => {
+      is_up_to_date = track_attempts()
+      expire_attempts()
+      _ = tasks.sleep(grace_check_interval)
+      if is_up_to_date and not Lobby.has_absentees() { _ = watch.wait() }
+    })
+  }
+}
+
+// Tells the lobby which tries are in progress. Returns false if the farm didn't answer.
+fn track_attempts() -> Bool {
+  answer = engine.look_up(:attempts) catch _ { return false }
+  :attempts(attempts) = answer else panic("that's the answer to :attempts")
+  Lobby.track_attempts(attempts, Clock.monotonic())
+  true
+}
+
+// Loses each try whose runner has been away for its whole grace.
+fn expire_attempts() {
+  overdue = Lobby.overdue_attempts(Clock.monotonic())
+  if overdue.is_empty() { return }
+  _ = engine.execute_all(overdue.map(attempt => Command.expire(attempt)))
 }
 
 // Runs `pass` now, after each wake of `key`, and a little while after each time that it fails.
