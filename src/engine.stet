@@ -26,6 +26,7 @@ pub type Command =
   | abandon(runner: RunnerName, id: JobId)
   | take_back(id: JobId)
   | expire(Attempt)
+  | check_disk  // It changes nothing, but has to be saved like any other.
 
 pub Command is Bytes
 
@@ -148,6 +149,7 @@ fn apply(edit farm: Farm, command: Command) -> Answer {
     :abandon(name, id) => farm.abandon(name, id)
     :take_back(id) => farm.take_back(id)
     :expire(attempt) => farm.expire(attempt)
+    :check_disk => {}
   }
 
   :done

@@ -7,6 +7,10 @@ pub type Graces {
 
   // A connected runner's entry means nothing, and is replaced when it leaves.
   starts: Map<RunnerName, MonotonicTime> = Map(),
+
+  // The runners whose loss couldn't be saved. They can't sign in until the disk has room, so their
+  // graces wait for that.
+  pub readonly suspended: Set<RunnerName> = Set(),
 }
   claim every attempt in @attempts { @starts.has(attempt.runner) }
 
@@ -41,7 +45,25 @@ pub fn Graces.track(edit self, take attempts: List<Attempt>, now: MonotonicTime)
   @attempts = attempts
 }
 
+pub fn Graces.suspend(edit self, attempts: [Attempt]) {
+  claim every attempt in attempts { @suspended.has(attempt.runner) }
+
+  for attempt in attempts { @suspended.add(attempt.runner) }
+}
+
+// Starts each suspended grace again.
+pub fn Graces.resume(edit self, now: MonotonicTime) {
+  claim @suspended.is_empty()
+  claim every name: RunnerName {
+    @start_of(name) == if (old @suspended).has(name) { now } else { (old self).start_of(name) }
+  }
+
+  for name in @suspended { @starts[name] = now }
+  @suspended.clear()
+}
+
 pub fn Graces.has_run_out(self, attempt: Attempt, now: MonotonicTime) -> Bool {
+  if @suspended.has(attempt.runner) { return false }
   start = @starts.get(attempt.runner) else return false
   now - start >= Duration.from_seconds(attempt.grace_seconds)
 }

@@ -27,6 +27,9 @@ pub shared port Lobby = Room {
   track_attempts,
   has_absentees,
   overdue_attempts,
+  suspend_graces,
+  has_suspended_graces,
+  resume_graces,
   keys_to_wait_on,
   update_queues,
   nudge,
@@ -106,6 +109,12 @@ fn Room.has_absentees(self) -> Bool { @graces.attempts.any(attempt => not @has(a
 fn Room.overdue_attempts(self, now: MonotonicTime) -> List<Attempt> {
   @graces.attempts.filter(attempt => @graces.has_run_out(attempt, now) and not @has(attempt.runner))
 }
+
+fn Room.suspend_graces(edit self, attempts: [Attempt]) { @graces.suspend(attempts) }
+
+fn Room.has_suspended_graces(self) -> Bool { not @graces.suspended.is_empty() }
+
+fn Room.resume_graces(edit self, now: MonotonicTime) { @graces.resume(now) }
 
 // ## Waiting
 

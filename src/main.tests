@@ -817,6 +817,82 @@ test "a job that an older build saved as running is lost ten minutes after the u
   })
 }
 
+// ## Our own trouble
+
+test "a grace doesn't run out during a slow shutdown, when its runner can't sign in" {
+  with_server(() => {
+    start_first_job(tries: 1, grace: 1)
+    submit_batch(List.filled_by(100, i => "{"x".repeat(60)}{i}"), first_id: 2)
+
+    // The server waits for this client, which doesn't read its replies.
+    _ = write_bytes("admin", "STUCK\n".repeat(100), 0s)
+    wait(100ms)
+    close("ann")
+    since = checkpoint()
+    send_sigterm()
+    expect checkpoint().at - since.at > 2_000
+    start([])
+    expect sign_in_runner("ann", "linux") == "OK running 1"
+  })
+}
+
+test "if a full disk keeps a loss from being saved, the grace starts again once there's room" {
+  with_server(() => {
+    start_first_job(tries: 2, grace: 5)
+    is_departure_saved = each(true, false)
+    if is_departure_saved { disconnect("ann") }
+    set_disk_fault(:full)
+    if not is_departure_saved { disconnect("ann") }
+    if each(false, true) { restart(:kill) }
+
+    wait(each(6s, 9s, 13s))
+    expect send("ci", "STATUS 1") == "OK running ann"
+    if each(false, true) { expect sign_in_runner("ann", "linux") == "ERR full" }
+    wait(3s)
+    set_disk_fault(:ok)
+    expect_loss_after(5s, "queued")
+  })
+}
+
+test "a runner whose loss couldn't be saved keeps its job if it's back in its new grace" {
+  with_server(() => {
+    start_first_job(tries: 1, grace: 3)
+    disconnect("ann")
+    set_disk_fault(:full)
+    wait(10s)
+    expect send("admin", "ABANDON 1") == "ERR full"
+    set_disk_fault(:ok)
+    wait(2900ms)
+    expect sign_in_runner("ann", "linux") == "OK running 1"
+    wait(10s)
+    close("ann")
+    expect_loss_after(3s, "lost")
+  })
+}
+
+test "a disk that's only full for a part of a grace doesn't lengthen it" {
+  with_server(() => {
+    start_first_job(tries: 1, grace: 10)
+    set_disk_fault(:full)
+    close("ann")
+    wait(6s)
+    set_disk_fault(:ok)
+    expect_loss_after(4s, "lost")
+  })
+}
+
+test "a runner that's back in time, and is turned away by a full disk, gets a new grace" {
+  with_server(() => {
+    start_first_job(tries: 1, grace: 10)
+    disconnect("ann")
+    set_disk_fault(:full)
+    wait(6s)
+    expect sign_in_runner("ann", "linux") == "ERR full"
+    set_disk_fault(:ok)
+    expect_loss_after(10s, "lost")
+  })
+}
+
 // ## Canceling and draining
 
 test "a canceled job leaves the line" {

@@ -42,7 +42,8 @@ spec fn may_ask(role: Role, request: Request) -> Bool {
     :look_up(:stuck_jobs(_, _) | :runners(_, _)) => role is :admin
     :execute(:cancel(_) | :set_drained(_, _) | :forget(_) | :take_back(_)) => role is :admin
     :execute(:sign_in(_, _, _, _) | :join(_, _, _) | :leave(_, _, _) | :offer(_)) => false
-    :execute(:submit(_, _) | :expire(_)) | :look_up(:sessions | :attempts | :queue_sizes) => false
+    :execute(:submit(_, _) | :expire(_) | :check_disk) => false
+    :look_up(:sessions | :attempts | :queue_sizes) => false
   }
 }
 

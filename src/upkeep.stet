@@ -1,6 +1,7 @@
 // Background work that keeps the saved farm and the lobby in step. Each pass compares the two, so
 // it makes up for any earlier pass that failed, and for a crash.
 import tasks
+import server/listener
 import server/state_machine
 import ./engine { Command }
 import ./lobby { Lobby }
@@ -40,11 +41,19 @@ fn publish_queue_sizes() -> Bool {
 fn watch_graces() {
   while not tasks.is_canceled() {
     lobby.runner_left.watch(watch => {
+      resume_graces()
       is_up_to_date = track_attempts()
       expire_attempts()
       _ = tasks.sleep(grace_check_interval)
       if is_up_to_date and not Lobby.has_absentees() { _ = watch.wait() }
     })
+  }
+}
+
+// Starts the graces that were waiting for the disk, if it has room again.
+fn resume_graces() {
+  if Lobby.has_suspended_graces() and engine.execute_all([:check_disk]) {
+    Lobby.resume_graces(Clock.monotonic())
   }
 }
 
@@ -58,9 +67,11 @@ fn track_attempts() -> Bool {
 
 // Loses each try whose runner has been away for its whole grace.
 fn expire_attempts() {
+  if listener.is_stopping() { return }  // No runner can sign in any more.
   overdue = Lobby.overdue_attempts(Clock.monotonic())
   if overdue.is_empty() { return }
-  _ = engine.execute_all(overdue.map(attempt => Command.expire(attempt)))
+  is_saved = engine.execute_all(overdue.map(attempt => Command.expire(attempt)))
+  if not is_saved { Lobby.suspend_graces(overdue) }
 }
 
 // Runs `pass` now, after each wake of `key`, and a little while after each time that it fails.
