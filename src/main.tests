@@ -817,6 +817,41 @@ test "a job that an older build saved as running is lost ten minutes after the u
   })
 }
 
+test "a runner that signs in just as its grace runs out either keeps its job or is told it hasn't" {
+  with_server(() => {
+    start_first_job(tries: 2, grace: 1)
+    join("bo", "linux")
+    start_waiting("bo")
+    close("ann")
+    wait(1s + 1ms * each(-1, 0, 1, 2, 5, 250))
+    greeting = simulate(only: [], () => sign_in_runner("ann", "linux"))
+    wait(3s)
+    expect (greeting, receive("bo"), send("ann", "DONE 1 succeeded")) is ("OK running 1", "", "OK")
+      | ("OK idle", "JOB 1 linux|make", "ERR not_yours")
+  })
+}
+
+// Has a runner wait for job 1 and start it, and then die. Returns whether it got the job.
+fn start_and_die(name: Str) -> Bool {
+  offer = write_bytes(name, "NEXT 9\n", 10s).bytes().utf8_lossy()
+  if offer == "NONE\n" { return false }
+  expect offer == "JOB 1 linux|make\n" and send(name, "ACK 1") == "OK"
+  if name == "bo" { expect send(name, "ABANDON 1") == "OK" }
+  close(name)
+  true
+}
+
+test "runners that compete for a job and die start it just as often as its tries allow" {
+  with_server(() => {
+    names = ["ann", "bo", "cy", "di"]
+    for name in names { join(name, "linux") }
+    expect send("ci", "SUBMIT_RETRY 3 1 linux | make") == "OK 1"
+    starts = simulate(only: [], () => tasks.map(names, name => start_and_die(name)))
+    expect starts.count(has_started => has_started) == 3
+    expect send("ci", "STATUS 1\nTRIES 1") == "OK lost\nOK 3 3 1"
+  })
+}
+
 // ## Our own trouble
 
 test "a grace doesn't run out during a slow shutdown, when its runner can't sign in" {
@@ -890,6 +925,55 @@ test "a runner that's back in time, and is turned away by a full disk, gets a ne
     expect sign_in_runner("ann", "linux") == "ERR full"
     set_disk_fault(:ok)
     expect_loss_after(10s, "lost")
+  })
+}
+
+type Mishap = ann_drops | disk_fills | disk_has_room | server_is_killed | clock_jumps
+
+test "whatever goes wrong here, a runner that keeps coming back keeps its job until it stops" (
+  mishaps: [Mishap; 6],
+) {
+  with_server(() => {
+    start_first_job(tries: 1, grace: 3)
+    var is_connected = true
+    for mishap in mishaps {
+      match mishap {
+        :ann_drops | :server_is_killed => {
+          if replace(edit is_connected, false) { close("ann") }
+          if mishap is :server_is_killed { restart(:kill) }
+        }
+        :disk_fills => set_disk_fault(:full, optional: true)
+        :disk_has_room => set_disk_fault(:ok)
+        :clock_jumps => move_clock(1h)
+      }
+
+      wait(2s)
+      if is_connected { continue }
+      greeting = sign_in_runner("ann", "linux")
+      expect greeting is "OK running 1" | "ERR full"
+      if greeting == "ERR full" { close("ann") } else { is_connected = true }
+    }
+
+    set_disk_fault(:ok)
+    expect send("ci", "STATUS 1") == "OK running ann"
+    if is_connected { close("ann") }
+    wait(5s)
+    expect send("ci", "STATUS 1") == "OK lost"
+  })
+}
+
+test "whatever fails, a try is lost only once, and a loss that anyone was told of holds" {
+  with_server(() => {
+    start_first_job(tries: 2, grace: 1)
+    status = simulate(() => {
+      close("ann")
+      wait(1500ms)
+      send("ci", "STATUS 1")
+    })
+
+    reconnect_staff()
+    if status != "OK queued" { wait(3s) }
+    expect send("ci", "STATUS 1\nTRIES 1") == "OK queued\nOK 1 2 1"
   })
 }
 

@@ -1,0 +1,93 @@
+#!/usr/bin/env python3
+"""Has all of the built server's runners die at once, when it's full. Every job must come back."""
+import resource
+import time
+from concurrent.futures import ThreadPoolExecutor
+
+from harness import Client, runner_pages, small_server
+
+CLIENTS = 50  # They share each wait for the disk.
+GRACE = 3
+MAX_QUEUED_JOBS = 100_000
+MAX_RUNNERS = 10_000
+
+_, max_files = resource.getrlimit(resource.RLIMIT_NOFILE)
+resource.setrlimit(resource.RLIMIT_NOFILE, (max_files, max_files))
+
+
+def in_parallel(work):
+    """Calls `work` with a pipeline's connection and its number."""
+
+    def do_share(client):
+        pipeline = Client("PIPELINE")
+        items = list(work(pipeline, client))
+        pipeline.close()
+        return items
+
+    with ThreadPoolExecutor(CLIENTS) as pool:
+        return [item for items in pool.map(do_share, range(CLIENTS)) for item in items]
+
+
+def start_jobs(count, labels, payload):
+    """Has this many runners each start a job that has two tries. Returns tadmin connections."""
+
+    def start_share(pipeline, client):
+        for number in range(client, count, CLIENTS):
+            assert pipeline.ask(f"SUBMIT_RETRY 2 {GRACE} {labels} | {payload}").startswith("OK ")
+            runner = Client("RUNNER", f"{number:0128} {labels}")
+            runner.expect(f"ACK {runner.ask('NEXT').split()[1]}", "OK")
+            yield runner
+
+    return in_parallel(start_share)
+
+
+def fill_line(payload, most=MAX_QUEUED_JOBS):
+    """Submits this many jobs that no runner can run, or as many as there's room for."""
+
+    def submit_share(pipeline, client):
+        for _ in range(client, most, CLIENTS):
+            if (reply := pipeline.ask(f"SUBMIT mac | {payload}")) == "ERR full":
+                return
+            yield int(reply.removeprefix("OK "))
+
+    return in_parallel(submit_share)
+
+
+def count_running():
+    return sum(line.split()[3] != "idle" for page in runner_pages() for line in page)
+
+
+def recover(runner_count, filler, first_job=1):
+    labels, payload = ",".join(f"{i:064}" for i in range(32)), "x" * 4096
+    runners = start_jobs(runner_count, labels, payload)
+    fill_line(filler)
+
+    # A loaded machine can be slow, so the scenes in main.tests check the two seconds.
+    died_at = time.monotonic()
+    for runner in runners:
+        runner.close()
+    admin = Client("ADMIN")
+    while admin.ask(f"STATUS {first_job}") != "OK queued":
+        assert time.monotonic() < died_at + 30, "the job is still running"
+        time.sleep(0.05)
+    assert time.monotonic() >= died_at + GRACE, "a try was lost within its grace"
+    while count_running():
+        assert time.monotonic() < died_at + 30, "a job is still running"
+
+    for job in range(first_job, first_job + runner_count):
+        admin.expect(f"STATUS {job}", "OK queued")
+        admin.expect(f"TRIES {job}", f"OK 1 2 {GRACE}")
+    runner = Client("RUNNER", f"{0:0128} {labels}")
+    runner.expect("NEXT 0", f"JOB {first_job} {labels}|{payload}")
+    runner.expect(f"ACK {first_job}", "OK")
+    runner.expect(f"ABANDON {first_job}", "OK")
+    runner.expect(f"STATUS {first_job}", "OK lost")
+
+
+with small_server("memory is full of jobs"):
+    recover(120, filler="x" * 4096)
+
+with small_server("the most runners, and the most jobs in line", memory="2G"):
+    # Most of the line is filled first, since a runner that's silent for a minute is disconnected.
+    early_jobs = fill_line("make", most=MAX_QUEUED_JOBS - CLIENTS)
+    recover(min(MAX_RUNNERS, max_files // 2), filler="make", first_job=len(early_jobs) + 1)
