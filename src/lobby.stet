@@ -105,8 +105,20 @@ fn Room.track_attempts(edit self, take attempts: List<Attempt>, now: MonotonicTi
 
 fn Room.has_absentees(self) -> Bool { @graces.attempts.any(attempt => not @has(attempt.runner)) }
 
+spec fn Room.is_overdue(self, attempt: Attempt, now: MonotonicTime) -> Bool {
+  not @has(attempt.runner)
+    and not @graces.suspended.has(attempt.runner)
+    and @graces.start_of(attempt.runner) is some(start)
+    and now - start >= 1s * attempt.grace_seconds
+}
+
 // A runner that has a seat is in time, even if its sign-in hasn't reached the farm yet.
 fn Room.overdue_attempts(self, now: MonotonicTime) -> List<Attempt> {
+  claim every attempt in result { @graces.attempts.has(attempt) and @is_overdue(attempt, now) }
+  claim every attempt in @graces.attempts {
+    if @is_overdue(attempt, now) { result.has(attempt) }
+  }
+
   @graces.attempts.filter(attempt => @graces.has_run_out(attempt, now) and not @has(attempt.runner))
 }
 
