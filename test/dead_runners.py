@@ -8,7 +8,6 @@ from harness import Client, runner_pages, small_server
 
 CLIENTS = 50  # They share each wait for the disk.
 GRACE = 3
-MAX_QUEUED_JOBS = 100_000
 MAX_RUNNERS = 10_000
 
 _, max_files = resource.getrlimit(resource.RLIMIT_NOFILE)
@@ -41,13 +40,11 @@ def start_jobs(count, labels, payload):
     return in_parallel(start_share)
 
 
-def fill_line(payload, most=MAX_QUEUED_JOBS):
-    """Submits this many jobs that no runner can run, or as many as there's room for."""
+def fill_line(payload):
+    """Submits jobs that no runner can run, until one is refused."""
 
-    def submit_share(pipeline, client):
-        for _ in range(client, most, CLIENTS):
-            if (reply := pipeline.ask(f"SUBMIT mac | {payload}")) == "ERR full":
-                return
+    def submit_share(pipeline, _):
+        while (reply := pipeline.ask(f"SUBMIT mac | {payload}")) != "ERR full":
             yield int(reply.removeprefix("OK "))
 
     return in_parallel(submit_share)
@@ -57,7 +54,7 @@ def count_running():
     return sum(line.split()[3] != "idle" for page in runner_pages() for line in page)
 
 
-def recover(runner_count, filler, first_job=1):
+def recover(runner_count, filler):
     labels, payload = ",".join(f"{i:064}" for i in range(32)), "x" * 4096
     runners = start_jobs(runner_count, labels, payload)
     fill_line(filler)
@@ -67,27 +64,25 @@ def recover(runner_count, filler, first_job=1):
     for runner in runners:
         runner.close()
     admin = Client("ADMIN")
-    while admin.ask(f"STATUS {first_job}") != "OK queued":
+    while admin.ask("STATUS 1") != "OK queued":
         assert time.monotonic() < died_at + 30, "the job is still running"
         time.sleep(0.05)
     assert time.monotonic() >= died_at + GRACE, "a try was lost within its grace"
     while count_running():
         assert time.monotonic() < died_at + 30, "a job is still running"
 
-    for job in range(first_job, first_job + runner_count):
+    for job in range(1, runner_count + 1):
         admin.expect(f"STATUS {job}", "OK queued")
         admin.expect(f"TRIES {job}", f"OK 1 2 {GRACE}")
     runner = Client("RUNNER", f"{0:0128} {labels}")
-    runner.expect("NEXT 0", f"JOB {first_job} {labels}|{payload}")
-    runner.expect(f"ACK {first_job}", "OK")
-    runner.expect(f"ABANDON {first_job}", "OK")
-    runner.expect(f"STATUS {first_job}", "OK lost")
+    runner.expect("NEXT 0", f"JOB 1 {labels}|{payload}")
+    runner.expect("ACK 1", "OK")
+    runner.expect("ABANDON 1", "OK")
+    runner.expect("STATUS 1", "OK lost")
 
 
 with small_server("memory is full of jobs"):
     recover(120, filler="x" * 4096)
 
 with small_server("the most runners, and the most jobs in line", memory="2G"):
-    # Most of the line is filled first, since a runner that's silent for a minute is disconnected.
-    early_jobs = fill_line("make", most=MAX_QUEUED_JOBS - CLIENTS)
-    recover(min(MAX_RUNNERS, max_files // 2), filler="make", first_job=len(early_jobs) + 1)
+    recover(min(MAX_RUNNERS, max_files // 2), filler="make")
