@@ -2,7 +2,7 @@
 
 ## Open questions
 
-- Should a sign-in that we refuse because the disk is full end a runner's absence? The ticket only names a loss that can't be saved, but also says that our own trouble doesn't count against a runner. For now its connection counts as a break, so its grace starts again.
+- What should `LABELS` do to an offer that the runner hasn't acknowledged? The ticket doesn't say. For now the offer stands if the new labels still cover the job. Otherwise rule 1 forbids starting it, so it's back at its original place with no try used, and the runner's `ACK` gets `ERR not_yours`.
 
 ## Rules that must always hold
 
@@ -22,26 +22,31 @@
 14. A job is never started more often than its tries allow, and only the runner that holds it now can report its end.
 15. Only `DONE`, `CANCEL` or `ABANDON` takes a running job from a runner that's connected or still within its grace.
 16. While the server can save, no job stays `running` more than two seconds after its grace has run out.
+17. A runner's labels are those of its latest accepted sign-in or `LABELS`, even after a restart, and nobody else can change them.
+18. Changing labels never ends a drain, uses a try, or takes away a job that the runner has acknowledged.
 
 ## Other rules
 
 - A list has up to 32 labels once it's normalised. Each is 1 to 64 printable ASCII characters, with no comma or `|`.
 - A payload is trimmed, and is 1 to 4,096 bytes of UTF-8 with no byte below a space except tab. A line has up to 8,192 bytes.
 - A runner's name is 1 to 128 printable ASCII characters with no space, and its case matters. A second connection with that name waits up to two seconds for the first to end, and then gets `ERR name_taken`. A sign-in that looks like an HTTP request, as with the name `HTTP/1.1`, is closed with no reply.
-- A runner may sign in again with other labels, and keeps its acknowledged job.
+- A runner may sign in again with other labels, or replace them all with `LABELS`, even if it's drained. Either way it keeps its acknowledged job.
+- The list in `LABELS` is read as at sign-in, and may be empty. A bad one gets `ERR bad_labels`, and the connection stays open. Once the change is saved, `NEXT`, `RUNNERS`, `STUCK` and the limit on label sets go by the new labels.
+- A connection's requests are answered in order, so a `LABELS` that's sent during `NEXT` takes effect once that wait has ended.
 - A runner holds one job. A machine with several slots connects under several names.
 - The first `ACK` of each offer uses a try, and an offer that's never acknowledged uses none. `DONE` and `CANCEL` end a job whatever tries it has left.
 - A try is lost when it's abandoned, or once its runner has been disconnected for the job's whole grace without a break. The runner becomes idle, and keeps any drain. If tries remain, the job is back at its original place, whatever the limits on jobs, label sets and memory, and any runner with its labels may take it. Otherwise it ends as `lost`.
 - A grace runs from when the server sees the connection end, even if a full disk keeps that from being saved. Changing the clock doesn't affect it.
+- A sign-in that's refused because the disk is full ends the runner's absence, so its grace starts again.
 - After a restart every grace starts again, and none runs out while the server is shutting down. If the disk keeps a loss from being saved, that grace starts again once the server can save.
 - A runner that returns too late gets `OK idle`, and its `ACK`, `DONE` or `ABANDON` is refused like that of any runner that doesn't hold the job.
 - A runner's `ABANDON` is refused just as `DONE` would be. An administrator's gets `ERR busy` until the runner's disconnect has been saved, `ERR not_started` for a queued or offered job, and `ERR already_ended` for one that has ended.
-- `TRIES` and `ABANDON` work when memory is short.
+- `TRIES`, `ABANDON` and `LABELS` work when memory is short.
 - A job that was saved before there were tries has one try and 600 seconds. It has used that try if it was running or had ended, even if it was canceled while queued.
 - `SUBMIT_RETRY` is like `SUBMIT` in every other rule here.
 - "Recently seen" is ten minutes from the end of the runner's connection. If the server was stopped or its disk was full before it could save that, they start when it can. If the clock is put back, a runner counts while the clock is within ten minutes of when it left.
 - A drained runner doesn't count for `STUCK`, so that shows the jobs that a drain has stranded. A busy runner does count, for as long as it's connected or recently seen.
-- An offer has no deadline of its own. It lasts as long as the runner's connection, so a restart ends it. The job is back in line once the disconnect has been saved, and until then a newer job can be handed out. That's a moment, or up to a second after a full disk has room again.
+- An offer has no deadline of its own. Unless `LABELS` drops a label that the job requires, it lasts as long as the runner's connection, so a restart ends it. The job is back in line once the disconnect has been saved, and until then a newer job can be handed out. That's a moment, or up to a second after a full disk has room again.
 - `ACK` can be repeated. `SUBMIT` can't: sending it again after a lost reply may queue a second job.
 - Any job that hasn't ended can be canceled, which frees its runner at once. The runner's `ACK` or `DONE` then gets `ERR canceled`.
 - A drained runner may still acknowledge and finish the job that it holds. Its `NEXT` gets `ERR drained`, even one that's already waiting, and reconnecting doesn't undo that. Only a runner that the server knows can be drained. A drain never expires.
