@@ -100,8 +100,9 @@ pub type Farm {
     }
   }
 
-  // Only `join` adds a runner or changes its labels, and only it and `forget` remove one.
-  claim every pub method except [join, forget, restore] {
+  // Only `join` adds a runner, only it and `set_labels` change its labels, and only it and `forget`
+  // remove one.
+  claim every pub method except [join, set_labels, forget, restore] {
     every name: RunnerName {
       @runners.get(name)?.labels == (old @runners).get(name)?.labels
     }
@@ -135,8 +136,8 @@ pub type Farm {
     }
   }
 
-  // An offer is only taken back when its own runner leaves or signs in again.
-  claim every pub method except [join, leave] {
+  // An offer is only taken back when its own runner leaves, signs in again or can no longer run it.
+  claim every pub method except [join, leave, set_labels] {
     every id, name in old @holders {
       if @is_open(id) and not (old self).is_running(id) { @holders.get(id) == name }
     }
@@ -339,6 +340,31 @@ fn Farm.make_room_for_runner(edit self, now: Moment, quota: Int) {
   if @runners.size < quota { return }
   if @runners.count((_, runner) => runner.matters(now)) >= quota { fail Refusal.full }
   @runners.retain((_, runner) => runner.matters(now))
+}
+
+// Replaces all of a connected runner's labels.
+pub fn Farm.set_labels(edit self, name: RunnerName, labels: Labels) {
+  spec was = (old @runners)[name]
+  claim succeeds == ((old @runners).has(name) and was.presence is :connected(_))
+
+  // An offer that the runner can no longer run is back in line. Otherwise only its labels change.
+  claim if succeeds {
+    if was.work is :offered(job) and not labels.includes(job.labels) {
+      @runners.get(name) == Runner { ..was, labels, work: :idle }
+        and @has_requeued_offer(old self, name)
+    } else {
+      @runners.get(name) == Runner { ..was, labels }
+    }
+  }
+
+  claim every other: RunnerName {
+    other == name or @runners.get(other) == (old @runners).get(other)
+  }
+
+  runner = @runners.get(name) else fail Refusal.no_such_runner
+  if runner.presence is not :connected(_) { fail Refusal.no_such_runner }
+  if runner.work is :offered(job) and not labels.satisfies(job.labels) { @take_back_offer(name) }
+  @runners[name].labels = labels
 }
 
 // Ends a session, unless it has already ended. A job that has started stays with its runner, which

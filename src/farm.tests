@@ -132,6 +132,19 @@ test "a runner that signs in again loses its offer, and is judged by its new lab
   expect farm.offer("bo") == Job { id: gpu_job, labels: labels_of("gpu"), payload: "train" }
 }
 
+test "a runner that changes its labels keeps its offer only if it can still run the job" {
+  var farm = Farm.new()
+  id = farm.submit(labels_of("gpu"), "train", Moment.epoch())
+  _ = farm.join("ann", labels_of("gpu,linux"), Moment.epoch())
+  _ = farm.offer("ann")
+  farm.set_labels("ann", labels_of("gpu,mac"))
+  expect farm.status(id) == :offered("ann")
+
+  farm.set_labels("ann", labels_of("mac"))
+  expect farm.status(id) == :queued
+  expect farm.acknowledge("ann", id) fails :not_yours
+}
+
 fn can_load(rows: [SavedRow]) -> Bool {
   tasks.isolated(() => {
     var farm = Farm.new()

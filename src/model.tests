@@ -17,6 +17,7 @@ type Step =
   | submit(List<Label>)
   | submit_retry(List<Label>, FewTries)
   | join(Who, List<Label>)
+  | set_labels(Who, List<Label>)
   | leave(Who)
   | offer(Who)
   | acknowledge(Who, Id)
@@ -107,6 +108,13 @@ fn Model.take_step(edit self, step: Step, now: Moment) -> Int? {
       @requeue_offer(who)
       @runners[who] = ModelRunner { has, is_drained: @runners.get(who)?.is_drained else false }
       return @job_of(who)
+    }
+    :set_labels(who, has) => {
+      if not @is_connected(who.name) { fail Refusal.no_such_runner }
+      @runners[who].has = has
+      if @job_of(who) is some(id) and not @runners[who].can_run(@jobs[id - 1]) {
+        @requeue_offer(who)
+      }
     }
     :leave(who) => {
       @requeue_offer(who)
@@ -200,6 +208,7 @@ fn take_step(edit real: Farm, step: Step, now: Moment) -> Int? {
       return real.submit(labels_of(needs), "make", now, Allowance { tries, grace_seconds: 5 })
     }
     :join(who, has) => return real.join(who.name, labels_of(has), now)
+    :set_labels(who, has) => real.set_labels(who.name, labels_of(has))
     :leave(who) => for (name, session) in real.sessions() {
       if name == who.name { real.leave(name, session, now) }
     }
