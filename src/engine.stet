@@ -27,6 +27,7 @@ pub type Command =
   | take_back(id: JobId)
   | expire(Attempt)
   | check_disk  // It changes nothing, but has to be saved like any other.
+  | set_labels(runner: RunnerName, labels: Labels)
 
 pub Command is Bytes
 
@@ -69,7 +70,7 @@ pub fn run(folder: Path, serve: concurrent fn() fails error.Error) {
 }
 
 // When memory is short only new jobs are refused, so that runners can still empty the queues.
-// A sign-in adds to the farm too, and `runners.quota` bounds that.
+// A sign-in or a change of labels adds to the farm too, and `runners.quota` bounds that.
 fn adds_job(command: Command) -> Bool {
   command is :enqueue(_, _, _) | :enqueue_retry(_, _, _, _) | :submit(_, _)
 }
@@ -115,6 +116,8 @@ fn apply(edit farm: Farm, command: Command) -> Answer {
       or (command == :join(name, labels, now) and quota == 10_000)
   }
 
+  claim before Farm.set_labels(_, name, labels) { command == :set_labels(name, labels) }
+
   // No other command ends a drain.
   claim before Farm.set_drained(_, name, is_drained) { command == :set_drained(name, is_drained) }
   claim before Farm.forget(_, name) { command == :forget(name) }
@@ -141,6 +144,7 @@ fn apply(edit farm: Farm, command: Command) -> Answer {
     :join(name, labels, now) => return :joined(farm.join(name, labels, now))
     :offer(name) => return :offered(farm.offer(name))
     :leave(name, session, now) => farm.leave(name, session, now)
+    :set_labels(name, labels) => farm.set_labels(name, labels)
     :acknowledge(name, id) => farm.acknowledge(name, id)
     :finish(name, id, outcome) => farm.finish(name, id, outcome)
     :cancel(id) => farm.cancel(id)

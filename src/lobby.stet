@@ -22,6 +22,7 @@ pub shared port Lobby = Room {
   enter,
   leave,
   has,
+  set_labels,
   set_is_farm_behind,
   may_have_left_unsaved,
   track_attempts,
@@ -85,6 +86,12 @@ fn Room.leave(edit self, name: RunnerName) {
 }
 
 fn Room.has(self, name: RunnerName) -> Bool { @guests.has(own_key(name)) }
+
+// A runner makes one request at a time, so it isn't waiting, and its next wait goes by these.
+fn Room.set_labels(edit self, name: RunnerName, labels: Labels) {
+  edit guest = @guests.get(own_key(name)) else panic("a runner is served only while it has a seat")
+  guest.labels = labels
+}
 
 fn Room.set_is_farm_behind(edit self, is_behind: Bool) { @is_farm_behind = is_behind }
 

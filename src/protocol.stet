@@ -38,7 +38,7 @@ spec fn may_ask(role: Role, request: Request) -> Bool {
     :next_job(runner, _) | :execute(:acknowledge(runner, _)) => is_runner(role, runner)
     :execute(:finish(runner, _, outcome)) =>
       is_runner(role, runner) and outcome is :succeeded | :failed
-    :execute(:abandon(runner, _)) => is_runner(role, runner)
+    :execute(:abandon(runner, _) | :set_labels(runner, _)) => is_runner(role, runner)
     :look_up(:stuck_jobs(_, _) | :runners(_, _)) => role is :admin
     :execute(:cancel(_) | :set_drained(_, _) | :forget(_) | :take_back(_)) => role is :admin
     :execute(:sign_in(_, _, _, _) | :join(_, _, _) | :leave(_, _, _) | :offer(_)) => false
@@ -75,6 +75,7 @@ pub fn parse_request(role: Role, line: [u8], now: Moment) -> Request {
       :execute(:finish(name, parse_number(id), parse_outcome(outcome)))
     }
     (:runner(name, _), "ABANDON") => :execute(:abandon(name, parse_number(rest)))
+    (:runner(name, _), "LABELS") => :execute(:set_labels(name, parse_labels(rest)))
     (:admin, "ABANDON") => :execute(:take_back(parse_number(rest)))
     (:admin, "STUCK") => :look_up(:stuck_jobs(if rest == "" { 0 } else { parse_number(rest) }, now))
     (:admin, "RUNNERS") => :look_up(:runners(if rest == "" { "" } else { parse_name(rest) }, now))

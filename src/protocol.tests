@@ -3,7 +3,7 @@ import ./jobs { Job }
 // Random text rarely begins with a command, so these put one in front of it.
 const commands: List<Text> = [
   "STATUS", "SUBMIT", "NEXT", "ACK", "DONE", "STUCK", "CANCEL", "DRAIN", "RESUME", "RUNNERS",
-  "FORGET", "SUBMIT_RETRY", "SUBMIT_RETRY 2", "SUBMIT_RETRY 2 5", "TRIES", "ABANDON",
+  "FORGET", "SUBMIT_RETRY", "SUBMIT_RETRY 2", "SUBMIT_RETRY 2 5", "TRIES", "ABANDON", "LABELS",
 ]
 
 test "whatever follows a command, it's parsed or refused without a panic" (rest: List<u8>) {

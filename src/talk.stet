@@ -118,6 +118,7 @@ fn respond(edit connection: listener.Connection, role: Role, line: [u8]) -> Answ
   match protocol.parse_request(role, line, Clock.now()) {
     :execute(command) => {
       answer = engine.execute(command)
+      if command is :set_labels(name, labels) { Lobby.set_labels(name, labels) }
 
       // If the runner is waiting, this ends its wait, so that it learns that it's drained.
       if command is :set_drained(name, true) { Lobby.nudge(name) }
