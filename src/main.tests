@@ -1431,6 +1431,51 @@ test "labels can be changed when memory is short, but not while the disk is full
   })
 }
 
+test "runners that swap labels just as jobs arrive each get the job for their new ones" {
+  with_server(() => {
+    join("ann", "linux")
+    join("bo", "gpu")
+    simulate(only: [], () => {
+      _ = tasks.all(
+        () => write_bytes("ann", "LABELS gpu\nNEXT\n", 0s),
+        () => write_bytes("bo", "LABELS linux\nNEXT\n", 0s),
+        () => submit(["linux", "gpu"]),
+      )
+      wait(500ms)
+    })
+
+    expect receive("ann") == "OK\nJOB 2 gpu|make"
+    expect receive("bo") == "OK\nJOB 1 linux|make"
+  })
+}
+
+test "a runner that changes its labels and reconnects at once has those of its sign-in" {
+  with_server(() => {
+    join("ann", "linux")
+    simulate(only: [], () => {
+      _ = write_bytes("ann", "LABELS gpu\n", 0s)
+      close("ann")
+      join("ann", "mac")
+    })
+
+    wait(5s)
+    expect send("admin", "RUNNERS") == "OK 1\nann connected active idle mac"
+  })
+}
+
+test "whatever fails, confirmed labels hold, and their runner keeps its drain, job and tries" {
+  with_server(() => {
+    start_first_job(tries: 2, grace: 600)
+    expect send("admin", "DRAIN ann") == "OK"
+    reply = simulate(() => send("ann", "LABELS gpu"))
+    close("ann")
+    restart(:sigterm)
+    listed = send("admin", "RUNNERS").trim_prefix("OK 1\nann recent drained running:1 ")
+    expect listed == "gpu" or (listed == "linux" and reply != "OK")
+    expect send("ci", "TRIES 1") == "OK 1 2 600"
+  })
+}
+
 // ## Restarts and failures
 
 test "the queues survive a restart" {

@@ -61,6 +61,9 @@ def serve_everyone(jobs):
     assert list_stuck_jobs() == jobs
     assert runner_pages()[0][0] == f"ann connected drained idle {labels}"
     admin.expect("RESUME ann", "OK")
+    runner.expect(f"LABELS {','.join(['a'] * 4_093)}", "OK")  # That's the longest line.
+    runner.expect("NEXT 0", "NONE")
+    runner.expect(f"LABELS {labels}", "OK")
     runner.expect("NEXT", f"JOB {first} {labels}|{PAYLOAD}")
     runner.expect(f"ACK {first}", "OK")
     runner.expect(f"DONE {first} succeeded", "OK")
@@ -90,6 +93,23 @@ for is_full in [False, True]:
         runners = [Client("RUNNER", f"runner-{i} {','.join(own)}") for i in known[:240]]
         with ThreadPoolExecutor(len(runners)) as pool:
             list(pool.map(lambda runner: runner.expect("NEXT 2", "NONE"), runners))
+
+with small_server("runners that change to the longest labels when memory is full"):
+    known = fill_with_runners(labels_of(32, 64))
+    jobs = fill_with_jobs(["mac"])
+
+    # Each connection also keeps the labels that it signed in with.
+    runners = [Client("RUNNER", f"runner-{i} {labels_of(32, 64)}") for i in known[:240]]
+
+    def change_labels(runner):
+        for variant in range(1, 21):
+            runner.expect(f"LABELS {labels_of(32, 64, variant)}", "OK")
+        runner.expect("NEXT 1", "NONE")
+
+    with ThreadPoolExecutor(len(runners)) as pool:
+        list(pool.map(change_labels, runners))
+    assert sum(line.endswith(labels_of(32, 64, 20)) for line in runner_pages()[0]) == len(runners)
+    assert list_stuck_jobs() == jobs
 
 # Runners may add to the memory before or after the jobs do, by a new name or by longer labels.
 ways_to_grow = {
