@@ -50,3 +50,62 @@ README.md or NOTES.md names each of these, or it looks deliberate. I tried each 
 - Data that was damaged, cut short, removed while in use, reached through a link, opened by a second server, or saved by the build before there were tries. A log that's cut short after a kill loads up to the cut, with a warning. The other damage stops the server from starting.
 
 I didn't try changing the clock, or a power loss.
+
+## 2027-01-07, second review, at 1917cef
+
+The code is the same as above, so those two bugs stand. I looked where that review didn't, and saw two more in the built server.
+
+### Bugs
+
+**3. When many runners reconnect at once, as after any restart, those at the back lose their jobs though they came back in time.** It breaks the same rule as bug 1, but needs no administrator, no stuck job and no long labels, and the server's processor is mostly idle.
+
+Input, with no memory limit set:
+1. Submit `SUBMIT_RETRY 1 5 linux | x` 9,000 times.
+2. 9,000 runners sign in as `r<i>` with `linux`, and each takes and acknowledges a job.
+3. Stop the server with SIGTERM, and start it again.
+4. As soon as it says that it's listening, all 9,000 connect and send their sign-ins. That takes 0.3 s.
+
+Right answer: each gets `OK running id`. Every grace starts again after a restart, each runner was back 0.3 s into its 5 s, and rule 15 in NOTES.md says that it keeps its job. The ticket that added graces says "Our own trouble doesn't count against a runner". Letting callers in slowly is fine, but taking their jobs meanwhile isn't.
+
+What it did: it took 8.8 s to answer them all, and 5,236 got `OK idle`, so their only try was gone. Other runs:
+
+| Runners | Grace | What happened | All had sent their sign-ins in | Got `OK idle` |
+|-|-|-|-|-|
+| 9,000 | 5 s | a kill and a start | 0.3 s | 5,212 |
+| 9,000 | 10 s | SIGTERM and a start | 0.3 s | 0 |
+| 3,000 | 3 s | SIGTERM and a start | 0.1 s | 899 |
+| 1,000 | 1 s | SIGTERM and a start | 0.04 s | 308 |
+| 3,000 | 2 s | all dropped and reconnected, with no restart | 0.1 s | 712 |
+
+**A stranger with no token can do it to a lone runner.** `ann` acknowledges a `SUBMIT_RETRY 1 2 linux | deploy`, and disconnects. The stranger opens 4,000 connections and sends nothing. ann connects and sends her sign-in 0.11 s after she left. It was answered over 3 s later with `OK idle`, and the job was `lost`, in both of two runs.
+
+**4. A very small server whose memory is full cuts off runners as they report their jobs' ends.** This is minor, since it takes the longest labels and nearly every connection.
+
+Input: start with `STET_MEMORY=16M` and no data.
+1. Submit and cancel `SUBMIT linux | x` 65,530 times.
+2. Submit `linux` jobs with 4,096-byte payloads until one gets `ERR full`, which is after about 1,100.
+3. 120 runners sign in, each with `linux` and the same 31 labels of 64 characters. There are 128 places.
+4. All send `NEXT 0`, then all send `ACK`, and then all send `DONE id succeeded`.
+
+Right answer: every `DONE` gets `OK`. README.md says that when memory is short, runners are still served, and NOTES.md says that jobs leave room for every connection.
+
+What it did: 52 to 74 of the connections were reset with no reply, in each of four runs, and the log had `task stopped: Memory`. In the three runs where I looked, all but one of their jobs stayed `running`. With runners working at their own pace, I also saw it once at 16M after 32,760 ended jobs, and once at 20M with 154 runners. I didn't see it at 24M, 32M, 40M, 48M or 64M, with labels of ten characters, or before any job had ended.
+
+### For the owner to decide
+
+NOTES.md allows both of these. I tried each.
+
+- **Should a job that keeps killing its runner before `ACK` ever end?** An offer that isn't acknowledged uses no try, and the job returns to the front. Three runners that dropped on being offered job 1 got it 300 times in 300, and never reached job 2. `TRIES 1` said `OK 0 1 600`, and `STUCK` listed nothing. Nor can a runner turn down a job that it can't start: `ABANDON` and `DONE 1 failed` get `ERR not_started`.
+- **Should a runner that's turned away for lack of a place lose its job?** At 32M, pipelines took every place while `ann` was away. She tried to sign in each second of her 5 s grace, got `ERR full` each time, and her job was `lost`. The same reply for a full disk starts her grace again, and she can't tell the two apart.
+
+### What else I tried, and found right
+
+- The server's date moved by ten minutes, an hour and a year either way, to 1970, and 200 years ahead, by tracing its system calls. Graces, waits, the order of jobs, `RUNNERS` and `STUCK` followed NOTES.md.
+- Writes and syncs that failed with `EIO` or `ENOSPC`, always or now and then, and syncs that took 6 s, during graces, an offer and a stream of jobs. After a kill, every confirmed job was there under its id, and none that got `ERR full` was.
+- Servers of 32M, 64M and 200M, filled with five shapes of job and a full quota of runners, with and without 100,000 ended jobs. Each loaded again under the same limit after a kill, a stop and a full disk.
+- Hundreds of pipelines submitting in bursts to a small server, 8,000 waiting runners, and 490,000 jobs with ever new runner names and label sets at 40M, where memory stayed level.
+- 99,000 jobs of 4 KB in steady use for 150 s, while runners with a 1 s grace died or came back. No loss was early or late.
+- Upgrades from four earlier builds, back to 6069e44, and a rollback from `LABELS`. The three builds from before tries refuse today's data and leave it unharmed.
+- Payloads and labels that look like HTTP, payloads with Unicode spaces and line breaks, odd tokens, and strangers holding every place, who gave way to a runner.
+
+I didn't try a power loss.
