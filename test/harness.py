@@ -16,18 +16,33 @@ class Refused(Exception):
     """The server didn't accept a sign-in. The argument is its reply."""
 
 
+def connect():
+    return socket.create_connection(("127.0.0.1", PORT), timeout=60)
+
+
 class Client:
-    def __init__(self, role, description=""):
-        self.socket = socket.create_connection(("127.0.0.1", PORT), timeout=60)
+    def __init__(self, role, description="", wait=True):
+        """Signs in. Without `wait`, the reply is left for the caller to read."""
+        self.socket = connect()
         self.replies = self.socket.makefile()
-        self.greeting = self.ask(f"{role} {TOKENS[role + '_TOKEN']} {description}")
+        self.send(f"{role} {TOKENS[role + '_TOKEN']} {description}")
+        if not wait:
+            return
+        self.greeting = self.read_line()
         if not self.greeting.startswith("OK"):
             self.close()
             raise Refused(self.greeting)
 
-    def ask(self, request):
+    def send(self, request):
         self.socket.sendall(f"{request}\n".encode())
+
+    def ask(self, request):
+        self.send(request)
         return self.read_line()
+
+    def ask_all(self, requests):
+        self.send("\n".join(requests))
+        return [self.read_line() for _ in requests]
 
     def read_line(self):
         return self.replies.readline().removesuffix("\n")
@@ -39,6 +54,18 @@ class Client:
     def close(self):
         self.replies.close()
         self.socket.close()
+
+
+def ask_each(clients, requests):
+    """Has every client send its request before any reads its reply. Returns the replies."""
+    for client, request in zip(clients, requests):
+        client.send(request)
+    return [client.read_line() for client in clients]
+
+
+def close_all(clients):
+    for client in clients:
+        client.close()
 
 
 def list_stuck_jobs():

@@ -1,0 +1,54 @@
+#!/usr/bin/env python3
+"""Has runners return to the built server in a crowd. Those that are in time keep their jobs."""
+import shutil
+import signal
+import time
+
+from crowds import expect_jobs_kept, finish, send_sign_ins, start_jobs, wait_for_loss
+from harness import Client, close_all, connect, small_server, start_server
+
+
+def return_after_restart(count, grace, stop):
+    print(f"{count} runners after {stop.name}", flush=True)
+    server = start_server()
+    try:
+        runners, jobs = start_jobs(count, grace)
+        server.send_signal(stop)
+        server.wait()
+        close_all(runners)
+        started_at = time.monotonic()
+        server = start_server()
+        runners, in_time = send_sign_ins(jobs, started_at + grace)
+        expect_jobs_kept(runners[:in_time], jobs)
+        finish(runners[:in_time], jobs)
+        close_all(runners)
+    finally:
+        server.kill()
+        server.wait()
+        shutil.rmtree("data")
+
+
+return_after_restart(1_000, 1, signal.SIGTERM)
+return_after_restart(9_000, 5, signal.SIGTERM)
+return_after_restart(9_000, 5, signal.SIGKILL)
+
+with small_server("3,000 runners return together, and five never do", memory="2G"):
+    runners, jobs = start_jobs(3_005, grace=2)
+    left_at = time.monotonic()
+    close_all(runners)
+    runners, in_time = send_sign_ins(jobs[:3_000], left_at + 2)
+    expect_jobs_kept(runners[:in_time], jobs)
+    answered_at = time.monotonic()
+    for job in jobs[3_000:]:
+        wait_for_loss(job, answered_at + 5)
+    close_all(runners)
+
+with small_server("a runner returns behind a stranger's silent connections", memory="2G"):
+    runners, jobs = start_jobs(1, grace=2)
+    left_at = time.monotonic()
+    close_all(runners)
+    strangers = [connect() for _ in range(4_000)]
+    runners, _ = send_sign_ins(jobs, left_at + 2)
+    expect_jobs_kept(runners, jobs)
+    Client("ADMIN").expect("TRIES 1", "OK 1 1 2")
+    close_all(strangers)
