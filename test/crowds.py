@@ -24,6 +24,13 @@ def join(descriptions):
     return runners
 
 
+def slow_down_stuck():
+    """Queues 3,000 stuck jobs, on a farm so large that each page of STUCK takes seconds."""
+    labels = ",".join(f"{i:010}" for i in range(31))
+    close_all(join([f"r{i} {labels},h{i}" for i in range(9_000)]))
+    submit([f"SUBMIT {labels},x{i % 990} | m" for i in range(3_000)])
+
+
 def start_jobs(count, grace, label="linux"):
     """Has runners each start a job with one try. Returns their connections and their jobs' ids."""
     submit([f"SUBMIT_RETRY 1 {grace} {label} | x"] * count)
