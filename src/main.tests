@@ -3,7 +3,7 @@ import codec
 import runtime
 import tasks
 import server/scenarios {
-  checkpoint, close, count_writes_containing, kill, move_clock, power_loss, send_sigterm,
+  checkpoint, close, count_writes_containing, kill, main_host, move_clock, power_loss, send_sigterm,
   set_disk_fault, start, wait, write_bytes, write_bytes_until,
 }
 
@@ -43,6 +43,9 @@ fn reconnect_staff() {
 fn send(connection: Str, request: Str) -> Text {
   write_bytes(connection, "{request}\n", 1s).bytes().utf8_lossy().trim_end()
 }
+
+// Sends this on the named connection, and doesn't wait for a reply.
+fn post(connection: Str, text: Str) { _ = write_bytes(connection, text, 0s) }
 
 // Returns what has arrived on a connection, or does within 10 ms. A runner that isn't woken looks
 // again by itself after a second, and this is too short to hide that.
@@ -925,6 +928,52 @@ test "a runner that's back in time, and is turned away by a full disk, gets a ne
     expect sign_in_runner("ann", "linux") == "ERR full"
     set_disk_fault(:ok)
     expect_loss_after(10s, "lost")
+  })
+}
+
+// What a runner does in a grace that the server sleeps through.
+type Absence = returns | connects_and_then_returns | dies | connects_and_dies
+
+type StrangerCount = Int where 0 <= it <= 20
+type HeldSeconds = Int where 3 <= it <= 50  // Any longer, and the pipeline would be closed as idle.
+
+test "however the server is held up, a runner that's in time keeps its job, and a dead one doesn't" (
+  absences: [Absence; 3],
+  strangers: StrangerCount,
+  held_seconds: HeldSeconds,
+) {
+  with_server(() => {
+    names = ["ann", "bo", "cy"]
+    for i, name in names {
+      expect send("ci", "SUBMIT_RETRY 1 2 | make") == "OK {i + 1}"
+      join(name, "")
+      start_job(name, i + 1)
+    }
+
+    for name in names { close(name) }
+    for i, name in names {
+      if absences[i] is :connects_and_then_returns | :connects_and_dies { post(name, "RUNNER ") }
+    }
+
+    wait(100ms)
+    main_host().pause(1s * held_seconds)
+    for i in 0..strangers { post("stranger-{i}", "R".repeat(i % 2)) }
+    wait(1800ms)
+    for i, name in names {
+      if absences[i] is :returns { post(name, "RUNNER ") }
+      if absences[i] is :returns | :connects_and_then_returns {
+        post(name, "{runner_token} {name}\n")
+      }
+    }
+
+    wait(1s * held_seconds)
+    for i, name in names {
+      if absences[i] is :returns | :connects_and_then_returns {
+        expect receive(name) == "OK running {i + 1}"
+      } else {
+        expect send("ci", "STATUS {i + 1}") == "OK lost"
+      }
+    }
   })
 }
 
