@@ -20,8 +20,8 @@
 12. `RUNNERS` tells the truth about every runner that the server knows, and its pages skip none.
 13. A drain ends only by `RESUME` or `FORGET`, and forgetting a runner never loses or changes a job.
 14. A job is never started more often than its tries allow, and only the runner that holds it now can report its end.
-15. Only `DONE`, `CANCEL` or `ABANDON` takes a running job from a runner that's connected or still within its grace.
-16. While the server can save, no job stays `running` more than two seconds after its grace has run out.
+15. Only `DONE`, `CANCEL` or `ABANDON` takes a running job from a runner that's connected or still within its grace. One that's back within its grace keeps its job, unless the server is over a minute behind.
+16. While the server can save, no job stays `running` more than two seconds after its grace has run out, or a minute more if the server is behind.
 17. A runner's labels are those of its latest accepted sign-in or `LABELS`, even after a restart, and nobody else can change them.
 18. Changing labels never ends a drain, uses a try, or takes away a job that the runner has acknowledged.
 
@@ -37,6 +37,8 @@
 - The first `ACK` of each offer uses a try, and an offer that's never acknowledged uses none. `DONE` and `CANCEL` end a job whatever tries it has left.
 - A try is lost when it's abandoned, or once its runner has been disconnected for the job's whole grace without a break. The runner becomes idle, and keeps any drain. If tries remain, the job is back at its original place, whatever the limits on jobs, label sets and memory, and any runner with its labels may take it. Otherwise it ends as `lost`.
 - A grace runs from when the server sees the connection end, even if a full disk keeps that from being saved. Changing the clock doesn't affect it.
+- A runner is back in time if its whole sign-in reaches the server's machine within its grace, and is then accepted, however slowly the server gets to it.
+- The server is behind while a connection or a first line that has reached its machine is still waiting for it, whoever sent that, or while callers come less than a millisecond apart. If the system's queue of 4,096 connections has overflowed, it's behind until those that were dropped have had time to try again. A connection that's silent doesn't count.
 - A sign-in that's refused because the disk is full ends the runner's absence, so its grace starts again.
 - After a restart every grace starts again, and none runs out while the server is shutting down. If the disk keeps a loss from being saved, that grace starts again once the server can save.
 - A runner that returns too late gets `OK idle`, and its `ACK`, `DONE` or `ABANDON` is refused like that of any runner that doesn't hold the job.

@@ -16,6 +16,9 @@ import ./runners { Attempt, RunnerName, Summary }
 // An empty queue stays known, so that runners are already waiting on it when its next job comes.
 const max_empty_queues = 256
 
+// How long a loss may wait for a server that's behind with its sign-ins.
+const max_postponement = 1m
+
 pub const runner_left = tasks.Notify.new()
 
 pub shared port Lobby = Room {
@@ -112,21 +115,32 @@ fn Room.track_attempts(edit self, take attempts: List<Attempt>, now: MonotonicTi
 
 fn Room.has_absentees(self) -> Bool { @graces.attempts.any(attempt => not @has(attempt.runner)) }
 
-spec fn Room.is_overdue(self, attempt: Attempt, now: MonotonicTime) -> Bool {
+// Whether the runner is away, and its grace had run out by this time.
+spec fn Room.is_overdue(self, attempt: Attempt, time: MonotonicTime) -> Bool {
   not @has(attempt.runner)
     and not @graces.suspended.has(attempt.runner)
     and @graces.start_of(attempt.runner) is some(start)
-    and now - start >= 1s * attempt.grace_seconds
+    and time - start >= 1s * attempt.grace_seconds
 }
 
-// A runner that has a seat is in time, even if its sign-in hasn't reached the farm yet.
-fn Room.overdue_attempts(self, now: MonotonicTime) -> List<Attempt> {
-  claim every attempt in result { @graces.attempts.has(attempt) and @is_overdue(attempt, now) }
-  claim every attempt in @graces.attempts {
-    if @is_overdue(attempt, now) { result.has(attempt) }
+// Every sign-in that reached this machine before `heard_until` has been read. A runner that has a
+// seat is in time, even if its sign-in hasn't reached the farm yet.
+fn Room.overdue_attempts(self, now: MonotonicTime, heard_until: MonotonicTime) -> List<Attempt> {
+  // No try is lost while a sign-in from within its grace may be unread, unless that's a minute old.
+  claim every attempt in result {
+    @graces.attempts.has(attempt)
+      and (@is_overdue(attempt, heard_until) or @is_overdue(attempt, now - 60s))
   }
 
-  @graces.attempts.filter(attempt => @graces.has_run_out(attempt, now) and not @has(attempt.runner))
+  // However far behind the server is, that puts off a loss by a minute at most.
+  claim every attempt in @graces.attempts {
+    if @is_overdue(attempt, heard_until) or @is_overdue(attempt, now - 60s) { result.has(attempt) }
+  }
+
+  time = max(heard_until, now - max_postponement)
+  @graces.attempts.filter(
+    attempt => @graces.has_run_out(attempt, time) and not @has(attempt.runner)
+  )
 }
 
 fn Room.suspend_graces(edit self, attempts: [Attempt]) { @graces.suspend(attempts) }

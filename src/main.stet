@@ -4,12 +4,14 @@
 
 import cli
 import net
+import serving
+import sockets { Sockets }
 import system
-import tasks
 import server/config
 import server/listener
 import server/state_machine
 import ./access { Tokens }
+import ./door { Arrivals, Door }
 import ./engine { Engine }
 import ./lobby { Lobby, Room }
 import ./talk
@@ -21,22 +23,24 @@ data Options is cli.Cli {
 }
 
 fn serve(address: net.Address, tokens: Tokens) {
-  claim before listener.serve { upkeep.record_departures called }
+  claim before listener.serve_on { upkeep.record_departures called }
 
   // The last run's connections have all ended, so their offers go back in line before any new one
   // is made. If the disk is full, the background work tries again.
   _ = upkeep.record_departures()
 
-  has_listened = listener.serve(
-    address.host,
-    address.port,
+  _serving = serving.begin()
+  socket = net.listen(address.host, address.port)
+  bound = Sockets.local_address(socket)?.endpoint() else panic("it listens on an IP address")
+  Console.line("listening on {address.line_with_port(bound.port)}")
+  listener.serve_on(
+    socket,
     talk.options,
-    port => Console.line("listening on {address.line_with_port(port)}"),
+    () => door.accept(socket),
     connection => talk.handle_connection(edit connection, tokens),
     talk.send_goodbye,
     background: upkeep.run,
   )
-  if not has_listened { tasks.quit(1) }
 }
 
 fn main() {
@@ -45,7 +49,7 @@ fn main() {
   folder: Path = options.data?.path() else "data"
   tokens = Tokens.from_env()
   config.reserve_port(options.listen.host, options.listen.port)
-  with Engine = state_machine.new(), Lobby = Room.new() {
+  with Engine = state_machine.new(), Lobby = Room.new(), Door = Arrivals.new(Clock.monotonic()) {
     engine.run(folder, () => serve(options.listen, tokens))
   }
 }

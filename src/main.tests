@@ -977,6 +977,21 @@ test "however the server is held up, a runner that's in time keeps its job, and 
   })
 }
 
+test "strangers don't put off a loss while the server keeps up with them" {
+  with_server(() => {
+    start_first_job(tries: 1, grace: 1)
+    close("ann")
+    opening = each("", "RUNNER ", "RUNNER guess ann\n")
+    for i in 0..140 {
+      post("stranger-{i}", opening)
+      post("dawdler", "x")
+      wait(20ms)
+    }
+
+    expect send("ci", "STATUS 1") == "OK lost"
+  })
+}
+
 type Mishap = ann_drops | disk_fills | disk_has_room | server_is_killed | clock_jumps
 
 test "whatever goes wrong here, a runner that keeps coming back keeps its job until it stops" (

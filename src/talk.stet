@@ -3,6 +3,7 @@ import error
 import net
 import server/listener
 import ./access { Role, Tokens }
+import ./door { Door }
 import ./engine { Answer }
 import ./lobby { Lobby }
 import ./memory
@@ -18,6 +19,11 @@ pub const options: listener.Options = listener.Options {
   memory_per_connection: 64 << 10,
   request_read_timeout: 30s,
   shutdown_timeout: 4s,
+
+  // A caller may be a runner whose grace is running, so none is kept in line while others sign in,
+  // or turned away for having waited.
+  queues_new_callers: false,
+  accept_queue_timeout: forever,
 }
 
 pub fn handle_connection(edit connection: listener.Connection, tokens: Tokens) {
@@ -54,7 +60,7 @@ fn run_session(edit connection: listener.Connection, tokens: Tokens) {
     }
   }
 
-  sign_in = protocol.parse_sign_in(next_line(edit connection))
+  sign_in = protocol.parse_sign_in(first_line(edit connection))
   tokens.verify(connection, sign_in.role, sign_in.token)
   if sign_in.role is :runner(name, labels) {
     seat = lobby.take_seat(name, labels) else fail Refusal.name_taken
@@ -107,6 +113,17 @@ fn send_answer(edit connection: listener.Connection, answer: Answer) {
       connection.send(protocol.format_runner(lobby.corrected(runner)))
     }
   }
+}
+
+fn first_line(edit connection: listener.Connection) -> List<u8> {
+  line = next_line(edit connection) catch :idle {
+    // If the server was held up, the wait can run out though the line arrived in time.
+    if Net.peek(connection.socket) is not :has_input { fail listener.EndReason.idle }
+    next_line(edit connection)
+  }
+
+  Door.remove(connection.socket)
+  line
 }
 
 fn next_line(edit connection: listener.Connection) -> List<u8> {

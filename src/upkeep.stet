@@ -3,6 +3,7 @@
 import tasks
 import server/listener
 import server/state_machine
+import ./door { Door }
 import ./engine { Command }
 import ./lobby { Lobby }
 
@@ -42,8 +43,12 @@ fn watch_graces() {
   while not tasks.is_canceled() {
     lobby.runner_left.watch(watch => {
       resume_graces()
+
+      // This comes before the wait for the farm, in which a sign-in that has just been read gets
+      // its seat.
+      heard_until = Door.heard_until()
       is_up_to_date = track_attempts()
-      expire_attempts()
+      expire_attempts(heard_until)
       _ = tasks.sleep(grace_check_interval)
       if is_up_to_date and not Lobby.has_absentees() { _ = watch.wait() }
     })
@@ -66,9 +71,9 @@ fn track_attempts() -> Bool {
 }
 
 // Loses each try whose runner has been away for its whole grace.
-fn expire_attempts() {
+fn expire_attempts(heard_until: MonotonicTime) {
   if listener.is_stopping() { return }  // No runner can sign in any more.
-  overdue = Lobby.overdue_attempts(Clock.monotonic())
+  overdue = Lobby.overdue_attempts(Clock.monotonic(), heard_until)
   if overdue.is_empty() { return }
   is_saved = engine.execute_all(overdue.map(attempt => Command.expire(attempt)))
   if not is_saved { Lobby.suspend_graces(overdue) }

@@ -20,6 +20,14 @@ def connect():
     return socket.create_connection(("127.0.0.1", PORT), timeout=60)
 
 
+def start_connecting():
+    """Returns at once, even if the system has no room to queue the connection."""
+    caller = socket.socket()
+    caller.setblocking(False)
+    caller.connect_ex(("127.0.0.1", PORT))
+    return caller
+
+
 class Client:
     def __init__(self, role, description="", wait=True):
         """Signs in. Without `wait`, the reply is left for the caller to read."""

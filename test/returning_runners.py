@@ -1,11 +1,13 @@
 #!/usr/bin/env python3
 """Has runners return to the built server in a crowd. Those that are in time keep their jobs."""
+import selectors
 import shutil
 import signal
 import time
+from threading import Timer
 
 from crowds import expect_jobs_kept, finish, send_sign_ins, start_jobs, wait_for_loss
-from harness import Client, close_all, connect, small_server, start_server
+from harness import TOKENS, Client, close_all, connect, small_server, start_connecting, start_server
 
 
 def return_after_restart(count, grace, stop):
@@ -52,3 +54,27 @@ with small_server("a runner returns behind a stranger's silent connections", mem
     expect_jobs_kept(runners, jobs)
     Client("ADMIN").expect("TRIES 1", "OK 1 1 2")
     close_all(strangers)
+
+print("more runners return to a stopped server than the system will queue", flush=True)
+server = start_server()
+try:
+    runners, jobs = start_jobs(5_000, grace=2)
+    close_all(runners)
+    time.sleep(0.1)
+    server.send_signal(signal.SIGSTOP)
+    Timer(2.3, server.send_signal, [signal.SIGCONT]).start()
+
+    # Those that find the queue full try again after the server has woken up and emptied it.
+    runners = [start_connecting() for _ in jobs]
+    waiting = selectors.DefaultSelector()
+    for i, runner in enumerate(runners):
+        waiting.register(runner, selectors.EVENT_WRITE, i)
+    while waiting.get_map():
+        for key, _ in waiting.select():
+            key.fileobj.sendall(f"RUNNER {TOKENS['RUNNER_TOKEN']} linux-{key.data} linux\n".encode())
+            waiting.unregister(key.fileobj)
+    for runner, job in zip(runners, jobs):
+        runner.settimeout(60)
+        assert runner.recv(100).decode() == f"OK running {job}\n", "a runner lost its job"
+finally:
+    server.kill()
