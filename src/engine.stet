@@ -1,6 +1,8 @@
 // Runs commands on the Farm one at a time, and saves each before its caller gets the answer.
 import bytes { Bytes }
 import error
+import semaphore
+import tasks
 import server/state_machine
 import ./farm { Farm }
 import ./jobs { Allowance, Job, JobId, Outcome, Payload, Status, Tries }
@@ -55,6 +57,10 @@ pub type Answer =
 
 pub shared port Engine = state_machine.Machine<Farm, Command, Query, Answer, Refusal, Answer>
 
+// A page of STUCK can take seconds, and all else waits for it, including the loss of a try. So
+// those who want one take turns.
+pub shared port StuckTurn = semaphore.Semaphore
+
 // Loads the farm from `folder`, and answers calls for as long as `serve` runs.
 pub fn run(folder: Path, serve: concurrent fn() fails error.Error) {
   state_machine.run(
@@ -89,7 +95,15 @@ pub fn execute_all(commands: [Command]) -> Bool {
   state_machine.call_all(Engine, calls).all(reply => reply is :answered(_))
 }
 
-pub fn look_up(query: Query) -> Answer { state_machine.look_up(Engine, query) }
+pub fn look_up(query: Query) -> Answer {
+  if query is not :stuck_jobs(_, _) { return state_machine.look_up(Engine, query) }
+  semaphore.with_permit(
+    StuckTurn,
+    () => state_machine.look_up(Engine, query),
+  ) catch tasks.CancelReason(_) {
+    fail error.new(503, "the server is stopping")
+  }
+}
 
 // Runners often ask when there's nothing for them, and a command that's refused here isn't logged.
 fn precheck(farm: Farm, command: Command) {

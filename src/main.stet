@@ -4,6 +4,7 @@
 
 import cli
 import net
+import semaphore
 import serving
 import sockets { Sockets }
 import system
@@ -12,7 +13,7 @@ import server/listener
 import server/state_machine
 import ./access { Tokens }
 import ./door { Arrivals, Door }
-import ./engine { Engine }
+import ./engine { Engine, StuckTurn }
 import ./lobby { Lobby, Room }
 import ./talk
 import ./upkeep
@@ -49,7 +50,10 @@ fn main() {
   folder: Path = options.data?.path() else "data"
   tokens = Tokens.from_env()
   config.reserve_port(options.listen.host, options.listen.port)
-  with Engine = state_machine.new(), Lobby = Room.new(), Door = Arrivals.new(Clock.monotonic()) {
+  with Engine = state_machine.new(),
+      StuckTurn = semaphore.Semaphore.new(1),
+      Lobby = Room.new(),
+      Door = Arrivals.new(Clock.monotonic()) {
     engine.run(folder, () => serve(options.listen, tokens))
   }
 }
