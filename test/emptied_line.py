@@ -1,0 +1,27 @@
+#!/usr/bin/env python3
+"""Fills a small server's line and runs every job. It must then accept another."""
+from backlogs import fill_line, work_off
+from harness import Client, small_server
+
+REQUEST = "SUBMIT linux | make test"
+
+
+def fill_and_empty():
+    jobs = fill_line(REQUEST)
+    assert len(jobs) > 40_000, f"there was only room for {len(jobs)} jobs"
+    work_off()
+    pipeline = Client("PIPELINE")
+    pipeline.expect(REQUEST, f"OK {max(jobs) + 1}")
+    pipeline.expect(f"STATUS {min(jobs)}", "OK succeeded")
+    pipeline.close()
+
+
+with small_server("three backlogs", memory="24M"):
+    for _ in range(3):
+        fill_and_empty()
+
+with small_server("a backlog, after 200 runners have come and gone", memory="32M"):
+    labels = ",".join(f"{i:010}" for i in range(31))
+    for number in range(200):
+        Client("RUNNER", f"r{number} {labels}").close()
+    fill_and_empty()
