@@ -1,8 +1,18 @@
 """Fills and empties the built server's line, for the scripts about memory."""
+import itertools
+
 from harness import Client, ask_each, close_all
 
 CLIENTS = 20  # They share each wait for the disk.
 BATCH = 10
+LONGEST_LABELS = [f"{i:064}" for i in range(32)]
+
+
+def submit(pipeline, request):
+    """Returns the job's id."""
+    reply = pipeline.ask(request)
+    assert reply.startswith("OK "), f"{request[:20]} gave {reply}"
+    return int(reply.removeprefix("OK "))
 
 
 def fill_line(request):
@@ -27,3 +37,33 @@ def work_off(labels="linux"):
         assert all(runner.read_line() == runner.read_line() == "OK" for runner, _ in busy)
         offers = [(runner, runner.read_line()) for runner, _ in busy]
     close_all(runners)
+
+
+def end_jobs(count):
+    """Submits and cancels this many jobs, a few at a time, for STATUS to remember."""
+    pipelines = [Client("PIPELINE") for _ in range(CLIENTS)]
+    admins = [Client("ADMIN") for _ in range(CLIENTS)]
+    for ended in range(0, count, CLIENTS):
+        size = min(CLIENTS, count - ended)
+        replies = ask_each(pipelines[:size], ["SUBMIT linux | x"] * size)
+        cancels = [reply.replace("OK", "CANCEL") for reply in reversed(replies)]
+        assert ask_each(admins[:size], cancels) == ["OK"] * size
+    close_all(pipelines + admins)
+
+
+def leave_label_sets():
+    """Leaves the server with as many of the longest label sets as it keeps once they're empty."""
+    pipeline, admin = Client("PIPELINE"), Client("ADMIN")
+    for subset in itertools.islice(itertools.combinations(LONGEST_LABELS, 30), 250):
+        job = submit(pipeline, f"SUBMIT {','.join(subset)} | x")
+        admin.expect(f"CANCEL {job}", "OK")
+    close_all([pipeline, admin])
+
+
+def longest_description(number):
+    return f"{number:0128} {','.join(LONGEST_LABELS)}"
+
+
+def leave_runners(count):
+    for number in range(count):
+        Client("RUNNER", longest_description(number)).close()
