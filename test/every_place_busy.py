@@ -1,0 +1,61 @@
+#!/usr/bin/env python3
+"""Fills small servers in every way, and has a runner in each place make its costliest requests.
+
+None may be cut off, whatever the server's size, and however many jobs have ended or are in line.
+"""
+from backlogs import (
+    LONGEST_LABELS,
+    end_jobs,
+    fill_line,
+    leave_label_sets,
+    leave_runners,
+    longest_description,
+    submit,
+)
+from harness import Client, ask_each, list_stuck_jobs, small_server
+
+PLACES = {16: 128, 20: 160, 24: 192, 32: 256, 48: 384}  # For each limit on memory, in MB.
+LABELS = ",".join(LONGEST_LABELS)
+MAX_LINE = 8_192
+
+
+def work_at_once(runners):
+    def expect_from_all(requests, expected):
+        assert ask_each(runners, requests) == [expected] * len(runners), requests[0][:20]
+
+    def change_labels(labels):
+        expect_from_all([f"LABELS {labels}".ljust(MAX_LINE)] * len(runners), "OK")
+
+    change_labels(LABELS)
+    jobs = [offer.split()[1] for offer in ask_each(runners, ["NEXT 0"] * len(runners))]
+    expect_from_all([f"ACK {job}" for job in jobs], "OK")
+    change_labels(",".join(["a"] * 4_093))
+    expect_from_all([f"LABELS {','.join(map(str, range(1_800)))}"] * len(runners), "ERR bad_labels")
+    for _ in range(30):  # That's enough to bring on a snapshot.
+        change_labels(LABELS)
+    expect_from_all([f"DONE {job} succeeded" for job in jobs], "OK")
+    expect_from_all(["NEXT 1"] * len(runners), "NONE")
+
+
+# A table that doubles when it's full does so at 65,536, whether of ended jobs or of queued ones.
+for megabytes, ended, payload in [
+    (16, 0, "x" * 4096),
+    (16, 65_250, "x" * 4096),
+    (20, 100_000, "x" * 4096),
+    (24, 0, "x"),
+    (32, 65_250, "x" * 4096),
+    (48, 0, "x" * 4096),
+]:
+    with small_server(f"{megabytes} MB, {ended} jobs ended", memory=f"{megabytes}M"):
+        count = PLACES[megabytes] - 1
+        end_jobs(ended)
+        leave_label_sets()
+        pipeline = Client("PIPELINE")
+        for _ in range(count):
+            submit(pipeline, f"SUBMIT {LABELS} | {'x' * 4096}")
+        pipeline.close()
+        stuck = fill_line(f"SUBMIT mac | {payload}")
+        leave_runners(megabytes * 16)
+        runners = [Client("RUNNER", longest_description(number)) for number in range(count)]
+        work_at_once(runners)
+        assert [job for job, _ in list_stuck_jobs()] == sorted(stuck)
