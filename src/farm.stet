@@ -45,7 +45,9 @@ pub type Farm {
   claim every id: JobId {
     if @is_open(id) { id <= @last_id }
   }
-  claim every id, _ in @history.endings { id <= @last_id and not @is_open(id) }
+  claim every id: JobId {
+    if @history.endings.has(id) { id <= @last_id and not @is_open(id) }
+  }
 
   // A refused request changes nothing.
   claim every pub method {
@@ -66,8 +68,10 @@ pub type Farm {
 
   // How a job ended never changes.
   claim every pub method {
-    every id, ending in old @history.endings {
-      if @history.endings.has(id) { @history.endings[id] == ending }
+    every id: JobId {
+      if (old @history).endings.get(id) is some(was) and @history.endings.get(id) is some(ending) {
+        ending == was
+      }
     }
   }
   claim every pub method except [finish, cancel, abandon, expire, take_back, restore] {
@@ -222,7 +226,7 @@ pub fn Farm.submit(
   spec label_sets = (old @line).label_set_count()
   spec has_room_for_labels = label_sets < 1_000
     or (label_sets < 1_200 and not (old self).has_nobody_for(labels, now))
-    or any _, job in queued { job.labels == labels }
+    or any id: JobId { queued.get(id)?.labels == labels }
   claim succeeds == (queued.size < 100_000 and has_room_for_labels)
 
   // Whatever else is in line, a job that a connected runner could take finds room below 1,200 sets.
@@ -422,11 +426,9 @@ pub fn Farm.offer(edit self, name: RunnerName) -> Job {
 
   // It's a queued job that the runner can run, and no such job is older.
   claim if succeeds {
-    queued.get(result.id) == result
-      and runner.labels.includes(result.labels)
-      and every id, job in queued {
-        if runner.labels.includes(job.labels) { result.id <= id }
-      }
+    queued.get(result.id) == result and runner.labels.includes(result.labels) and every id: JobId {
+      if queued.get(id) is some(job) and runner.labels.includes(job.labels) { result.id <= id }
+    }
   }
 
   // Nobody else had it, and now this runner does.
@@ -438,7 +440,9 @@ pub fn Farm.offer(edit self, name: RunnerName) -> Job {
   // A connected, idle runner that isn't drained gets a job whenever there's one for it.
   claim if (old @runners).has(name) and runner.presence is :connected(_) and runner.work is :idle {
     succeeds
-      == (not runner.is_drained and any _, job in queued { runner.labels.includes(job.labels) })
+      == (not runner.is_drained and any id: JobId {
+        queued.get(id) is some(job) and runner.labels.includes(job.labels)
+      })
   }
 
   job = @line.remove(@next_for(name)) else panic("the next job is in line")
@@ -472,7 +476,12 @@ pub fn Farm.finish(edit self, name: RunnerName, id: JobId, outcome: Outcome) {
   }
 
   @check_running(name, id)
+  prove @holders.get(id) == name and not @line.jobs.has(id) and not @history.endings.has(id)
   @end_held_job(id, outcome)
+  prove @runners[name].work is :idle
+  prove not @holders.has(id)
+  prove not @line.jobs.has(id)
+  prove @history.endings.get(id)?.outcome == outcome
 }
 
 // Gives up the runner's own try.
@@ -566,11 +575,11 @@ pub fn Farm.stuck_jobs(self, after: JobId, now: Moment) -> List<(JobId, Labels)>
   claim result.size <= 1_000
   claim every i in 1..result.size { result[i - 1].0 < result[i].0 }
   claim every listed in result {
-    listed.0 > after and @is_stuck(listed.0, now) and listed.1 == @line.jobs[listed.0].labels
+    listed.0 > after and @is_stuck(listed.0, now) and listed.1 == @line.jobs.get(listed.0)?.labels
   }
 
   // A stuck job is only left out if it belongs on a later page.
-  claim every id, _ in @line.jobs {
+  claim every id: JobId {
     if id > after and @is_stuck(id, now) {
       result.any(listed => listed.0 == id) or (result.size == 1_000 and result[999].0 < id)
     }
@@ -581,7 +590,8 @@ pub fn Farm.stuck_jobs(self, after: JobId, now: Moment) -> List<(JobId, Labels)>
   })
 
   ids = @line.unservable(runner_labels, after)
-  ids.first_items(max_listed_jobs).map(id => (id, @line.jobs[id].labels))
+  ids.first_items(max_listed_jobs)
+    .map(id => (id, @line.jobs.get(id)?.labels else panic("a stuck job is in line")))
 }
 
 // Returns one page of the known runners, in byte order of name. Every name comes after "".
@@ -693,12 +703,19 @@ pub Farm is state_machine.InRows {
 
   fn each_row(self, save: fn(take SavedRow)) {
     save(:counters(@last_id, @last_session))
-    for _, job in @line.jobs { save(:queued(job)) }
+    for entry in @line.jobs.iter() { save(:queued(entry.value)) }
     for name, runner in @runners { save(:runner(name, runner)) }
-    for id in @history.order { save(:remembered(id, @history.endings[id])) }
+    for id in @history.order {
+      save(:remembered(id, @history.endings.get(id) else panic("each has an ending")))
+    }
   }
 
   fn restore(edit self, row: SavedRow) {
+    // A row only adds to its own part of the farm.
+    claim row is :queued(_) or identical(@line, old @line)
+    claim row is :runner(_, _) or identical(@runners, old @runners)
+    claim row is :ended(_, _) | :remembered(_, _) or identical(@history, old @history)
+
     match row {
       :counters(last_id, last_session) => {
         if last_id < @last_id { panic("a snapshot begins with its counters") }

@@ -1,21 +1,33 @@
-// How the latest jobs ended, so that a pipeline can ask.
+// How the latest jobs ended, so that a pipeline can ask. A job's end can't be refused when memory
+// is short, so nothing here may grow at one stroke, as a full Map or Deque would.
+import sorted { SortedMap }
 import ./jobs { Allowance, Ending, JobId, Tries }
 
 const max_remembered = 100_000
 
 pub type History {
-  pub readonly endings: Map<JobId, Ending> = Map(),
+  pub readonly endings: SortedMap<JobId, Ending> = SortedMap.new(),
   pub readonly order: Deque<JobId> = Deque(),  // The job that ended first is at the front.
 }
+  claim @endings.is_valid() and @endings.size == @order.size
+
   // `order` has each job of `endings` once, and no other.
   claim @order.size <= max_remembered and @order.items().all_distinct(id => id)
   claim every id in @order.items() { @endings.has(id) }
-  claim every id, _ in @endings { @order.items().has(id) }
+  claim every id: JobId {
+    if @endings.has(id) { @order.items().has(id) }
+  }
 
-pub fn History.new() -> History { History {} }
+pub fn History.new() -> History {
+  var history = History {}
+  history.order.reserve(max_remembered)
+  history
+}
 
 pub fn History.record(edit self, id: JobId, ending: Ending) {
   proved require not @endings.has(id)
+  require @endings.size <= max_remembered  // So the SortedMap has room.
+  claim never panics
 
   // A job is only forgotten once 100,000 others have ended after it.
   spec before = (old @order).items()
@@ -29,10 +41,10 @@ pub fn History.record(edit self, id: JobId, ending: Ending) {
   }
 
   if @order.size >= max_remembered and @order.pop_front() is some(oldest) {
-    @endings.swap_remove(oldest)
+    _ = @endings.remove(oldest)
   }
 
-  @endings[id] = ending
+  _ = @endings.put(id, ending)
   @order.push_back(id)
 }
 

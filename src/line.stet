@@ -1,17 +1,23 @@
 // The jobs that are waiting for a runner. Those that require the same labels share a queue, so a
 // search only looks at the front of each queue, however many jobs there are.
+//
+// Jobs are kept in SortedMaps, which take memory and give it back a block at a time. A Map would
+// double whether or not there was room, and keep all of that once the line had emptied.
 import sorted { SortedMap }
 import ./jobs { Job, JobId }
 import ./labels { Labels }
 
 pub type Line {
-  pub readonly jobs: Map<JobId, Job> = Map(),
+  pub readonly jobs: SortedMap<JobId, Job> = SortedMap.new(),
   queues: Map<Labels, SortedMap<JobId, ()>> = Map(),
 }
   // Each job is in the queue for its labels, and the queues have nothing else. None is empty, so
   // there are as many queues as there are label sets in line.
-  claim every id, job in @jobs {
-    job.id == id and @queues.get(job.labels) is some(queue) and queue.has(id)
+  claim @jobs.is_valid()
+  claim every id: JobId {
+    if @jobs.get(id) is some(job) {
+      job.id == id and @queues.get(job.labels) is some(queue) and queue.has(id)
+    }
   }
   claim every _, queue in @queues { queue.is_valid() and not queue.is_empty() }
   claim every required, queue in @queues {
@@ -26,29 +32,32 @@ pub fn Line.new() -> Line {
 
 // A job's place depends only on its id, so one that comes back is where it was before.
 pub fn Line.add(edit self, take job: Job) {
-  require not @jobs.has(job.id)
+  proved require not @jobs.has(job.id)
+  require @jobs.size < 1 << 48  // A SortedMap holds no more.
   claim never panics
+  claim @jobs.size == old @jobs.size + 1
   claim @jobs.get(old job.id) == old job
   claim every other: JobId {
     other == old job.id or @jobs.get(other) == (old @jobs).get(other)
   }
 
-  // A SortedMap panics at 2^48 entries, which is more than `jobs` can hold.
+  // So the job's queue has room too.
   prove every _, queue in @queues { queue.size <= @jobs.size } by {
     queue.size_counts_entries()
+    @jobs.size_counts_entries()
     queue.is_ascending_when_valid()
-    pigeonhole(queue.entries(), entry => entry.key, @jobs.keys())
+    pigeonhole(queue.entries(), entry => entry.key, @jobs.entries().map(entry => entry.key))
   }
 
   _ = @queues.get_or_insert(job.labels, SortedMap.new()).put(job.id, ())
-  @jobs[job.id] = job
+  _ = @jobs.put(job.id, job)
 }
 
 pub fn Line.remove(edit self, id: JobId) -> Job? {
   claim result == (old @jobs).get(id) and not @jobs.has(id)
   claim every other: JobId { other == id or @jobs.get(other) == (old @jobs).get(other) }
 
-  job = try @jobs.swap_remove(id)
+  job = try @jobs.remove(id)
   edit queue = @queues.get(job.labels) else panic("every job is in a queue")
   _ = queue.remove(id)
   if queue.is_empty() { @queues.swap_remove(job.labels) }
@@ -61,14 +70,18 @@ pub fn Line.oldest_for(self, runner_labels: Labels) -> JobId? {
     @jobs.get(id) is some(job) and runner_labels.includes(job.labels)
   }
 
-  claim every id, job in @jobs {
-    if runner_labels.includes(job.labels) { result is some(oldest) and oldest <= id }
+  claim every id: JobId {
+    if @jobs.get(id) is some(job) and runner_labels.includes(job.labels) {
+      result is some(oldest) and oldest <= id
+    }
   }
 
   var oldest: JobId? = none
   for required, queue in @queues {
-    invariant every id, job in @jobs {
-      if not _rest.has(job.labels) and runner_labels.includes(job.labels) {
+    invariant every id: JobId {
+      if @jobs.get(id) is some(job)
+          and not _rest.has(job.labels)
+          and runner_labels.includes(job.labels) {
         oldest is some(so_far) and so_far <= id
       }
     }
@@ -89,7 +102,7 @@ pub spec fn Line.is_unservable(self, id: JobId, runner_labels: [Labels]) -> Bool
 pub fn Line.unservable(self, runner_labels: [Labels], after: JobId) -> List<JobId> {
   claim result.strictly_sorted((a, b) => a < b)
   claim every id in result { id > after and @is_unservable(id, runner_labels) }
-  claim every id, _ in @jobs {
+  claim every id: JobId {
     if id > after and @is_unservable(id, runner_labels) { result.has(id) }
   }
 
@@ -97,11 +110,17 @@ pub fn Line.unservable(self, runner_labels: [Labels], after: JobId) -> List<JobI
   for required, queue in @queues {
     invariant ids.all_distinct(id => id)
     invariant every id in ids {
-      id > after and @is_unservable(id, runner_labels) and not _rest.has(@jobs[id].labels)
+      id > after
+        and @is_unservable(id, runner_labels)
+        and @jobs.get(id) is some(job)
+        and not _rest.has(job.labels)
     }
 
-    invariant every id, job in @jobs {
-      if id > after and @is_unservable(id, runner_labels) and not _rest.has(job.labels) {
+    invariant every id: JobId {
+      if @jobs.get(id) is some(job)
+          and id > after
+          and @is_unservable(id, runner_labels)
+          and not _rest.has(job.labels) {
         ids.has(id)
       }
     }
@@ -128,8 +147,10 @@ pub data QueueSize { required: Labels, size: Size }
 
 pub fn Line.queue_sizes(self) -> List<QueueSize> {
   // A label set that's left out here would wake no runner.
-  claim every _, job in @jobs {
-    any queue in result { queue.required == job.labels and queue.size > 0 }
+  claim every id: JobId {
+    if @jobs.get(id) is some(job) {
+      any queue in result { queue.required == job.labels and queue.size > 0 }
+    }
   }
 
   @queues.map((required, queue) => QueueSize { required, size: queue.size })
@@ -141,7 +162,7 @@ pub spec fn Line.label_set_count(self) -> Size { @queues.size }
 pub fn Line.queue_count(self) -> Size { @queues.size }
 
 pub fn Line.has_queue(self, required: Labels) -> Bool {
-  claim result == any _, job in @jobs { job.labels == required }
+  claim result == any id: JobId { @jobs.get(id)?.labels == required }
 
   @queues.has(required)
 }

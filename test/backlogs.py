@@ -1,5 +1,6 @@
 """Fills and empties the built server's line, for the scripts about memory."""
 import itertools
+import time
 
 from harness import Client, ask_each, close_all
 
@@ -16,13 +17,18 @@ def submit(pipeline, request):
 
 
 def fill_line(request):
-    """Has pipelines send this until it's refused. Returns the ids that were given."""
+    """Has pipelines send this until it's refused for good. Returns the ids that were given."""
     pipelines = [Client("PIPELINE") for _ in range(CLIENTS)]
     replies = []
-    while "ERR full" not in replies[-CLIENTS * BATCH :]:
+    refused_batches = 0
+    while refused_batches < 2:
         for pipeline in pipelines:
             pipeline.send("\n".join([request] * BATCH))
-        replies += [pipeline.read_line() for pipeline in pipelines for _ in range(BATCH)]
+        batch = [pipeline.read_line() for pipeline in pipelines for _ in range(BATCH)]
+        replies += batch
+        refused_batches = refused_batches + 1 if "ERR full" in batch else 0
+        if refused_batches == 1:
+            time.sleep(0.5)  # A snapshot can make memory short for a moment.
     close_all(pipelines)
     return [int(reply.removeprefix("OK ")) for reply in replies if reply != "ERR full"]
 

@@ -1,5 +1,7 @@
 #!/usr/bin/env python3
 """Fills a small server's line and runs every job. It must then accept another."""
+import time
+
 from backlogs import fill_line, work_off
 from harness import Client, small_server
 
@@ -10,6 +12,7 @@ def fill_and_empty():
     jobs = fill_line(REQUEST)
     assert len(jobs) > 40_000, f"there was only room for {len(jobs)} jobs"
     work_off()
+    time.sleep(2)  # The runtime takes a moment to give back what connections have freed.
     pipeline = Client("PIPELINE")
     pipeline.expect(REQUEST, f"OK {max(jobs) + 1}")
     pipeline.expect(f"STATUS {min(jobs)}", "OK succeeded")
