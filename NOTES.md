@@ -24,6 +24,7 @@
 16. While the server can save, no job stays `running` more than two seconds after its grace has run out, or a minute more if the server is behind.
 17. A runner's labels are those of its latest accepted sign-in or `LABELS`, even after a restart, and nobody else can change them.
 18. Changing labels never ends a drain, uses a try, or takes away a job that the runner has acknowledged.
+19. Short memory never refuses a job once all jobs have ended.
 
 ## Other rules
 
@@ -52,7 +53,7 @@
 - `ACK` can be repeated. `SUBMIT` can't: sending it again after a lost reply may queue a second job.
 - Any job that hasn't ended can be canceled, which frees its runner at once. The runner's `ACK` or `DONE` then gets `ERR canceled`.
 - A drained runner may still acknowledge and finish the job that it holds. Its `NEXT` gets `ERR drained`, even one that's already waiting, and reconnecting doesn't undo that. Only a runner that the server knows can be drained. A drain never expires.
-- `SUBMIT` gets `ERR full` once 100,000 jobs are queued, or if memory is short. That's at about half of the limit on a small server, and up to 70% on a large one, so that there's room for every connection. Any change gets it while the disk is full, including a runner's sign-in.
+- `SUBMIT` gets `ERR full` once 100,000 jobs are queued, or if memory is short. That's at about half of the limit on a small server, and up to 70% on a large one, so that there's room for every connection. A snapshot can make it short for a moment. The room that a job took comes back when it ends, apart from the 25 to 40 bytes that `STATUS` and `TRIES` need. Those take up to 4 MB in all. Any change gets it while the disk is full, including a runner's sign-in.
 - A job whose label set isn't yet in line also gets `ERR full` if 1,200 sets are, or if 1,000 are and `STUCK` would list it at that moment. A job that has been accepted stays, even if it then becomes stuck.
 - The server knows up to 10,000 runners, or one for each 64 KB of its memory limit if that's under 625 MB. To make room, it forgets those that aren't recently seen, drained or holding a job. If there's still no room, a new name gets `ERR full`. A server that's restarted with less memory keeps the runners that it knew, so it may take several `FORGET`s to get under its new quota.
 - `FORGET` frees a runner's place at once, and it no longer counts for `STUCK`. An unknown name gets `ERR no_such_runner`. `FORGET` and `RUNNERS` both work when memory is short.

@@ -41,6 +41,7 @@ pub type Query =
   | sessions
   | attempts
   | queue_sizes
+  | is_idle
 
 pub type Answer =
   | done
@@ -54,6 +55,7 @@ pub type Answer =
   | sessions(List<(RunnerName, Session)>)
   | attempts(List<Attempt>)
   | queue_sizes(List<QueueSize>)
+  | is_idle(Bool)
 
 pub shared port Engine = state_machine.Machine<Farm, Command, Query, Answer, Refusal, Answer>
 
@@ -85,8 +87,13 @@ fn adds_job(command: Command) -> Bool {
 pub fn execute(command: Command) -> Answer {
   claim before state_machine.execute<Farm, Command>(_, sent) { sent == command }
 
-  if adds_job(command) and memory.is_short() { fail Refusal.full }
+  if adds_job(command) and not has_room_for_job() { fail Refusal.full }
   state_machine.execute(Engine, command) catch error.Error { status: 507, .. } { fail Refusal.full }
+}
+
+// Once every job has ended, nothing more would free any memory, so there's always room for one.
+fn has_room_for_job() -> Bool {
+  not memory.is_short() or state_machine.look_up(Engine, :is_idle) is :is_idle(true)
 }
 
 // Runs the commands with one wait for the disk, and returns whether all of them were saved.
@@ -182,6 +189,7 @@ fn answer(farm: Farm, query: Query) -> Answer {
     :sessions => :sessions(farm.sessions())
     :attempts => :attempts(farm.attempts())
     :queue_sizes => :queue_sizes(farm.queue_sizes())
+    :is_idle => :is_idle(farm.is_idle())
   }
 }
 

@@ -258,6 +258,15 @@ fn Farm.has_runner_for(self, labels: Labels, now: Moment) -> Bool {
   @runners.any((_, runner) => runner.is_in_service(now) and runner.labels.satisfies(labels))
 }
 
+// Returns whether every job has ended.
+pub fn Farm.is_idle(self) -> Bool {
+  claim result == every id: JobId { not @is_open(id) }
+
+  prove if not @line.jobs.is_empty() { @is_open(@line.jobs.entries()[0].key) }
+  prove if not @holders.is_empty() { @is_open(@holders.key_at(0)) }
+  @line.jobs.is_empty() and @holders.is_empty()
+}
+
 pub fn Farm.status(self, id: JobId) -> Status? {
   claim (result is some(:queued)) == @line.jobs.has(id)
   claim every name: RunnerName {

@@ -43,7 +43,7 @@ spec fn may_ask(role: Role, request: Request) -> Bool {
     :execute(:cancel(_) | :set_drained(_, _) | :forget(_) | :take_back(_)) => role is :admin
     :execute(:sign_in(_, _, _, _) | :join(_, _, _) | :leave(_, _, _) | :offer(_)) => false
     :execute(:submit(_, _) | :expire(_) | :check_disk) => false
-    :look_up(:sessions | :attempts | :queue_sizes) => false
+    :look_up(:sessions | :attempts | :queue_sizes | :is_idle) => false
   }
 }
 
@@ -148,7 +148,7 @@ pub fn format_answer(answer: Answer) -> Text {
     :status(none) | :tries(none) => format_refusal(:no_such_job)
     :stuck_jobs(listed) => "OK {listed.size}\n"
     :runners(listed) => "OK {listed.size}\n"
-    :sessions(_) | :attempts(_) | :queue_sizes(_) => panic("no request asks for this")
+    :sessions(_) | :attempts(_) | :queue_sizes(_) | :is_idle(_) => panic("no request asks for this")
   }
 }
 
