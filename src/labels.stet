@@ -26,12 +26,23 @@ pub fn Labels.parse(text: Str) -> Labels? {
   claim if text.trim().is_empty() { result is some(labels) and labels.items.is_empty() }
 
   if text.trim().is_empty() { return Labels([]) }
-  parsed = Labels(text.split(',').map(label => Text(label)))
-  if parsed.items.size <= max_labels and parsed.items.all(label => is_label(label)) {
-    parsed
-  } else {
-    none
+
+  // A line can have thousands of labels, and a connection has no room to hold them all at once.
+  var distinct = List<Text>()
+  for at, part in text.split(',') {
+    invariant _rest.remaining() == text.parts(',')[at..]
+    invariant every i in 0..at { distinct.has(tidied(text.parts(',')[i])) }
+    invariant every item in distinct {
+      tidied(item) == item and any written in text.parts(',') { item == tidied(written) }
+    }
+
+    label = part.trim().lower_ascii()
+    if not is_label(label) { return none }
+    distinct.push_unique(label)
+    if distinct.size > max_labels { return none }
   }
+
+  Labels(distinct)
 }
 
 pub fn Labels.text(self) -> Text { @items.join(",") }
@@ -75,7 +86,6 @@ fn normalise(written: [Text]) -> List<Text> {
   var items = written.map(label => label.trim().lower_ascii())
   items.sort()
   items.dedup()
-  items.shrink_to_fit()  // A line can repeat a label thousands of times.
   items
 }
 
