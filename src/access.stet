@@ -4,13 +4,12 @@ import settings
 import server/auth_throttle
 import server/config
 import server/listener
-import ./labels { Labels }
 import ./refusal { Refusal }
 import ./runners { RunnerName }
 
 const max_token_size = 4_096  // That leaves room in a line for a runner's name and labels.
 
-pub type Role = pipeline | runner(name: RunnerName, labels: Labels) | admin
+pub type Role = pipeline | runner(name: RunnerName) | admin
 
 pub type Tokens { pipeline: config.Tokens, runner: config.Tokens, admin: config.Tokens }
 
@@ -45,7 +44,7 @@ fn shared_token(setting: Literal) -> error.Error {
 pub fn Tokens.verify(self, connection: listener.Connection, role: Role, token: Str) {
   accepted = match role {
     :pipeline => @pipeline
-    :runner(_, _) => @runner
+    :runner(_) => @runner
     :admin => @admin
   }
 

@@ -13,6 +13,8 @@ pub Labels is Bytes
 
 fn Labels.new(written: [Text]) -> Labels { Labels { items: Frozen.of(normalise(written)) } }
 
+pub fn Labels.empty() -> Labels { Labels([]) }
+
 // Reads a list such as "Linux, large disk". A blank text is a list with no labels.
 pub fn Labels.parse(text: Str) -> Labels? {
   // No label that was written is lost, and none is made up.
@@ -25,7 +27,7 @@ pub fn Labels.parse(text: Str) -> Labels? {
 
   claim if text.trim().is_empty() { result is some(labels) and labels.items.is_empty() }
 
-  if text.trim().is_empty() { return Labels([]) }
+  if text.trim().is_empty() { return Labels.empty() }
 
   // A line can have thousands of labels, and a connection has no room to hold them all at once.
   var distinct = List<Text>()

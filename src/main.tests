@@ -263,6 +263,20 @@ test "a line may have 8,192 bytes, and a payload may have a tab" {
   })
 }
 
+test "a line may end in CR LF, which doesn't count toward its size, and may come in pieces" {
+  with_server(() => {
+    line = "{"SUBMIT | make".pad_end(8_192)}\r\n"
+    cut_at = each(0, 3, 8_192, 8_193)
+    post("ci", line[..cut_at])
+    wait(1s)
+    expect send("ci", "{line[cut_at..]}STATUS 1\r") == "OK 1\nOK queued"
+
+    // One that's too long is refused without waiting for its end.
+    post("ci", "x".repeat(8_193))
+    expect receive("ci") == "ERR too_long"
+  })
+}
+
 test "pipelines that submit at once each get a different id" {
   with_server(() => {
     for i in 0..3 { expect send("ci-{i}", "PIPELINE {pipeline_token}") == "OK" }

@@ -9,8 +9,8 @@ import ./runners { RunnerName, Summary }
 // A waiting runner sends nothing, so this also limits how long a dead one goes unnoticed.
 const max_wait_seconds = 60
 
-// A connection's first line.
-pub data SignIn { role: Role, token: Text }
+// A connection's first line. Only a runner's has labels.
+pub data SignIn { role: Role, token: Text, labels: Labels = Labels.empty() }
 
 pub type Request =
   | execute(Command)
@@ -23,7 +23,7 @@ pub fn parse_sign_in(line: [u8]) -> SignIn {
     ("RUNNER", rest) => {
       (token, description) = first_word(rest)
       (name, labels) = first_word(description)
-      SignIn { role: :runner(parse_name(name), parse_labels(labels)), token }
+      SignIn { role: :runner(parse_name(name)), token, labels: parse_labels(labels) }
     }
     ("ADMIN", token) => SignIn { role: :admin, token }
     else => fail Refusal.unknown_command
@@ -48,7 +48,7 @@ spec fn may_ask(role: Role, request: Request) -> Bool {
 }
 
 spec fn is_runner(role: Role, runner: RunnerName) -> Bool {
-  role is :runner(name, _) and name == runner
+  role is :runner(name) and name == runner
 }
 
 // This is the one place that decides what each role may ask for.
@@ -68,14 +68,14 @@ pub fn parse_request(role: Role, line: [u8], now: Moment) -> Request {
       (labels, payload) = parse_job(job)
       :execute(:enqueue_retry(labels, payload, now, allowance))
     }
-    (:runner(name, _), "NEXT") => :next_job(name, parse_timeout(rest))
-    (:runner(name, _), "ACK") => :execute(:acknowledge(name, parse_number(rest)))
-    (:runner(name, _), "DONE") => {
+    (:runner(name), "NEXT") => :next_job(name, parse_timeout(rest))
+    (:runner(name), "ACK") => :execute(:acknowledge(name, parse_number(rest)))
+    (:runner(name), "DONE") => {
       (id, outcome) = first_word(rest)
       :execute(:finish(name, parse_number(id), parse_outcome(outcome)))
     }
-    (:runner(name, _), "ABANDON") => :execute(:abandon(name, parse_number(rest)))
-    (:runner(name, _), "LABELS") => :execute(:set_labels(name, parse_labels(rest)))
+    (:runner(name), "ABANDON") => :execute(:abandon(name, parse_number(rest)))
+    (:runner(name), "LABELS") => :execute(:set_labels(name, parse_labels(rest)))
     (:admin, "ABANDON") => :execute(:take_back(parse_number(rest)))
     (:admin, "STUCK") => :look_up(:stuck_jobs(if rest == "" { 0 } else { parse_number(rest) }, now))
     (:admin, "RUNNERS") => :look_up(:runners(if rest == "" { "" } else { parse_name(rest) }, now))

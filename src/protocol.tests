@@ -7,8 +7,7 @@ const commands: List<Text> = [
 ]
 
 test "whatever follows a command, it's parsed or refused without a panic" (rest: List<u8>) {
-  runner = Role.runner("ann", Labels.parse("") else panic("bad labels"))
-  for role in [Role.pipeline, runner, :admin] {
+  for role in [Role.pipeline, :runner("ann"), :admin] {
     for command in commands {
       _ = parse_request(role, concat([command, " ", rest]), Moment.epoch()) catch _ { continue }
     }

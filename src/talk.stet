@@ -5,9 +5,9 @@ import server/listener
 import ./access { Role, Tokens }
 import ./door { Door }
 import ./engine { Answer }
-import ./lobby { Lobby }
+import ./lobby { Lobby, Seat }
 import ./memory
-import ./protocol
+import ./protocol { Request }
 import ./refusal { Refusal }
 import ./runners
 import ./waiting
@@ -48,7 +48,7 @@ fn run_session(edit connection: listener.Connection, tokens: Tokens) {
   // A runner joins with the labels that it signed in with, at the present time.
   claim before engine.execute(command) {
     if command is :sign_in(_, labels, now, _) {
-      (last protocol.parse_sign_in returned sent and sent.role is :runner(_, own) and own == labels)
+      (last protocol.parse_sign_in returned sent and sent.labels == labels)
         and (last Clock.now returned time and time == now)
     }
   }
@@ -60,18 +60,24 @@ fn run_session(edit connection: listener.Connection, tokens: Tokens) {
     }
   }
 
+  (role, _seat) = admit(edit connection, tokens)
+  serve_requests(edit connection, role)
+}
+
+// Answers the first line, and keeps nothing else of it. A runner has its seat until that's dropped.
+fn admit(edit connection: listener.Connection, tokens: Tokens) -> (Role, Seat?) {
   sign_in = protocol.parse_sign_in(first_line(edit connection))
   tokens.verify(connection, sign_in.role, sign_in.token)
-  if sign_in.role is :runner(name, labels) {
-    seat = lobby.take_seat(name, labels) else fail Refusal.name_taken
-    quota = runners.quota(memory.limit())
-    greeting = engine.execute(:sign_in(seat.name, labels, Clock.now(), quota))
-    send_answer(edit connection, greeting)
-    return serve_requests(edit connection, sign_in.role)
+  :runner(name) = sign_in.role else {
+    send_answer(edit connection, :done)
+    return (sign_in.role, none)
   }
 
-  send_answer(edit connection, :done)
-  serve_requests(edit connection, sign_in.role)
+  seat = lobby.take_seat(name, sign_in.labels) else fail Refusal.name_taken
+  quota = runners.quota(memory.limit())
+  greeting = engine.execute(:sign_in(seat.name, sign_in.labels, Clock.now(), quota))
+  send_answer(edit connection, greeting)
+  (sign_in.role, seat)
 }
 
 fn serve_requests(edit connection: listener.Connection, role: Role) {
@@ -88,8 +94,7 @@ fn serve_requests(edit connection: listener.Connection, role: Role) {
   }
 
   loop {
-    line = next_line(edit connection)
-    answer = respond(edit connection, role, line) catch Refusal(refusal) {
+    answer = respond(edit connection, role) catch Refusal(refusal) {
       // The client may be speaking another protocol, so its later lines mustn't run as commands.
       if refusal is :unknown_command { fail refusal }
       connection.send(protocol.format_refusal(refusal))
@@ -116,23 +121,42 @@ fn send_answer(edit connection: listener.Connection, answer: Answer) {
 }
 
 fn first_line(edit connection: listener.Connection) -> List<u8> {
-  line = next_line(edit connection) catch :idle {
+  connection.mark_idle()
+  line = connection.read_line(max_line_size) catch :idle {
     // If the server was held up, the wait can run out though the line arrived in time.
     if Net.peek(connection.socket) is not :has_input { fail listener.EndReason.idle }
-    next_line(edit connection)
+    connection.read_line(max_line_size)
   }
 
   Door.remove(connection.socket)
   line
 }
 
-fn next_line(edit connection: listener.Connection) -> List<u8> {
+// This parses the line where it lies. `read_line` would copy it, and a small server hasn't room for
+// every connection to do that at once.
+fn next_request(edit connection: listener.Connection, role: Role) -> Request {
   connection.mark_idle()  // A shutdown doesn't wait for a connection that is between requests.
-  connection.read_line(max_line_size)
+  loop {
+    (line, rest) = connection.buffered().cut('\n')
+    size = line.size
+    if (line.strip_suffix("\r") else line).size > max_line_size { fail listener.EndReason.too_long }
+    if rest is none {
+      connection.fill_buffer()
+      continue
+    }
+
+    request = protocol.parse_request(role, line, Clock.now()) catch refusal {
+      connection.skip(size + 1)
+      fail refusal
+    }
+
+    connection.skip(size + 1)
+    return request
+  }
 }
 
-fn respond(edit connection: listener.Connection, role: Role, line: [u8]) -> Answer {
-  match protocol.parse_request(role, line, Clock.now()) {
+fn respond(edit connection: listener.Connection, role: Role) -> Answer {
+  match next_request(edit connection, role) {
     :execute(command) => {
       answer = engine.execute(command)
       if command is :set_labels(name, labels) { Lobby.set_labels(name, labels) }
