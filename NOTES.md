@@ -24,7 +24,7 @@
 16. While the server can save, no job stays `running` more than two seconds after its grace has run out, or a minute more if the server is behind.
 17. A runner's labels are those of its latest accepted sign-in or `LABELS`, even after a restart, and nobody else can change them.
 18. Changing labels never ends a drain, uses a try, or takes away a job that the runner has acknowledged.
-19. Short memory never refuses a job once all jobs have ended.
+19. Short memory never cuts off a runner, or refuses a job once all jobs have ended.
 
 ## Other rules
 
@@ -60,5 +60,5 @@
 - A runner is listed as `connected`, and can't be forgotten, until its disconnect has been saved. If a full disk prevents that, it's listed as `recent`, with any offer that isn't back in line yet.
 - `STATUS` and `TRIES` remember the last 100,000 jobs to end, and give `ERR no_such_job` for earlier ones.
 - `STUCK` lists up to 1,000 jobs at a time, and `RUNNERS` up to 1,000 runners. The name that `RUNNERS` starts after has to be well formed, but needn't be known.
-- A connection gets `ERR full` when all places are taken, even an administrator's. There's one for each 128 KB of the memory limit, up to three quarters of the limit on open files.
+- A connection gets `ERR full` when all places are taken, even an administrator's. There's one for each 128 KB of the memory limit, up to three quarters of the limit on open files. A server with under 32 MB has fewer: 64 at 16 MB, which is the least that it starts with, and 12 more for each further MB.
 - The server doesn't start unless all three tokens are set, differ and have at most 4,096 bytes. The runners' can't have a space.

@@ -15,6 +15,7 @@ import ./access { Tokens }
 import ./door { Arrivals, Door }
 import ./engine { Engine, StuckTurn }
 import ./lobby { Lobby, Room }
+import ./memory
 import ./talk
 import ./upkeep
 
@@ -36,7 +37,7 @@ fn serve(address: net.Address, tokens: Tokens) {
   Console.line("listening on {address.line_with_port(bound.port)}")
   listener.serve_on(
     socket,
-    talk.options,
+    listener.Options { ..talk.options, max_connections: memory.max_connections(memory.limit()) },
     () => door.accept(socket),
     connection => talk.handle_connection(edit connection, tokens),
     talk.send_goodbye,

@@ -14,7 +14,7 @@ from backlogs import (
 )
 from harness import Client, ask_each, list_stuck_jobs, small_server
 
-PLACES = {16: 128, 20: 160, 24: 192, 32: 256, 48: 384}  # For each limit on memory, in MB.
+PLACES = {16: 64, 20: 112, 24: 160, 32: 256, 48: 384}  # For each limit on memory, in MB.
 LABELS = ",".join(LONGEST_LABELS)
 MAX_LINE = 8_192
 
