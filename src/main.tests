@@ -128,10 +128,51 @@ test "a runner with a bad name or bad labels is turned away" {
   })
 }
 
-test "a line that isn't UTF-8 closes the connection, before or after it has signed in" {
+// Sends a request with é as one byte, which isn't UTF-8. Returns the reply, and whether the
+// connection was then closed.
+fn send_latin_1(connection: Str, request: Str) -> (Text, Bool) {
+  reply = write_bytes(connection, "{request}\n".bytes.replace("é", [0xe9]), 1s)
+  (reply.bytes().utf8_lossy().trim_end(), reply.is_closed())
+}
+
+test "a byte that isn't UTF-8 is refused like any bad character, and the connection stays open" {
   with_server(() => {
-    reply = write_bytes(each("stranger", "ci"), concat(["SUBMIT | ", [0xff], "\n"]), 1s)
-    expect reply.bytes().utf8_lossy() == "ERR unknown_command\n" and reply.is_closed()
+    submit(["linux"])
+    join("ann", "linux")
+    start_job("ann", 1)
+    expect send_latin_1("ann", "LABELS café") == ("ERR bad_labels", false)
+    expect send("ann", "DONE 1 succeeded") == "OK"
+
+    expect send_latin_1("ci", "SUBMIT café | x") == ("ERR bad_labels", false)
+    for request in ["SUBMIT linux | café", "SUBMIT_RETRY 2 5 linux | café", "STATUS é"] {
+      expect send_latin_1("ci", request) == ("ERR bad_argument", false)
+    }
+
+    expect send("ci", "SUBMIT linux | x") == "OK 2"
+    expect send_latin_1("ci", "SUBMéT linux | x") == ("ERR unknown_command", true)
+    expect send_latin_1("admin", "DRAIN café") == ("ERR bad_argument", false)
+    expect send_latin_1("admin", "SUBMIT | café") == ("ERR unknown_command", true)
+  })
+}
+
+test "a sign-in with a byte that isn't UTF-8 is refused for the part that has it, and is closed" {
+  with_server(() => {
+    (line, refusal) = each(
+      ("RUNNER {runner_token} bo café", "bad_labels"),
+      ("RUNNER {runner_token} zoé linux", "bad_argument"),
+      ("ADMIN {admin_token}é", "bad_token"),
+      ("SUBMIT | café", "unknown_command"),
+    )
+    expect send_latin_1("stranger", line) == ("ERR {refusal}", true)
+  })
+}
+
+test "a byte that isn't UTF-8 doesn't pass for the replacement character in a token" {
+  with_server(() => {
+    send_sigterm()
+    start(["ADMIN_TOKEN={admin_token}\u{fffd}"])
+    expect send_latin_1("stranger", "ADMIN {admin_token}é") == ("ERR bad_token", true)
+    expect send("friend", "ADMIN {admin_token}\u{fffd}") == "OK"
   })
 }
 
