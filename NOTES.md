@@ -30,6 +30,7 @@
 
 - A list has up to 32 labels once it's normalised. Each is 1 to 64 printable ASCII characters, with no comma or `|`.
 - A payload is trimmed, and is 1 to 4,096 bytes of UTF-8 with no byte below a space except tab. A line has up to 8,192 bytes.
+- Bytes that aren't UTF-8 are refused like any other bad character in their place: with `bad_labels` in a list, `bad_token` in a token, `unknown_command` in the command, and otherwise `bad_argument`.
 - A runner's name is 1 to 128 printable ASCII characters with no space, and its case matters. A second connection with that name waits up to two seconds for the first to end, and then gets `ERR name_taken`. A sign-in that looks like an HTTP request, as with the name `HTTP/1.1`, is closed with no reply.
 - A runner may sign in again with other labels, or replace them all with `LABELS`, even if it's drained. Either way it keeps its acknowledged job.
 - The list in `LABELS` is read as at sign-in, and may be empty. A bad one gets `ERR bad_labels`, and the connection stays open. Once the change is saved, `NEXT`, `RUNNERS`, `STUCK` and the limit on label sets go by the new labels.

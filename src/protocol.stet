@@ -1,4 +1,5 @@
-// Reads requests and writes replies. README.md describes both.
+// Reads requests and writes replies. README.md describes both. A line is taken apart as bytes, so
+// one that isn't UTF-8 is refused by the part that it's in.
 import ./access { Role }
 import ./engine { Answer, Command, Query }
 import ./jobs { Allowance, GraceSeconds, JobId, Outcome, Payload, Status, TryLimit }
@@ -18,14 +19,19 @@ pub type Request =
   | next_job(runner: RunnerName, timeout: Duration)
 
 pub fn parse_sign_in(line: [u8]) -> SignIn {
-  match first_word(line.utf8() else fail Refusal.unknown_command) {
-    ("PIPELINE", token) => SignIn { role: :pipeline, token }
-    ("RUNNER", rest) => {
+  (command, rest) = first_word(line)
+  match command {
+    "PIPELINE" => SignIn { role: :pipeline, token: parse_token(rest) }
+    "RUNNER" => {
       (token, description) = first_word(rest)
       (name, labels) = first_word(description)
-      SignIn { role: :runner(parse_name(name)), token, labels: parse_labels(labels) }
+      SignIn {
+        role: :runner(parse_name(name)),
+        token: parse_token(token),
+        labels: parse_labels(labels),
+      }
     }
-    ("ADMIN", token) => SignIn { role: :admin, token }
+    "ADMIN" => SignIn { role: :admin, token: parse_token(rest) }
     else => fail Refusal.unknown_command
   }
 }
@@ -55,7 +61,7 @@ spec fn is_runner(role: Role, runner: RunnerName) -> Bool {
 pub fn parse_request(role: Role, line: [u8], now: Moment) -> Request {
   claim if succeeds { may_ask(role, result) }
 
-  (command, rest) = first_word(line.utf8() else fail Refusal.unknown_command)
+  (command, rest) = first_word(line)
   match (role, command) {
     (_, "STATUS") => :look_up(:status(parse_number(rest)))
     (_, "TRIES") => :look_up(:tries(parse_number(rest)))
@@ -88,13 +94,13 @@ pub fn parse_request(role: Role, line: [u8], now: Moment) -> Request {
 }
 
 // Returns the first word and the rest of the text.
-fn first_word(text: Str) -> (Str, Str) {
+fn first_word(text: [u8]) -> ([u8], [u8]) {
   (word, rest) = text.trim().cut(' ')
   (word, (rest else "").trim())
 }
 
 // Returns the allowance that the text begins with, and the rest of the text.
-fn parse_allowance(text: Str) -> (Allowance, Str) {
+fn parse_allowance(text: [u8]) -> (Allowance, [u8]) {
   (tries, after_tries) = first_word(text)
   (grace, rest) = first_word(after_tries)
   allowance = Allowance {
@@ -105,28 +111,37 @@ fn parse_allowance(text: Str) -> (Allowance, Str) {
   (allowance, rest)
 }
 
-fn parse_job(text: Str) -> (Labels, Payload) {
+fn parse_job(text: [u8]) -> (Labels, Payload) {
   (labels, rest) = text.cut('|')
-  payload = (rest else fail Refusal.bad_argument).trim()
+  payload = parse_text(rest else fail Refusal.bad_argument).trim()
 
   // With a control character, such as CR, a payload could pass for another line to its runner.
   if payload.bytes.any(byte => byte < ' ' and byte != '\t') { fail Refusal.bad_argument }
   (parse_labels(labels), Payload.of(payload) else fail Refusal.bad_argument)
 }
 
-fn parse_labels(text: Str) -> Labels { Labels.parse(text) else fail Refusal.bad_labels }
+fn parse_text(text: [u8]) -> Str { text.utf8() else fail Refusal.bad_argument }
 
-fn parse_name(word: Str) -> RunnerName { RunnerName.of(word) else fail Refusal.bad_argument }
+// One that isn't UTF-8 is just a wrong token. No role's has a tab, so this can't match any.
+fn parse_token(word: [u8]) -> Text { word.utf8() else "{word.utf8_lossy()}\t" }
 
-fn parse_number(word: Str) -> Int { word.parse_digits(10) else fail Refusal.bad_argument }
+fn parse_labels(text: [u8]) -> Labels {
+  Labels.parse(text.utf8() else fail Refusal.bad_labels) else fail Refusal.bad_labels
+}
 
-fn parse_timeout(word: Str) -> Duration {
+fn parse_name(word: [u8]) -> RunnerName {
+  RunnerName.of(parse_text(word)) else fail Refusal.bad_argument
+}
+
+fn parse_number(word: [u8]) -> Int { word.parse_digits(10) else fail Refusal.bad_argument }
+
+fn parse_timeout(word: [u8]) -> Duration {
   seconds = if word == "" { max_wait_seconds } else { parse_number(word) }
   if seconds > max_wait_seconds { fail Refusal.bad_argument }
   Duration.from_seconds(seconds)
 }
 
-fn parse_outcome(word: Str) -> Outcome {
+fn parse_outcome(word: [u8]) -> Outcome {
   match word {
     "succeeded" => :succeeded
     "failed" => :failed
