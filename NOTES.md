@@ -2,7 +2,7 @@
 
 ## Open questions
 
-- What should `LABELS` do to an offer that the runner hasn't acknowledged? The ticket doesn't say. For now the offer stands if the new labels still cover the job. Otherwise rule 1 forbids starting it, so it's back at its original place with no try used, and the runner's `ACK` gets `ERR not_yours`.
+- Should a connection be limited in how many requests it sends ahead of their replies? Rule 19 holds while each has one under way. But on a full server, if most connections each send tens of KB ahead at the same time, some of those that do are cut off, even runners. For now that's allowed, since ruling it out would take a limit that the ticket doesn't give, or much less room for jobs.
 
 ## Rules that must always hold
 
@@ -12,7 +12,7 @@
 4. A job whose runner disconnects before acknowledging it is back at its original place in line.
 5. What the server has confirmed survives a restart, and a job never vanishes before it has ended.
 6. A canceled job is never handed out, and a drained runner gets nothing new.
-7. The spacing, case, order and repetition of labels make no difference.
+7. The case, order and repetition of labels make no difference, and nor do spaces around them. Spaces inside a label count.
 8. A job keeps the labels and payload that it was submitted with.
 9. A refused request changes nothing.
 10. `STUCK` lists exactly the queued jobs that no undrained runner, connected or recently seen, could run.
@@ -25,6 +25,7 @@
 17. A runner's labels are those of its latest accepted sign-in or `LABELS`, even after a restart, and nobody else can change them.
 18. Changing labels never ends a drain, uses a try, or takes away a job that the runner has acknowledged.
 19. Short memory never cuts off a runner, or refuses a job once all jobs have ended.
+20. After `LABELS`, an offer that hasn't been acknowledged stands if the new labels cover the job. Otherwise it's back at its original place with no try used, and the runner's `ACK` gets `ERR not_yours`.
 
 ## Other rules
 
@@ -35,10 +36,12 @@
 - A runner may sign in again with other labels, or replace them all with `LABELS`, even if it's drained. Either way it keeps its acknowledged job.
 - The list in `LABELS` is read as at sign-in, and may be empty. A bad one gets `ERR bad_labels`, and the connection stays open. Once the change is saved, `NEXT`, `RUNNERS`, `STUCK` and the limit on label sets go by the new labels.
 - A connection's requests are answered in order, so a `LABELS` that's sent during `NEXT` takes effect once that wait has ended.
+- Runners share a token, so any of them can sign in with a name that isn't connected, and take over its job. Each machine needs a name of its own.
 - A runner holds one job. A machine with several slots connects under several names.
-- The first `ACK` of each offer uses a try, and an offer that's never acknowledged uses none. `DONE` and `CANCEL` end a job whatever tries it has left.
+- The first `ACK` of each offer uses a try, and an offer that's never acknowledged uses none, however often it's dropped. Only `CANCEL` ends a job that no runner will acknowledge. `DONE` and `CANCEL` end a job whatever tries it has left.
 - A try is lost when it's abandoned, or once its runner has been disconnected for the job's whole grace without a break. The runner becomes idle, and keeps any drain. If tries remain, the job is back at its original place, whatever the limits on jobs, label sets and memory, and any runner with its labels may take it. Otherwise it ends as `lost`.
 - A grace runs from when the server sees the connection end, even if a full disk keeps that from being saved. Changing the clock doesn't affect it.
+- A runner that goes silent is noticed after a minute, or after up to two if it was in `NEXT`.
 - A runner is back in time if its whole sign-in reaches the server's machine within its grace, and is then accepted, however slowly the server gets to it.
 - The server is behind while a connection or a first line that has reached its machine is still waiting for it, whoever sent that, or while callers come less than a millisecond apart. If the system's queue of 4,096 connections has overflowed, it's behind until those that were dropped have had time to try again. A connection that's silent doesn't count.
 - A sign-in that's refused because the disk is full ends the runner's absence, so its grace starts again.
@@ -55,11 +58,12 @@
 - Any job that hasn't ended can be canceled, which frees its runner at once. The runner's `ACK` or `DONE` then gets `ERR canceled`.
 - A drained runner may still acknowledge and finish the job that it holds. Its `NEXT` gets `ERR drained`, even one that's already waiting, and reconnecting doesn't undo that. Only a runner that the server knows can be drained. A drain never expires.
 - `SUBMIT` gets `ERR full` once 100,000 jobs are queued, or if memory is short. That's at about half of the limit on a small server, and up to 70% on a large one, so that there's room for every connection. A snapshot can make it short for a moment. The room that a job took comes back when it ends, apart from the 25 to 40 bytes that `STATUS` and `TRIES` need. Those take up to 4 MB in all. Any change gets it while the disk is full, including a runner's sign-in.
+- Stuck jobs count toward those limits like any others, and can take all the room.
 - A job whose label set isn't yet in line also gets `ERR full` if 1,200 sets are, or if 1,000 are and `STUCK` would list it at that moment. A job that has been accepted stays, even if it then becomes stuck.
-- The server knows up to 10,000 runners, or one for each 64 KB of its memory limit if that's under 625 MB. To make room, it forgets those that aren't recently seen, drained or holding a job. If there's still no room, a new name gets `ERR full`. A server that's restarted with less memory keeps the runners that it knew, so it may take several `FORGET`s to get under its new quota.
+- The server knows up to 10,000 runners, or one for each 64 KB of its memory limit if that's under 625 MB. To make room, it forgets those that aren't recently seen, drained or holding a job. If there's still no room, a new name gets `ERR full`. A server that's restarted with less memory keeps the runners that it knew, so it may take several `FORGET`s to get under its new quota. Until then it may have no room for a job, or for all of its connections.
 - `FORGET` frees a runner's place at once, and it no longer counts for `STUCK`. An unknown name gets `ERR no_such_runner`. `FORGET` and `RUNNERS` both work when memory is short.
 - A runner is listed as `connected`, and can't be forgotten, until its disconnect has been saved. If a full disk prevents that, it's listed as `recent`, with any offer that isn't back in line yet.
 - `STATUS` and `TRIES` remember the last 100,000 jobs to end, and give `ERR no_such_job` for earlier ones.
 - `STUCK` lists up to 1,000 jobs at a time, and `RUNNERS` up to 1,000 runners. The name that `RUNNERS` starts after has to be well formed, but needn't be known.
-- A connection gets `ERR full` when all places are taken, even an administrator's. There's one for each 128 KB of the memory limit, up to three quarters of the limit on open files. A server with under 32 MB has fewer: 64 at 16 MB, which is the least that it starts with, and 12 more for each further MB.
+- A connection gets `ERR full` when all places are taken, even an administrator's, since none is kept back. A runner that's turned away like this is still away, and its grace runs on. There's one for each 128 KB of the memory limit, up to three quarters of the limit on open files. A server with under 32 MB has fewer: 64 at 16 MB, which is the least that it starts with, and 12 more for each further MB.
 - The server doesn't start unless all three tokens are set, differ and have at most 4,096 bytes. The runners' can't have a space.

@@ -1,5 +1,7 @@
 # Reviews
 
+The four bugs below have been fixed, and the owner has answered the questions. NOTES.md has the rules as they are now.
+
 ## 2027-01-07, at e5df858
 
 Two bugs, both seen in the built server.

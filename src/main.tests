@@ -366,6 +366,26 @@ test "a runner that goes silent loses its offer after a minute" {
   })
 }
 
+test "a runner that goes silent while it waits is noticed within two minutes" {
+  with_server(() => {
+    join("ann", "linux")
+    start_waiting("ann")
+    for (time, reply) in [(115s, "ERR busy"), (6s, "OK")] {
+      wait(time)
+      reconnect_staff()
+      expect send("admin", "FORGET ann") == reply
+    }
+  })
+}
+
+test "spaces inside a label count, and those around it don't" {
+  with_server(() => {
+    submit(["big  disk", " big disk "])
+    join("ann", "big disk")
+    expect send("ann", "NEXT") == "JOB 2 big disk|make"
+  })
+}
+
 test "a name can't be used by two connections, but is free once its connection ends" {
   with_server(() => {
     join("ann", "linux")

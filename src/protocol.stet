@@ -7,7 +7,7 @@ import ./labels { Labels }
 import ./refusal { Refusal }
 import ./runners { RunnerName, Summary }
 
-// A waiting runner sends nothing, so this also limits how long a dead one goes unnoticed.
+// A waiting runner sends nothing, so this adds to how long a dead one goes unnoticed.
 const max_wait_seconds = 60
 
 // A connection's first line. Only a runner's has labels.
