@@ -263,7 +263,6 @@ pub fn Farm.is_idle(self) -> Bool {
   claim result == every id: JobId { not @is_open(id) }
 
   prove if not @line.jobs.is_empty() { @is_open(@line.jobs.entries()[0].key) }
-  prove if not @holders.is_empty() { @is_open(@holders.key_at(0)) }
   @line.jobs.is_empty() and @holders.is_empty()
 }
 
