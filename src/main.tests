@@ -318,6 +318,14 @@ test "a line may end in CR LF, which doesn't count toward its size, and may come
   })
 }
 
+test "a client that takes over 30 seconds to send a line is closed" {
+  with_server(() => {
+    client = each("ci", "stranger")
+    for _ in 0..3 { expect not write_bytes(client, "S", 9s).is_closed() }
+    expect write_bytes(client, "S", 9s).is_closed()
+  })
+}
+
 test "pipelines that submit at once each get a different id" {
   with_server(() => {
     for i in 0..3 { expect send("ci-{i}", "PIPELINE {pipeline_token}") == "OK" }
