@@ -43,7 +43,7 @@
 - A grace runs from when the server sees the connection end, even if a full disk keeps that from being saved. Changing the clock doesn't affect it.
 - A runner that goes silent is noticed after a minute, or after up to two if it was in `NEXT`.
 - A runner is back in time if its whole sign-in reaches the server's machine within its grace, and is then accepted, however slowly the server gets to it.
-- The server is behind while a connection or a first line that has reached its machine is still waiting for it, whoever sent that, or while callers come less than a millisecond apart. If the system's queue of 4,096 connections has overflowed, it's behind until those that were dropped have had time to try again. A connection that's silent doesn't count.
+- The server is behind while a connection or a first line that has reached its machine is still waiting for it, whoever sent that, or while callers come less than a millisecond apart. If the system's queue of 4,096 connections has overflowed, it's behind until those that were dropped have had time to try again. A connection that's silent doesn't count. A loss also waits for any slow request that's under way, such as a page of `STUCK` on a very large farm.
 - A sign-in that's refused because the disk is full ends the runner's absence, so its grace starts again.
 - After a restart every grace starts again, and none runs out while the server is shutting down. If the disk keeps a loss from being saved, that grace starts again once the server can save.
 - A runner that returns too late gets `OK idle`, and its `ACK`, `DONE` or `ABANDON` is refused like that of any runner that doesn't hold the job.
@@ -57,7 +57,8 @@
 - `ACK` can be repeated. `SUBMIT` can't: sending it again after a lost reply may queue a second job.
 - Any job that hasn't ended can be canceled, which frees its runner at once. The runner's `ACK` or `DONE` then gets `ERR canceled`.
 - A drained runner may still acknowledge and finish the job that it holds. Its `NEXT` gets `ERR drained`, even one that's already waiting, and reconnecting doesn't undo that. Only a runner that the server knows can be drained. A drain never expires.
-- `SUBMIT` gets `ERR full` once 100,000 jobs are queued, or if memory is short. That's at about half of the limit on a small server, and up to 70% on a large one, so that there's room for every connection. A snapshot can make it short for a moment. The room that a job took comes back when it ends, apart from the 25 to 40 bytes that `STATUS` and `TRIES` need. Those take up to 4 MB in all. Any change gets it while the disk is full, including a runner's sign-in.
+- `SUBMIT` gets `ERR full` once 100,000 jobs are queued, or if memory is short. That's at about half of the limit on a small server, and up to 70% on a large one, so that there's room for every connection. Any change gets it while the disk is full, including a runner's sign-in.
+- The room that a job took comes back when it ends, apart from what `STATUS` and `TRIES` remember, which takes up to about 4 MB in all. Writing a snapshot can make memory short for a moment.
 - Stuck jobs count toward those limits like any others, and can take all the room.
 - A job whose label set isn't yet in line also gets `ERR full` if 1,200 sets are, or if 1,000 are and `STUCK` would list it at that moment. A job that has been accepted stays, even if it then becomes stuck.
 - The server knows up to 10,000 runners, or one for each 64 KB of its memory limit if that's under 625 MB. To make room, it forgets those that aren't recently seen, drained or holding a job. If there's still no room, a new name gets `ERR full`. A server that's restarted with less memory keeps the runners that it knew, so it may take several `FORGET`s to get under its new quota. Until then it may have no room for a job, or for all of its connections.
@@ -65,5 +66,5 @@
 - A runner is listed as `connected`, and can't be forgotten, until its disconnect has been saved. If a full disk prevents that, it's listed as `recent`, with any offer that isn't back in line yet.
 - `STATUS` and `TRIES` remember the last 100,000 jobs to end, and give `ERR no_such_job` for earlier ones.
 - `STUCK` lists up to 1,000 jobs at a time, and `RUNNERS` up to 1,000 runners. The name that `RUNNERS` starts after has to be well formed, but needn't be known.
-- A connection gets `ERR full` when all places are taken, even an administrator's, since none is kept back. A runner that's turned away like this is still away, and its grace runs on. There's one for each 128 KB of the memory limit, up to three quarters of the limit on open files. A server with under 32 MB has fewer: 64 at 16 MB, which is the least that it starts with, and 12 more for each further MB.
+- A connection gets `ERR full` when all places are taken, even an administrator's, since none is kept back. A runner that's turned away like this is still away, and its grace runs on. There's a place for each 128 KB of the memory limit, up to three quarters of the limit on open files. A server with under 32 MB has fewer: 64 at 16 MB, which is the least that it starts with, and 12 more for each further MB.
 - The server doesn't start unless all three tokens are set, differ and have at most 4,096 bytes. The runners' can't have a space.
