@@ -23,6 +23,10 @@ with small_server("three backlogs", memory="24M"):
     for _ in range(3):
         fill_and_empty()
 
+    # The room isn't only for more of the same. After a restart there's enough for 2,200 of these.
+    count = len(fill_line(f"SUBMIT linux | {'x' * 4096}"))
+    assert count > 1_800, f"there was only room for {count} large jobs"
+
 with small_server("a backlog, after 200 runners have come and gone", memory="32M"):
     labels = ",".join(f"{i:010}" for i in range(31))
     for number in range(200):
