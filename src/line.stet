@@ -49,7 +49,12 @@ pub fn Line.add(edit self, take job: Job) {
     pigeonhole(queue.entries(), entry => entry.key, @jobs.entries().map(entry => entry.key))
   }
 
-  _ = @queues.get_or_insert(job.labels, SortedMap.new()).put(job.id, ())
+  at = @queues.position_or_insert(job.labels, SortedMap.new())
+  _ = @queues.value_at(at).put(job.id, ())
+
+  // The job shares its queue's labels. The runtime doesn't give back all of the memory that many
+  // thousands of small lists have taken.
+  job.labels = @queues.key_at(at)
   _ = @jobs.put(job.id, job)
 }
 
