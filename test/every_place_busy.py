@@ -41,6 +41,7 @@ def work_at_once(runners):
 for megabytes, ended, payload in [
     (16, 0, "x" * 4096),
     (16, 65_250, "x" * 4096),
+    (20, 0, "x"),
     (20, 100_000, "x" * 4096),
     (24, 0, "x"),
     (32, 65_250, "x" * 4096),

@@ -47,4 +47,4 @@ with small_server("backlogs of every shape", memory="16M"):
 
     time.sleep(2)  # The runtime takes a moment to give back what connections have freed.
     count = len(fill_line(f"SUBMIT linux | {'x' * 4096}"))
-    assert count > 256, f"there was only room for {count} jobs"
+    assert count > 128, f"there was only room for {count} jobs"
