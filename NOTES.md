@@ -1,9 +1,5 @@
 # Notes
 
-## Open questions
-
-- Should a connection be limited in how many requests it sends ahead of their replies? Rule 19 holds while each has one under way. But on a full server, if most connections each send tens of KB ahead at the same time, some of those that do are cut off, even runners. For now that's allowed, since ruling it out would take a limit that the ticket doesn't give, or much less room for jobs.
-
 ## Rules that must always hold
 
 1. A job only goes to a runner that has every label it requires.
@@ -24,7 +20,7 @@
 16. While the server can save, no job stays `running` more than two seconds after its grace has run out, or a minute more if the server is behind.
 17. A runner's labels are those of its latest accepted sign-in or `LABELS`, even after a restart, and nobody else can change them.
 18. Changing labels never ends a drain, uses a try, or takes away a job that the runner has acknowledged.
-19. Short memory never cuts off a runner, or refuses a job once all jobs have ended.
+19. While each connection has one request under way, short memory never cuts off a runner, or refuses a job once all jobs have ended. The exception is a server that's restarted with too little memory for its known runners.
 20. After `LABELS`, an offer that hasn't been acknowledged stands if the new labels cover the job. Otherwise it's back at its original place with no try used, and the runner's `ACK` gets `ERR not_yours`.
 
 ## Other rules
@@ -35,6 +31,7 @@
 - A runner's name is 1 to 128 printable ASCII characters with no space, and its case matters. A second connection with that name waits up to two seconds for the first to end, and then gets `ERR name_taken`. A sign-in that looks like an HTTP request, as with the name `HTTP/1.1`, is closed with no reply.
 - A runner may sign in again with other labels, or replace them all with `LABELS`, even if it's drained. Either way it keeps its acknowledged job.
 - The list in `LABELS` is read as at sign-in, and may be empty. A bad one gets `ERR bad_labels`, and the connection stays open. Once the change is saved, `NEXT`, `RUNNERS`, `STUCK` and the limit on label sets go by the new labels.
+- There's no limit on requests that are sent ahead of their replies.
 - A connection's requests are answered in order, so a `LABELS` that's sent during `NEXT` takes effect once that wait has ended.
 - Runners share a token, so any of them can sign in with a name that isn't connected, and take over its job. Each machine needs a name of its own.
 - A runner holds one job. A machine with several slots connects under several names.
