@@ -176,6 +176,17 @@ test "a byte that isn't UTF-8 doesn't pass for the replacement character in a to
   })
 }
 
+test "the server doesn't start if a token is missing or has a tab, and it names the variable" {
+  variable = each("PIPELINE_TOKEN", "RUNNER_TOKEN", "ADMIN_TOKEN")
+  var settings = server_settings.filter(setting => not setting.starts_with(variable))
+  if each(false, true) { settings.push("{variable}=0123456789\tabcdef") }
+  scenarios.run(main, autostart: false, () => {
+    since = checkpoint()
+    start(settings)
+    expect since.exit_codes() == [2] and since.was_logged(variable)
+  })
+}
+
 test "the server doesn't start if two roles share a token" {
   with_server(() => {
     send_sigterm()
@@ -295,6 +306,34 @@ test "a line that isn't a command closes the connection, and the lines after it 
   })
 }
 
+test "spaces and zeros may pad a request, but a command in lower case or an empty line isn't one" {
+  with_server(() => {
+    expect send("ci", "SUBMIT linux | x") == "OK 1"
+    expect send("ci", "  STATUS   001  ") == "OK queued"
+    for request in ["STATUS", "STATUS 1 1", "STATUS +1"] {
+      expect send("ci", request) == "ERR bad_argument"
+    }
+
+    expect send("ci", "STATUS 0") == "ERR no_such_job"
+    expect send("other", "PIPELINE {pipeline_token}") == "OK"
+    for (pipeline, line) in [("ci", "status 1\n"), ("other", "\n")] {
+      reply = write_bytes(pipeline, line, 1s)
+      expect reply.bytes().utf8_lossy() == "ERR unknown_command\n" and reply.is_closed()
+    }
+  })
+}
+
+test "a line with two things wrong is always refused for the same one" {
+  with_server(() => {
+    expect send("ci", "SUBMIT a,,b") == "ERR bad_argument"
+    expect send("ci", "SUBMIT a,,b |") == "ERR bad_labels"
+    expect send("ci", "SUBMIT_RETRY 0 5 a,,b | x") == "ERR bad_argument"
+    expect send("ci", "SUBMIT a | x") == "OK 1"
+    reply = write_bytes("stranger", "RUNNER wrong ann a,,b\n", 1s)
+    expect reply.bytes().utf8_lossy() == "ERR bad_labels\n" and reply.is_closed()
+  })
+}
+
 test "a line may have 8,192 bytes, and a payload may have a tab" {
   with_server(() => {
     expect send("ci", "SUBMIT | a\tb".pad_end(8_192)) == "OK 1"
@@ -359,6 +398,21 @@ test "a job returns to its place when its runner disconnects without acknowledgi
     wait(10ms)
     expect send("ci", "STATUS 2") == "OK queued"
     expect send("cy", "NEXT") == "JOB 2 linux|make"
+  })
+}
+
+test "an offer has no deadline, and its job's grace doesn't apply to it" {
+  with_server(() => {
+    expect send("ci", "SUBMIT_RETRY 1 1 linux | x") == "OK 1"
+    for name in ["ann", "bo"] { join(name, "linux") }
+    expect send("ann", "NEXT") == "JOB 1 linux|x"
+    for _ in 0..3 {
+      wait(30s)
+      expect send("ann", "STATUS 1") == "OK offered ann"
+      expect send("bo", "NEXT 0") == "NONE"
+    }
+
+    expect send("ann", "TRIES 1\nACK 1") == "OK 0 1 1\nOK"
   })
 }
 
@@ -563,6 +617,21 @@ test "a runner acknowledges its job, reports its end, and can then take another"
     expect send("ann", "DONE 1 {outcome}") == "OK"
     expect send("ci", "STATUS 1") == "OK {outcome}"
     expect send("ann", "NEXT") == "JOB 2 linux|make"
+  })
+}
+
+test "a job that a runner has ended is no longer its own" {
+  with_server(() => {
+    submit(["linux"])
+    join("ann", "linux")
+    start_job("ann", 1)
+    expect send("ann", "DONE 1") == "ERR bad_argument"
+    expect send("ann", "DONE 1 succeeded") == "OK"
+    for request in ["DONE 1 failed", "ACK 1", "ABANDON 1", "ACK 9"] {
+      expect send("ann", request) == "ERR not_yours"
+    }
+
+    expect send("ann", "STATUS 1") == "OK succeeded"
   })
 }
 
@@ -1182,6 +1251,20 @@ test "a drained runner finishes its job, and takes nothing new until it's resume
     expect send("ann", "NEXT") == "ERR drained"
     expect send("admin", "RESUME ann") == "OK"
     start_job("ann", 2)
+  })
+}
+
+test "names that differ in case are drained apart, and a drain is reported ahead of a held job" {
+  with_server(() => {
+    for name in ["ann", "Ann"] { join(name, "linux") }
+    expect send("ci", "SUBMIT linux | x") == "OK 1"
+    start_job("ann", 1)
+    expect send("admin", "DRAIN ann\nDRAIN ann") == "OK\nOK"
+    expect send("admin", "RESUME Ann\nRESUME ANN") == "OK\nERR no_such_runner"
+    expect send("ann", "NEXT 0") == "ERR drained"
+    expect send("Ann", "NEXT 0") == "NONE"
+    expect send("admin", "RESUME ann") == "OK"
+    expect send("ann", "NEXT 0") == "ERR busy"
   })
 }
 
