@@ -1,23 +1,11 @@
 // Only a public address is throttled, and a scene's clients don't have one. So this runs the real
 // main against scripted peers.
 import fake_net
-import system { FakeDisk, FakeEnv }
+import system { FakeDisk }
 import test_peers { Client, Step, with_peers }
 import server/fakes { FakeSignal }
+import ./fixtures { admin_token, environment, port }
 import ./main
-
-const port = 8090
-const admin_token = "admin-0123456789abc"
-
-fn environment() -> FakeEnv {
-  var env = FakeEnv.new()
-  env.arguments = ["--listen", "127.0.0.1:{port}"]
-  env.trusts_arguments = true
-  env.vars["PIPELINE_TOKEN"] = "pipeline-0123456789"
-  env.vars["RUNNER_TOKEN"] = "runner-0123456789ab"
-  env.vars["ADMIN_TOKEN"] = admin_token
-  env
-}
 
 with fake_net,
   Env = environment(),

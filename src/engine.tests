@@ -1,4 +1,4 @@
-fn labels_of(text: Str) -> Labels { Labels.parse(text) else panic("bad labels") }
+import ./fixtures { labels_of }
 
 test "a job that an older build refused for its label set is refused again when its log is run" {
   var farm = Farm.new()

@@ -1,7 +1,6 @@
 import sim
 import tasks
-
-fn labels_of(text: Str) -> Labels { Labels.parse(text) else panic("bad labels") }
+import ./fixtures { labels_of }
 
 test "with 1,000 label sets queued and no runner, only a job that needs another is refused" {
   var farm = Farm.new()

@@ -3,27 +3,14 @@
 // is stopped. At every step, ledger.tests checks the rules from the clients' side.
 import fake_net
 import sim
-import system { FakeDisk, FakeEnv }
+import system { FakeDisk }
 import test_peers { Action, Client, PeerEvent, Step, with_peers }
 import server/fakes { FakeSignal, reset_process }
+import ./fixtures { admin_token, environment, pipeline_token, port, runner_token }
 import ./ledger { Facts, Ledger, number, payload_of, requirements, runner_labels }
 import ./main
 
-const port = 8090
-const pipeline_token = "pipeline-0123456789"
-const runner_token = "runner-0123456789ab"
-const admin_token = "admin-0123456789abc"
 const run_time = 10s  // The clients have long gone quiet by then.
-
-fn environment() -> FakeEnv {
-  var env = FakeEnv.new()
-  env.arguments = ["--listen", "127.0.0.1:{port}"]
-  env.trusts_arguments = true
-  env.vars["PIPELINE_TOKEN"] = pipeline_token
-  env.vars["RUNNER_TOKEN"] = runner_token
-  env.vars["ADMIN_TOKEN"] = admin_token
-  env
-}
 
 with fake_net,
   Env = environment(),

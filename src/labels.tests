@@ -1,3 +1,5 @@
+import ./fixtures { labels_of }
+
 test "labels are trimmed, lowercased, sorted and freed of duplicates" {
   expect Labels.parse(" X64,linux ,\tLarge Disk,LINUX")?.text() == "large disk,linux,x64"
   expect Labels.parse(" ")?.text() == ""
@@ -18,8 +20,6 @@ test "the limits apply to the normalised list" {
 test "normalising twice is the same as normalising once" (labels: List<Text>) {
   expect normalise(normalise(labels)) == normalise(labels)
 }
-
-fn labels_of(text: Str) -> Labels { Labels.parse(text) else panic("bad labels") }
 
 test "a runner needs every required label, and may have more" {
   expect labels_of("gpu,linux,x64").satisfies(labels_of("gpu,x64"))

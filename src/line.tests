@@ -1,4 +1,4 @@
-fn labels_of(text: Str) -> Labels { Labels.parse(text) else panic("bad labels") }
+import ./fixtures { labels_of }
 
 // The jobs get the ids 1, 2, 3 and so on.
 fn line_of(requirements: [Str]) -> Line {

@@ -1,9 +1,9 @@
-fn queue(labels: Str, size: Size) -> QueueSize {
-  QueueSize { required: Labels.parse(labels) else panic("bad labels"), size }
-}
+import ./fixtures { labels_of }
+
+fn queue(labels: Str, size: Size) -> QueueSize { QueueSize { required: labels_of(labels), size } }
 
 fn Room.size_of(self, labels: Str) -> Size? {
-  key = try @queues.get(queue(labels, 0).required)
+  key = try @queues.get(labels_of(labels))
   @sizes.get(key) else 0
 }
 

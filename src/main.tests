@@ -6,16 +6,13 @@ import server/scenarios {
   checkpoint, close, count_writes_containing, kill, main_host, move_clock, power_loss, send_sigterm,
   set_disk_fault, start, wait, write_bytes, write_bytes_until,
 }
+import ./fixtures { admin_token, pipeline_token, port, runner_token }
 
 with scenarios
 
-const pipeline_token = "pipeline-0123456789"
-const runner_token = "runner-0123456789ab"
-const admin_token = "admin-0123456789abc"
-
 const server_settings: List<Text> = [
   "--listen",
-  "127.0.0.1:8090",
+  "127.0.0.1:{port}",
   "PIPELINE_TOKEN={pipeline_token}",
   "RUNNER_TOKEN={runner_token}",
   "ADMIN_TOKEN={admin_token}",

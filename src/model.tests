@@ -2,6 +2,7 @@
 // the Farm's code.
 import bytes
 import ./farm { Farm, SavedRow }
+import ./fixtures { labels_of }
 import ./jobs { Allowance, Job, Outcome, Status, Tries }
 import ./labels { Labels }
 import ./refusal { Refusal }
@@ -192,23 +193,21 @@ fn Model.list_runners(self, now: Moment) -> List<Summary> {
       some(id) => if @jobs[id - 1].status is :running(_) { :running(id) } else { :offered(id) }
     }
 
-    labels = labels_of(runner.has)
+    labels = labels_from(runner.has)
     Summary { name: who.name, seen, is_drained: runner.is_drained, activity, labels }
   })
 }
 
-fn labels_of(labels: [Label]) -> Labels {
-  Labels.parse(labels.map(label => label.name).join(",")) else panic("bad labels")
-}
+fn labels_from(labels: [Label]) -> Labels { labels_of(labels.map(label => label.name).join(",")) }
 
 fn take_step(edit real: Farm, step: Step, now: Moment) -> Int? {
   match step {
-    :submit(needs) => return real.submit(labels_of(needs), "make", now)
+    :submit(needs) => return real.submit(labels_from(needs), "make", now)
     :submit_retry(needs, tries) => {
-      return real.submit(labels_of(needs), "make", now, Allowance { tries, grace_seconds: 5 })
+      return real.submit(labels_from(needs), "make", now, Allowance { tries, grace_seconds: 5 })
     }
-    :join(who, has) => return real.join(who.name, labels_of(has), now)
-    :set_labels(who, has) => real.set_labels(who.name, labels_of(has))
+    :join(who, has) => return real.join(who.name, labels_from(has), now)
+    :set_labels(who, has) => real.set_labels(who.name, labels_from(has))
     :leave(who) => for (name, session) in real.sessions() {
       if name == who.name { real.leave(name, session, now) }
     }
@@ -242,7 +241,7 @@ type Reply = accepted(Int?) | refused(Refusal)
 fn compare(steps: [Step], other_label_sets: Int = 0) {
   var real = Farm.new(), model = Model { other_label_sets }, now = Moment.epoch()
   for i in 0..other_label_sets {
-    labels = Labels.parse("run-{i}") else panic("bad labels")
+    labels = labels_of("run-{i}")
     real.restore(:queued(Job { id: -i, labels, payload: "make" }))
   }
 
