@@ -3,88 +3,17 @@ import codec
 import runtime
 import tasks
 import server/scenarios {
-  checkpoint, close, count_writes_containing, kill, main_host, move_clock, power_loss, send_sigterm,
-  set_disk_fault, start, wait, write_bytes, write_bytes_until,
+  checkpoint, close, count_writes_containing, kill, main_host, move_clock, send_sigterm,
+  set_disk_fault, start, wait, write_bytes,
 }
-import ./fixtures { admin_token, pipeline_token, port, runner_token }
+import ./fixtures { admin_token, pipeline_token, runner_token }
+import ./scenes/steps {
+  Stop, disconnect, expect_loss_after, join, post, receive, reconnect_staff, restart, retire, send,
+  server_settings, sign_in_runner, sign_in_staff, start_first_job, start_job, start_waiting, submit,
+  submit_a_thousand_stuck_jobs, submit_batch, with_server,
+}
 
 with scenarios
-
-const server_settings: List<Text> = [
-  "--listen",
-  "127.0.0.1:{port}",
-  "PIPELINE_TOKEN={pipeline_token}",
-  "RUNNER_TOKEN={runner_token}",
-  "ADMIN_TOKEN={admin_token}",
-]
-
-// Starts the server, and signs in a pipeline as "ci" and an administrator as "admin".
-fn with_server(scenario: fn()) {
-  scenarios.run(main, settings: server_settings.map(setting => setting[..]), () => {
-    sign_in_staff()
-    scenario()
-  })
-}
-
-fn sign_in_staff() {
-  expect send("ci", "PIPELINE {pipeline_token}") == "OK"
-  expect send("admin", "ADMIN {admin_token}") == "OK"
-}
-
-fn reconnect_staff() {
-  for connection in ["ci", "admin"] { close(connection) }
-  sign_in_staff()
-}
-
-// Sends a request on the named connection, which stays open. Returns what arrives within a second.
-fn send(connection: Str, request: Str) -> Text {
-  write_bytes(connection, "{request}\n", 1s).bytes().utf8_lossy().trim_end()
-}
-
-// Sends this on the named connection, and doesn't wait for a reply.
-fn post(connection: Str, text: Str) { _ = write_bytes(connection, text, 0s) }
-
-// Returns what has arrived on a connection, or does within 10 ms. A runner that isn't woken looks
-// again by itself after a second, and this is too short to hide that.
-fn receive(connection: Str) -> Text {
-  write_bytes(connection, "", 10ms).bytes().utf8_lossy().trim_end()
-}
-
-// Has a runner ask for a job, when there's none for it.
-fn start_waiting(name: Str) { expect write_bytes(name, "NEXT\n", 10ms).bytes().is_empty() }
-
-// Signs in a runner, on a connection that has its name, and returns the reply.
-fn sign_in_runner(name: Str, labels: Str) -> Text {
-  send(name, "RUNNER {runner_token} {name} {labels}")
-}
-
-fn join(name: Str, labels: Str) { expect sign_in_runner(name, labels) == "OK idle" }
-
-// Has a runner take the next job, which has to be this one, and acknowledge it.
-fn start_job(name: Str, id: Int) {
-  expect send(name, "NEXT").starts_with("JOB {id} ")
-  expect send(name, "ACK {id}") == "OK"
-}
-
-// Submits a job for each list of labels.
-fn submit(requirements: [Str]) {
-  for labels in requirements {
-    expect send("ci", "SUBMIT {labels} | make").starts_with("OK ")
-  }
-}
-
-type Stop = sigterm | kill | power_loss
-
-fn restart(stop: Stop) {
-  match stop {
-    :sigterm => send_sigterm()
-    :kill => kill()
-    :power_loss => power_loss()
-  }
-
-  start([])
-  reconnect_staff()
-}
 
 // ## Signing in
 
@@ -391,8 +320,7 @@ test "a job returns to its place when its runner disconnects without acknowledgi
     for name in ["ann", "bo", "cy"] { join(name, "linux") }
     expect send("ann", "NEXT") == "JOB 1 linux|make"
     expect send("bo", "NEXT") == "JOB 2 linux|make"
-    close("bo")
-    wait(10ms)
+    disconnect("bo")
     expect send("ci", "STATUS 2") == "OK queued"
     expect send("cy", "NEXT") == "JOB 2 linux|make"
   })
@@ -744,11 +672,6 @@ test "a job that an older build saved has one try, which is used if it's running
 
 // ## Abandoning a try
 
-fn disconnect(name: Str) {
-  close(name)
-  wait(10ms)
-}
-
 test "a runner may abandon its own try, and an administrator that of a runner that has left" {
   with_server(() => {
     expect send("ci", "SUBMIT_RETRY 2 600 linux | make") == "OK 1"
@@ -823,21 +746,6 @@ test "a runner that signs in just as its job is abandoned for it is told who won
 }
 
 // ## Running out of grace
-
-// Has ann start job 1, which gets these tries and seconds of grace.
-fn start_first_job(tries: Int, grace: Int) {
-  expect send("ci", "SUBMIT_RETRY {tries} {grace} linux | make") == "OK 1"
-  join("ann", "linux")
-  start_job("ann", 1)
-}
-
-// Expects ann's try at job 1 to last for this much longer, and to be lost within two seconds after.
-fn expect_loss_after(grace: Duration, status: Str) {
-  wait(grace - 100ms)
-  expect send("ci", "STATUS 1") == "OK running ann"
-  wait(1900ms)
-  expect send("ci", "STATUS 1") == "OK {status}"
-}
 
 test "a job whose runner stays away goes to another, and is lost with its last try" {
   with_server(() => {
@@ -1012,7 +920,7 @@ test "a grace doesn't run out during a slow shutdown, when its runner can't sign
     submit_batch(List.filled_by(100, i => "{"x".repeat(60)}{i}"), first_id: 2)
 
     // The server waits for this client, which doesn't read its replies.
-    _ = write_bytes("admin", "STUCK\n".repeat(100), 0s)
+    post("admin", "STUCK\n".repeat(100))
     wait(100ms)
     close("ann")
     since = checkpoint()
@@ -1269,8 +1177,7 @@ test "a runner can be drained while it's away" {
   with_server(() => {
     submit(["linux"])
     join("ann", "linux")
-    close("ann")
-    wait(10ms)
+    disconnect("ann")
     expect send("admin", "DRAIN ann") == "OK"
     join("ann", "linux")
     expect send("ann", "NEXT") == "ERR drained"
@@ -1313,8 +1220,7 @@ test "a runner counts while it's connected and for ten minutes after, even acros
     move_clock(1h)
     expect send("admin", "STUCK") == "OK 0"
 
-    close("ann")
-    wait(10ms)
+    disconnect("ann")
     restart(each(Stop.all))
     move_clock(9m)
     expect send("admin", "STUCK") == "OK 0"
@@ -1330,8 +1236,7 @@ test "a runner that left while the clock was a year fast doesn't count for that 
     submit(["linux"])
     join("ann", "linux")
     move_clock(24h * 365)
-    close("ann")
-    wait(10ms)
+    disconnect("ann")
     move_clock(-24h * 365)
     move_clock(24h)
     expect send("admin", "STUCK") == "OK 1\n1 linux"
@@ -1339,18 +1244,6 @@ test "a runner that left while the clock was a year fast doesn't count for that 
 }
 
 // ## Many label sets in line
-
-// Submits a job for each list of labels, without waiting for the replies in between.
-fn submit_batch(requirements: [Text], first_id: Int) {
-  requests = requirements.map(labels => "SUBMIT {labels} | make\n").join("")
-  expected = List.filled_by(requirements.size, i => "OK {first_id + i}\n").join("")
-  replies = write_bytes_until("ci", requests, 10s, reply => reply.bytes().size >= expected.size)
-  expect replies.bytes().utf8_lossy() == expected
-}
-
-fn submit_a_thousand_stuck_jobs() {
-  submit_batch(List.filled_by(1_000, i => "linux, run-{i + 1}"), first_id: 1)
-}
 
 test "a thousand stuck label sets don't block a job that a runner is waiting for" {
   with_server(() => {
@@ -1385,8 +1278,7 @@ test "a runner makes room for a job until ten minutes after it has left" {
   with_server(() => {
     submit_a_thousand_stuck_jobs()
     join("ann", "linux, mac")
-    close("ann")
-    wait(10ms)
+    disconnect("ann")
     move_clock(9m)
     expect send("ci", "SUBMIT linux | make") == "OK 1001"
     move_clock(1m)
@@ -1423,14 +1315,6 @@ fn set_up_three_runners() {
   join("Zed", "mac")
   close("Zed")
   wait(5s)
-}
-
-// Has a runner sign in, be drained and leave.
-fn retire(name: Str) {
-  join(name, "linux")
-  expect send("admin", "DRAIN {name}") == "OK"
-  close(name)
-  wait(10ms)
 }
 
 test "runners are listed in byte order of name, with what each is doing" {
@@ -1482,8 +1366,7 @@ test "a runner can be forgotten once it has left and holds no job, and comes bac
     submit(["mac"])
     expect send("admin", "FORGET Zed") == "OK"
     expect send("admin", "FORGET ann") == "ERR busy"
-    close("bo")
-    wait(10ms)
+    disconnect("bo")
     expect send("admin", "FORGET bo\nSTATUS 1") == "ERR busy\nOK running bo"
     expect send("admin", "CANCEL 1\nFORGET bo") == "OK\nOK"
 
@@ -1664,8 +1547,8 @@ test "runners that swap labels just as jobs arrive each get the job for their ne
     join("bo", "gpu")
     simulate(only: [], () => {
       _ = tasks.all(
-        () => write_bytes("ann", "LABELS gpu\nNEXT\n", 0s),
-        () => write_bytes("bo", "LABELS linux\nNEXT\n", 0s),
+        () => post("ann", "LABELS gpu\nNEXT\n"),
+        () => post("bo", "LABELS linux\nNEXT\n"),
         () => submit(["linux", "gpu"]),
       )
       wait(500ms)
@@ -1680,7 +1563,7 @@ test "a runner that changes its labels and reconnects at once has those of its s
   with_server(() => {
     join("ann", "linux")
     simulate(only: [], () => {
-      _ = write_bytes("ann", "LABELS gpu\n", 0s)
+      post("ann", "LABELS gpu\n")
       close("ann")
       join("ann", "mac")
     })
