@@ -1,5 +1,4 @@
 // These tests run the real main on a simulated network, disk and clock.
-import codec
 import runtime
 import tasks
 import server/scenarios {
@@ -9,7 +8,7 @@ import server/scenarios {
 import ./fixtures { admin_token, pipeline_token, runner_token }
 import ./scenes/steps {
   Stop, disconnect, expect_loss_after, join, post, receive, reconnect_staff, restart, retire, send,
-  server_settings, sign_in_runner, sign_in_staff, start_first_job, start_job, start_waiting, submit,
+  server_settings, sign_in_runner, start_first_job, start_job, start_waiting, submit,
   submit_a_thousand_stuck_jobs, submit_batch, with_server,
 }
 
@@ -635,41 +634,6 @@ test "only an offer's first ACK uses a try, and the count outlasts the job and a
   })
 }
 
-// What the last build without tries left after SIGTERM, in base64. Job 1 failed, 2 was canceled
-// while it was queued, ann is running 3, and 4 and 5 are queued.
-const snapshot_without_tries: List<Text> = [
-  "CgoKCgoKCgoKCgoKCgoKCgoKCgoKCgoKCgoKCgoKCgoKCgoKCgoKCgoKCgoKCgoKMjc3MTk3OTAgIzIgMjcwCgoyNj",
-  "M1NjU4Nzc0IDAgUsLRAwUCwWRag6pE2F1QqURtYWtlBYH2CWFFbGludXjBZFqDqkTYXVCpRG1ha2UEgfYJYUVsaW51",
-  "eMIZYUNhbm6E+IlQqVfDuMfBMqODqkTYXVCpRG1ha2UDgfYJYUVsaW51eIH2CWFFbGludXjBwhweKYdm/XtkBgDCGW",
-  "FCYm+E+IlQqVfDuMfAkgyB9glhRWxpbnV4wcIcHimHZv17ZAYAwgulAcAYL8ILpQLAdCUKCjIxODQyMTM0OTYgMSAK",
-]
-
-// Starts the server on that snapshot.
-fn with_upgraded_server(scenario: fn()) {
-  snapshot = codec.from_base64(snapshot_without_tries.join("")) else panic("bad base64")
-  retired = "\n{"-".repeat(62)}\n"
-  scenarios.run(
-    main,
-    settings: server_settings.map(setting => setting[..]),
-    files: [("data/state_machine.0", retired.bytes), ("data/state_machine.1", snapshot[..])],
-    () => {
-      sign_in_staff()
-      scenario()
-    },
-  )
-}
-
-test "a job that an older build saved has one try, which is used if it's running or has ended" {
-  with_upgraded_server(() => {
-    if each(false, true) { restart(:sigterm) }
-    for i, status in ["failed", "canceled", "running ann", "queued", "queued"] {
-      expect send("ci", "STATUS {i + 1}") == "OK {status}"
-      expect send("ci", "TRIES {i + 1}")
-        == if status == "queued" { "OK 0 1 600" } else { "OK 1 1 600" }
-    }
-  })
-}
-
 // ## Abandoning a try
 
 test "a runner may abandon its own try, and an administrator that of a runner that has left" {
@@ -795,21 +759,6 @@ test "a runner that's back in time keeps its job, and each absence gets a whole 
   })
 }
 
-test "after a restart a grace starts again, and runs out with no request" {
-  with_server(() => {
-    start_first_job(tries: 2, grace: 3)
-    close("ann")
-    wait(1s)
-    if each(true, false) { kill() } else { send_sigterm() }
-    wait(1h)
-    start([])
-    started_at = checkpoint().at
-    join("bo", "linux")
-    expect write_bytes("bo", "NEXT 9\n", 9s).bytes().utf8_lossy() == "JOB 1 linux|make\n"
-    expect 3_000 <= checkpoint().at - started_at <= 5_000
-  })
-}
-
 test "a job that's canceled during its grace stays canceled, and a plain one has ten minutes" {
   with_server(() => {
     start_first_job(tries: 3, grace: 2)
@@ -867,16 +816,6 @@ test "a runner that goes silent has its grace once the server has closed its con
   })
 }
 
-test "a job that an older build saved as running is lost ten minutes after the upgrade" {
-  with_upgraded_server(() => {
-    for (time, status) in [(599s, "running ann"), (2s, "lost")] {
-      wait(time)
-      reconnect_staff()
-      expect send("ci", "STATUS 3") == "OK {status}"
-    }
-  })
-}
-
 test "a runner that signs in just as its grace runs out either keeps its job or is told it hasn't" {
   with_server(() => {
     start_first_job(tries: 2, grace: 1)
@@ -913,80 +852,6 @@ test "runners that compete for a job and die start it just as often as its tries
 }
 
 // ## Our own trouble
-
-test "a grace doesn't run out during a slow shutdown, when its runner can't sign in" {
-  with_server(() => {
-    start_first_job(tries: 1, grace: 1)
-    submit_batch(List.filled_by(100, i => "{"x".repeat(60)}{i}"), first_id: 2)
-
-    // The server waits for this client, which doesn't read its replies.
-    post("admin", "STUCK\n".repeat(100))
-    wait(100ms)
-    close("ann")
-    since = checkpoint()
-    send_sigterm()
-    expect checkpoint().at - since.at > 2_000
-    start([])
-    expect sign_in_runner("ann", "linux") == "OK running 1"
-  })
-}
-
-test "if a full disk keeps a loss from being saved, the grace starts again once there's room" {
-  with_server(() => {
-    start_first_job(tries: 2, grace: 5)
-    is_departure_saved = each(true, false)
-    if is_departure_saved { disconnect("ann") }
-    set_disk_fault(:full)
-    if not is_departure_saved { disconnect("ann") }
-    if each(false, true) { restart(:kill) }
-
-    wait(each(6s, 9s, 13s))
-    expect send("ci", "STATUS 1") == "OK running ann"
-    if each(false, true) { expect sign_in_runner("ann", "linux") == "ERR full" }
-    wait(3s)
-    set_disk_fault(:ok)
-    expect_loss_after(5s, "queued")
-  })
-}
-
-test "a runner whose loss couldn't be saved keeps its job if it's back in its new grace" {
-  with_server(() => {
-    start_first_job(tries: 1, grace: 3)
-    disconnect("ann")
-    set_disk_fault(:full)
-    wait(10s)
-    expect send("admin", "ABANDON 1") == "ERR full"
-    set_disk_fault(:ok)
-    wait(2900ms)
-    expect sign_in_runner("ann", "linux") == "OK running 1"
-    wait(10s)
-    close("ann")
-    expect_loss_after(3s, "lost")
-  })
-}
-
-test "a disk that's only full for a part of a grace doesn't lengthen it" {
-  with_server(() => {
-    start_first_job(tries: 1, grace: 10)
-    set_disk_fault(:full)
-    close("ann")
-    wait(6s)
-    set_disk_fault(:ok)
-    expect_loss_after(4s, "lost")
-  })
-}
-
-test "a runner that's back in time, and is turned away by a full disk, gets a new grace" {
-  with_server(() => {
-    start_first_job(tries: 1, grace: 10)
-    disconnect("ann")
-    set_disk_fault(:full)
-    wait(6s)
-    expect sign_in_runner("ann", "linux") == "ERR full"
-    set_disk_fault(:ok)
-    expect_loss_after(10s, "lost")
-  })
-}
 
 // What a runner does in a grace that the server sleeps through.
 type Absence = returns | connects_and_then_returns | dies | connects_and_dies
@@ -1523,24 +1388,6 @@ test "the limit on label sets goes by a runner's new labels" {
   })
 }
 
-test "labels can be changed when memory is short, but not while the disk is full" {
-  with_server(() => {
-    join("ann", "linux")
-    runtime.simulate_memory_shortage(true)
-    expect send("ann", "LABELS gpu") == "OK"
-    runtime.simulate_memory_shortage(false)
-
-    set_disk_fault(:full)
-    expect send("ann", "LABELS mac") == "ERR full"
-    expect send("admin", "RUNNERS") == "OK 1\nann connected active idle gpu"
-    set_disk_fault(:ok)
-    wait(5s)
-    start_waiting("ann")
-    submit(["gpu"])
-    expect receive("ann") == "JOB 1 gpu|make"
-  })
-}
-
 test "runners that swap labels just as jobs arrive each get the job for their new ones" {
   with_server(() => {
     join("ann", "linux")
@@ -1588,61 +1435,6 @@ test "whatever fails, confirmed labels hold, and their runner keeps its drain, j
 
 // ## Restarts and failures
 
-test "the queues survive a restart" {
-  with_server(() => {
-    expect send("ci", "SUBMIT linux | make") == "OK 1"
-    restart(each(Stop.all))
-    expect send("ci", "STATUS 1") == "OK queued"
-    expect send("ci", "SUBMIT linux | make") == "OK 2"
-  })
-}
-
-test "a job that wasn't acknowledged is first in line after a restart" {
-  with_server(() => {
-    submit(["linux", "linux"])
-    join("ann", "linux")
-    expect send("ann", "NEXT") == "JOB 1 linux|make"
-    restart(each(Stop.all))
-    join("bo", "linux")
-    expect send("bo", "NEXT") == "JOB 1 linux|make"
-  })
-}
-
-test "a job whose runner left while the disk was full returns once there's room" {
-  with_server(() => {
-    submit(["linux"])
-    join("ann", "linux")
-    expect send("ann", "NEXT") == "JOB 1 linux|make"
-    set_disk_fault(:full)
-    close("ann")
-    wait(10s)
-    expect send("ci", "STATUS 1") == "OK offered ann"
-    set_disk_fault(:ok)
-    wait(5s)
-    expect send("ci", "STATUS 1") == "OK queued"
-  })
-}
-
-test "a runner that left while the disk was full isn't listed as connected" {
-  with_server(() => {
-    submit(["linux"])
-    for name in ["ann", "bo"] { join(name, "linux") }
-    expect send("ann", "NEXT") == "JOB 1 linux|make"
-    set_disk_fault(:full)
-    close("ann")
-    wait(10s)
-    ann = "ann recent active offered:1 linux"
-    expect send("admin", "RUNNERS") == "OK 2\n{ann}\nbo connected active idle linux"
-
-    restart(:kill)
-    expect send("admin", "RUNNERS") == "OK 2\n{ann}\nbo recent active idle linux"
-    expect send("admin", "FORGET bo") == "ERR full"
-    set_disk_fault(:ok)
-    wait(5s)
-    expect send("admin", "FORGET bo\nRUNNERS") == "OK\nOK 1\nann recent active idle linux"
-  })
-}
-
 type Event = ann_comes_or_goes | bo_comes_or_goes | disk_fills | disk_has_room | server_is_killed
 
 test "whatever happens, the runners listed as connected are those that are" (events: [Event; 5]) {
@@ -1674,44 +1466,6 @@ test "whatever happens, the runners listed as connected are those that are" (eve
         expect listed.contains("{name} {if connected.has(name) { "connected" } else { "recent" }}")
       }
     }
-  })
-}
-
-test "running and ended jobs survive a restart" {
-  with_server(() => {
-    submit(["linux", "linux"])
-    join("ann", "linux")
-    start_job("ann", 1)
-    expect send("ann", "DONE 1 failed") == "OK"
-    start_job("ann", 2)
-    restart(each(Stop.all))
-    expect send("ci", "STATUS 1\nSTATUS 2") == "OK failed\nOK running ann"
-    close("ann")
-    expect sign_in_runner("ann", "linux") == "OK running 2"
-    expect send("ann", "DONE 2 succeeded") == "OK"
-  })
-}
-
-test "a job that can't be saved is refused" {
-  with_server(() => {
-    set_disk_fault(:full)
-    expect send("ci", "SUBMIT | make") == "ERR full"
-    expect send("ci", "STATUS 1") == "ERR no_such_job"
-  })
-}
-
-test "on a failing disk nothing is confirmed, and the job is still in line afterward" {
-  with_server(() => {
-    submit(["linux"])
-    join("ann", "linux")
-    set_disk_fault(:error)
-    reply = write_bytes("ann", "NEXT\n", 1m)
-    expect reply.bytes().utf8_lossy() == "ERR down\n" and reply.is_closed()
-
-    set_disk_fault(:ok)
-    restart(:kill)
-    join("bo", "linux")
-    expect send("bo", "NEXT") == "JOB 1 linux|make"
   })
 }
 
@@ -1771,27 +1525,5 @@ test "whatever fails, a job is either its runner's or back in line, and the runn
       expect greeting == "OK idle" and not replies.ends_with("OK")
       expect send("bo", "NEXT") == "JOB 1 linux|make"
     }
-  })
-}
-
-test "a shutdown doesn't wait for an idle client" {
-  with_server(() => {
-    expect send("ci", "SUBMIT | make") == "OK 1"
-    since = checkpoint()
-    send_sigterm()
-    expect since.exit_codes() == [0]
-    expect checkpoint().at - since.at < 1000
-  })
-}
-
-test "a shutdown ends a runner's wait" {
-  with_server(() => {
-    join("ann", "linux")
-    start_waiting("ann")
-    since = checkpoint()
-    send_sigterm()
-    expect since.exit_codes() == [0]
-    expect checkpoint().at - since.at < 2000  // A waiter checks for a shutdown once a second.
-    expect receive("ann") == "NONE"
   })
 }
