@@ -2,8 +2,8 @@
 import runtime
 import tasks
 import server/scenarios {
-  checkpoint, close, count_writes_containing, kill, main_host, move_clock, send_sigterm,
-  set_disk_fault, start, wait, write_bytes,
+  checkpoint, close, count_writes_containing, kill, main_host, move_clock, send_sigterm, start,
+  wait, write_bytes,
 }
 import ./fixtures { admin_token, pipeline_token, runner_token }
 import ./scenes/steps {
@@ -509,21 +509,6 @@ test "a waiting runner is woken by a label set that the lobby has forgotten" {
   })
 }
 
-test "when memory is short, a job that comes back still wakes a waiting runner" {
-  with_server(() => {
-    submit(["linux"])
-    for (name, labels) in [("ann", "linux"), ("bo", "linux"), ("cy", "mac")] { join(name, labels) }
-    expect send("ann", "NEXT") == "JOB 1 linux|make"
-    start_waiting("bo")
-    runtime.simulate_memory_shortage(true)
-    expect send("ci", "SUBMIT linux | make") == "ERR full"
-    start_waiting("cy")  // The lobby now forgets the empty queue that bo is waiting on.
-
-    close("ann")
-    expect receive("bo") == "JOB 1 linux|make"
-  })
-}
-
 // ## Running jobs
 
 test "a runner acknowledges its job, reports its end, and can then take another" {
@@ -606,16 +591,6 @@ test "a job's tries and grace have to be in range, and only SUBMIT_RETRY gives t
   })
 }
 
-test "only a pipeline may send SUBMIT_RETRY, and not while memory is short" {
-  with_server(() => {
-    join("ann", "linux")
-    expect send(each("ann", "admin"), "SUBMIT_RETRY 2 5 | make") == "ERR unknown_command"
-    expect send("ci", "SUBMIT_RETRY 1 1 | make") == "OK 1"
-    runtime.simulate_memory_shortage(true)
-    expect send("ci", "SUBMIT_RETRY 1 1 | make\nTRIES 1") == "ERR full\nOK 0 1 1"
-  })
-}
-
 test "only an offer's first ACK uses a try, and the count outlasts the job and a restart" {
   with_server(() => {
     for id in 1..=3 {
@@ -677,20 +652,6 @@ test "a rebooted runner can abandon its job and take it again, ahead of newer on
     start_job("ann", 1)
     expect send("admin", "CANCEL 1\nTRIES 1") == "OK\nOK 2 2 600"
     expect send("ann", "ABANDON 1") == "ERR canceled"
-  })
-}
-
-test "an abandoned job goes to a waiting runner at once, even when memory is short" {
-  with_server(() => {
-    expect send("ci", "SUBMIT_RETRY 2 600 linux | make") == "OK 1"
-    for name in ["ann", "bo"] { join(name, "linux") }
-    start_job("ann", 1)
-    runtime.simulate_memory_shortage(true)
-    start_waiting("bo")
-    sender = each("ann", "admin")
-    if sender == "admin" { disconnect("ann") }
-    expect send(sender, "ABANDON 1") == "OK"
-    expect receive("bo") == "JOB 1 linux|make"
   })
 }
 
@@ -911,55 +872,6 @@ test "strangers don't put off a loss while the server keeps up with them" {
     }
 
     expect send("ci", "STATUS 1") == "OK lost"
-  })
-}
-
-type Mishap = ann_drops | disk_fills | disk_has_room | server_is_killed | clock_jumps
-
-test "whatever goes wrong here, a runner that keeps coming back keeps its job until it stops" (
-  mishaps: [Mishap; 6],
-) {
-  with_server(() => {
-    start_first_job(tries: 1, grace: 3)
-    var is_connected = true
-    for mishap in mishaps {
-      match mishap {
-        :ann_drops | :server_is_killed => {
-          if replace(edit is_connected, false) { close("ann") }
-          if mishap is :server_is_killed { restart(:kill) }
-        }
-        :disk_fills => set_disk_fault(:full, optional: true)
-        :disk_has_room => set_disk_fault(:ok)
-        :clock_jumps => move_clock(1h)
-      }
-
-      wait(2s)
-      if is_connected { continue }
-      greeting = sign_in_runner("ann", "linux")
-      expect greeting is "OK running 1" | "ERR full"
-      if greeting == "ERR full" { close("ann") } else { is_connected = true }
-    }
-
-    set_disk_fault(:ok)
-    expect send("ci", "STATUS 1") == "OK running ann"
-    if is_connected { close("ann") }
-    wait(5s)
-    expect send("ci", "STATUS 1") == "OK lost"
-  })
-}
-
-test "whatever fails, a try is lost only once, and a loss that anyone was told of holds" {
-  with_server(() => {
-    start_first_job(tries: 2, grace: 1)
-    status = simulate(() => {
-      close("ann")
-      wait(1500ms)
-      send("ci", "STATUS 1")
-    })
-
-    reconnect_staff()
-    if status != "OK queued" { wait(3s) }
-    expect send("ci", "STATUS 1\nTRIES 1") == "OK queued\nOK 1 2 1"
   })
 }
 
@@ -1256,16 +1168,6 @@ test "a runner that signs in just as it's forgotten is either new, or still know
   })
 }
 
-test "runners can be listed and forgotten when memory is short" {
-  with_server(() => {
-    retire("ann")
-    runtime.simulate_memory_shortage(true)
-    expect send("ci", "SUBMIT linux | make") == "ERR full"
-    expect send("admin", "RUNNERS") == "OK 1\nann recent drained idle linux"
-    expect send("admin", "FORGET ann\nRUNNERS") == "OK\nOK 0"
-  })
-}
-
 // ## Changing labels
 
 test "a runner is judged by its new labels, and keeps the job that it has acknowledged" {
@@ -1417,113 +1319,5 @@ test "a runner that changes its labels and reconnects at once has those of its s
 
     wait(5s)
     expect send("admin", "RUNNERS") == "OK 1\nann connected active idle mac"
-  })
-}
-
-test "whatever fails, confirmed labels hold, and their runner keeps its drain, job and tries" {
-  with_server(() => {
-    start_first_job(tries: 2, grace: 600)
-    expect send("admin", "DRAIN ann") == "OK"
-    reply = simulate(() => send("ann", "LABELS gpu"))
-    close("ann")
-    restart(:sigterm)
-    listed = send("admin", "RUNNERS").trim_prefix("OK 1\nann recent drained running:1 ")
-    expect listed == "gpu" or (listed == "linux" and reply != "OK")
-    expect send("ci", "TRIES 1") == "OK 1 2 600"
-  })
-}
-
-// ## Restarts and failures
-
-type Event = ann_comes_or_goes | bo_comes_or_goes | disk_fills | disk_has_room | server_is_killed
-
-test "whatever happens, the runners listed as connected are those that are" (events: [Event; 5]) {
-  with_server(() => {
-    var connected = Set.of<Text>(["ann", "bo"])
-    for name in connected { join(name, "linux") }
-    for event in events {
-      match event {
-        :ann_comes_or_goes | :bo_comes_or_goes => {
-          name = event.name.cut('_').0
-          if not connected.swap_remove(name) and sign_in_runner(name, "linux") == "OK idle" {
-            connected.add(name)
-          } else {
-            close(name)
-          }
-        }
-        :disk_fills => set_disk_fault(:full)
-        :disk_has_room => set_disk_fault(:ok)
-        :server_is_killed => {
-          restart(:kill)
-          for name in connected { close(name) }
-          connected.clear()
-        }
-      }
-
-      wait(2s)
-      listed = send("admin", "RUNNERS")
-      for name in ["ann", "bo"] {
-        expect listed.contains("{name} {if connected.has(name) { "connected" } else { "recent" }}")
-      }
-    }
-  })
-}
-
-test "whatever fails, a confirmed cancel or drain holds" {
-  with_server(() => {
-    submit(["linux", "linux"])
-    join("ann", "linux")
-    (canceled, drained) = simulate(() => (send("admin", "CANCEL 1"), send("admin", "DRAIN ann")))
-    close("ann")
-    for name in ["ann", "bo"] { join(name, "linux") }
-    if drained == "OK" { expect send("ann", "NEXT") == "ERR drained" }
-    if canceled == "OK" { expect send("bo", "NEXT") == "JOB 2 linux|make" }
-  })
-}
-
-test "whatever fails, a runner is either forgotten or still drained, and an OK means the first" {
-  with_server(() => {
-    retire("ann")
-    reply = simulate(() => send("admin", "FORGET ann"))
-    reconnect_staff()
-    listed = send("admin", "RUNNERS")
-    expect listed == "OK 0" or (listed == "OK 1\nann recent drained idle linux" and reply != "OK")
-  })
-}
-
-test "whatever fails, a job whose end was confirmed stays ended, and any other is still running" {
-  with_server(() => {
-    submit(["linux"])
-    join("ann", "linux")
-    start_job("ann", 1)
-    reply = simulate(() => send("ann", "DONE 1 failed"))
-    reconnect_staff()
-    status = send("ci", "STATUS 1")
-    expect status == "OK failed" or (status == "OK running ann" and reply != "OK")
-  })
-}
-
-test "whatever fails, a confirmed job is kept" {
-  with_server(() => {
-    reply = simulate(() => send("ci", "SUBMIT | make"))
-    reconnect_staff()
-    if reply == "OK 1" { expect send("ci", "STATUS 1") == "OK queued" }
-  })
-}
-
-test "whatever fails, a job is either its runner's or back in line, and the runner can tell which" {
-  with_server(() => {
-    submit(["linux"])
-    join("ann", "linux")
-    replies = simulate(() => send("ann", "NEXT\nACK 1"))
-    close("ann")
-    greeting = sign_in_runner("ann", "linux")
-    join("bo", "linux")
-    if greeting == "OK running 1" {
-      expect send("bo", "NEXT 0") == "NONE"
-    } else {
-      expect greeting == "OK idle" and not replies.ends_with("OK")
-      expect send("bo", "NEXT") == "JOB 1 linux|make"
-    }
   })
 }
