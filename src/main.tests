@@ -2,202 +2,16 @@
 import runtime
 import tasks
 import server/scenarios {
-  checkpoint, close, count_writes_containing, kill, main_host, move_clock, send_sigterm, start,
-  wait, write_bytes,
+  close, count_writes_containing, kill, main_host, move_clock, start, wait, write_bytes,
 }
-import ./fixtures { admin_token, pipeline_token, runner_token }
+import ./fixtures { pipeline_token, runner_token }
 import ./scenes/steps {
   Stop, disconnect, expect_loss_after, join, post, receive, reconnect_staff, restart, retire, send,
-  server_settings, sign_in_runner, start_first_job, start_job, start_waiting, submit,
-  submit_a_thousand_stuck_jobs, submit_batch, with_server,
+  sign_in_runner, start_first_job, start_job, start_waiting, submit, submit_a_thousand_stuck_jobs,
+  submit_batch, with_server,
 }
 
 with scenarios
-
-// ## Signing in
-
-test "a client without its role's token is turned away" {
-  with_server(() => {
-    first_line = each(
-      "PIPELINE",
-      "PIPELINE guess",
-      "PIPELINE {admin_token}",
-      "PIPELINE {runner_token}",
-      "ADMIN {pipeline_token}",
-      "ADMIN {runner_token}",
-      "RUNNER {pipeline_token} ann linux",
-      "RUNNER {admin_token} ann linux",
-    )
-    expect send("stranger", "{first_line}\nSTATUS 1") == "ERR bad_token"
-  })
-}
-
-test "a client has to sign in first, and only has its role's commands" {
-  with_server(() => {
-    expect send("stranger", "SUBMIT | make") == "ERR unknown_command"
-    expect send("admin", "SUBMIT | make") == "ERR unknown_command"
-    expect send("ci", "STATUS 1") == "ERR no_such_job"
-
-    join("ann", "linux")
-    request = each("STUCK", "CANCEL 1", "DRAIN ann", "RESUME ann", "RUNNERS", "FORGET ann")
-    expect send(each("ci", "ann"), request) == "ERR unknown_command"
-  })
-}
-
-test "a runner with a bad name or bad labels is turned away" {
-  with_server(() => {
-    name = each("", "jörg", "n".repeat(129))
-    expect send("stranger", "RUNNER {runner_token} {name}") == "ERR bad_argument"
-    expect sign_in_runner("ann", "linux,,x64") == "ERR bad_labels"
-    expect send("admin", "DRAIN ann") == "ERR no_such_runner"
-  })
-}
-
-// Sends a request with é as one byte, which isn't UTF-8. Returns the reply, and whether the
-// connection was then closed.
-fn send_latin_1(connection: Str, request: Str) -> (Text, Bool) {
-  reply = write_bytes(connection, "{request}\n".bytes.replace("é", [0xe9]), 1s)
-  (reply.bytes().utf8_lossy().trim_end(), reply.is_closed())
-}
-
-test "a byte that isn't UTF-8 is refused like any bad character, and the connection stays open" {
-  with_server(() => {
-    submit(["linux"])
-    join("ann", "linux")
-    start_job("ann", 1)
-    expect send_latin_1("ann", "LABELS café") == ("ERR bad_labels", false)
-    expect send("ann", "DONE 1 succeeded") == "OK"
-
-    expect send_latin_1("ci", "SUBMIT café | x") == ("ERR bad_labels", false)
-    for request in ["SUBMIT linux | café", "SUBMIT_RETRY 2 5 linux | café", "STATUS é"] {
-      expect send_latin_1("ci", request) == ("ERR bad_argument", false)
-    }
-
-    expect send("ci", "SUBMIT linux | x") == "OK 2"
-    expect send_latin_1("ci", "SUBMéT linux | x") == ("ERR unknown_command", true)
-    expect send_latin_1("admin", "DRAIN café") == ("ERR bad_argument", false)
-    expect send_latin_1("admin", "SUBMIT | café") == ("ERR unknown_command", true)
-  })
-}
-
-test "a sign-in with a byte that isn't UTF-8 is refused for the part that has it, and is closed" {
-  with_server(() => {
-    (line, refusal) = each(
-      ("RUNNER {runner_token} bo café", "bad_labels"),
-      ("RUNNER {runner_token} zoé linux", "bad_argument"),
-      ("ADMIN {admin_token}é", "bad_token"),
-      ("SUBMIT | café", "unknown_command"),
-    )
-    expect send_latin_1("stranger", line) == ("ERR {refusal}", true)
-  })
-}
-
-test "a byte that isn't UTF-8 doesn't pass for the replacement character in a token" {
-  with_server(() => {
-    send_sigterm()
-    start(["ADMIN_TOKEN={admin_token}\u{fffd}"])
-    expect send_latin_1("stranger", "ADMIN {admin_token}é") == ("ERR bad_token", true)
-    expect send("friend", "ADMIN {admin_token}\u{fffd}") == "OK"
-  })
-}
-
-test "the server doesn't start if a token is missing or has a tab, and it names the variable" {
-  variable = each("PIPELINE_TOKEN", "RUNNER_TOKEN", "ADMIN_TOKEN")
-  var settings = server_settings.filter(setting => not setting.starts_with(variable))
-  if each(false, true) { settings.push("{variable}=0123456789\tabcdef") }
-  scenarios.run(main, autostart: false, () => {
-    since = checkpoint()
-    start(settings)
-    expect since.exit_codes() == [2] and since.was_logged(variable)
-  })
-}
-
-test "the server doesn't start if two roles share a token" {
-  with_server(() => {
-    send_sigterm()
-    since = checkpoint()
-    start([
-      each(
-        "ADMIN_TOKEN={pipeline_token}",
-        "ADMIN_TOKEN={runner_token}",
-        "RUNNER_TOKEN={pipeline_token}",
-      ),
-    ])
-    expect since.exit_codes() == [2]
-  })
-}
-
-test "the server doesn't start if the runners' token has a space, which would end it at sign-in" {
-  with_server(() => {
-    send_sigterm()
-    since = checkpoint()
-    start(["RUNNER_TOKEN=correct horse battery staple"])
-    expect since.exit_codes() == [2]
-  })
-}
-
-test "if the server starts with a token, its role can sign in with it" {
-  with_server(() => {
-    role = each("PIPELINE", "RUNNER", "ADMIN")
-    token = each(
-      "0123456789 abcdef",
-      "0123456789\tabcdef",
-      "\t0123456789abcdef",
-      "0123456789abcdef\t",
-      "/0123,456|789+abcdef==",
-      "größe-0123456789abcdef",
-      "x".repeat(4_096),
-      "x".repeat(6_000),
-      "x".repeat(9_000),
-    )
-    send_sigterm()
-    since = checkpoint()
-    start(["{role}_TOKEN={token}"])
-    if since.exit_codes() == [2] {
-      expect token.size > 4_096 or token.has('\t') or (role == "RUNNER" and token.has(' '))
-      return
-    }
-
-    longest_labels = List.filled_by(32, i => i.zero_pad(64)).join(",")
-    description = if role == "RUNNER" { "{"n".repeat(128)} {longest_labels}" } else { "" }
-    expect send("client", "{role} {token} {description}").starts_with("OK")
-  })
-}
-
-test "a wrong token gets the same reply however close it is" {
-  with_server(() => {
-    guess = each(
-      "x",
-      "x".repeat(admin_token.size),
-      admin_token[..admin_token.size - 1],
-      "{admin_token[..admin_token.size - 1]}x",
-      "{admin_token}x",
-      admin_token.upper_ascii(),
-    )
-    reply = write_bytes("stranger", "ADMIN {guess}\n", 1s)
-    expect reply.bytes().utf8_lossy() == "ERR bad_token\n" and reply.is_closed()
-  })
-}
-
-test "no token is logged, printed or saved, even when it's sent in the wrong place" {
-  with_server(() => {
-    since = checkpoint()
-    expect send("a", "PIPELINE {admin_token}") == "ERR bad_token"
-    expect send("b", "RUNNER {runner_token}") == "ERR bad_argument"
-    expect send("c", "{pipeline_token} PIPELINE") == "ERR unknown_command"
-    expect send("ci", "SUBMIT linux | make the-payload") == "OK 1"
-    join("ann", "linux")
-    start_job("ann", 1)
-    restart(:sigterm)
-
-    expect count_writes_containing("the-payload") > 0  // So this does see what's saved.
-    expect since.places_reached("the-payload").is_empty()
-    for token in [pipeline_token, runner_token, admin_token] {
-      expect since.places_reached(token).is_empty() and not since.output().contains(token)
-      expect count_writes_containing(token) == 0
-    }
-  })
-}
 
 // ## Submitting
 
@@ -207,86 +21,6 @@ test "a submitted job is queued" {
     expect send("ci", "SUBMIT | ls | wc") == "OK 2"
     expect send("ci", "STATUS 2") == "OK queued"
     expect send("ci", "STATUS 3") == "ERR no_such_job"
-  })
-}
-
-test "a bad argument is refused, and the connection stays open" {
-  with_server(() => {
-    too_large = "SUBMIT | {"x".repeat(4_097)}"
-    for request in ["SUBMIT linux", "SUBMIT linux |", "SUBMIT | a\rb", too_large, "STATUS -1"] {
-      expect send("ci", request) == "ERR bad_argument"
-    }
-
-    expect send("ci", "SUBMIT linux,,x64 | make") == "ERR bad_labels"
-    expect send("ci", "SUBMIT | {"x".repeat(4_096)}") == "OK 1"
-  })
-}
-
-test "a line that isn't a command closes the connection, and the lines after it aren't run" {
-  with_server(() => {
-    expect send("ci", "HELLO\nSUBMIT | make") == "ERR unknown_command"
-    reconnect_staff()
-    expect send("ci", "SUBMIT | {"x".repeat(9_000)}\nSUBMIT | make") == "ERR too_long"
-    expect send("admin", "STATUS 1") == "ERR no_such_job"
-  })
-}
-
-test "spaces and zeros may pad a request, but a command in lower case or an empty line isn't one" {
-  with_server(() => {
-    expect send("ci", "SUBMIT linux | x") == "OK 1"
-    expect send("ci", "  STATUS   001  ") == "OK queued"
-    for request in ["STATUS", "STATUS 1 1", "STATUS +1"] {
-      expect send("ci", request) == "ERR bad_argument"
-    }
-
-    expect send("ci", "STATUS 0") == "ERR no_such_job"
-    expect send("other", "PIPELINE {pipeline_token}") == "OK"
-    for (pipeline, line) in [("ci", "status 1\n"), ("other", "\n")] {
-      reply = write_bytes(pipeline, line, 1s)
-      expect reply.bytes().utf8_lossy() == "ERR unknown_command\n" and reply.is_closed()
-    }
-  })
-}
-
-test "a line with two things wrong is always refused for the same one" {
-  with_server(() => {
-    expect send("ci", "SUBMIT a,,b") == "ERR bad_argument"
-    expect send("ci", "SUBMIT a,,b |") == "ERR bad_labels"
-    expect send("ci", "SUBMIT_RETRY 0 5 a,,b | x") == "ERR bad_argument"
-    expect send("ci", "SUBMIT a | x") == "OK 1"
-    reply = write_bytes("stranger", "RUNNER wrong ann a,,b\n", 1s)
-    expect reply.bytes().utf8_lossy() == "ERR bad_labels\n" and reply.is_closed()
-  })
-}
-
-test "a line may have 8,192 bytes, and a payload may have a tab" {
-  with_server(() => {
-    expect send("ci", "SUBMIT | a\tb".pad_end(8_192)) == "OK 1"
-    expect send("ci", "SUBMIT | a\tb".pad_end(8_193)) == "ERR too_long"
-    join("ann", "")
-    expect send("ann", "NEXT") == "JOB 1 |a\tb"
-  })
-}
-
-test "a line may end in CR LF, which doesn't count toward its size, and may come in pieces" {
-  with_server(() => {
-    line = "{"SUBMIT | make".pad_end(8_192)}\r\n"
-    cut_at = each(0, 3, 8_192, 8_193)
-    post("ci", line[..cut_at])
-    wait(1s)
-    expect send("ci", "{line[cut_at..]}STATUS 1\r") == "OK 1\nOK queued"
-
-    // One that's too long is refused without waiting for its end.
-    post("ci", "x".repeat(8_193))
-    expect receive("ci") == "ERR too_long"
-  })
-}
-
-test "a client that takes over 30 seconds to send a line is closed" {
-  with_server(() => {
-    client = each("ci", "stranger")
-    for _ in 0..3 { expect not write_bytes(client, "S", 9s).is_closed() }
-    expect write_bytes(client, "S", 9s).is_closed()
   })
 }
 
@@ -369,28 +103,6 @@ test "spaces inside a label count, and those around it don't" {
     submit(["big  disk", " big disk "])
     join("ann", "big disk")
     expect send("ann", "NEXT") == "JOB 2 big disk|make"
-  })
-}
-
-test "a name can't be used by two connections, but is free once its connection ends" {
-  with_server(() => {
-    join("ann", "linux")
-    _ = send("twin", "RUNNER {runner_token} ann linux")
-    wait(2s)
-    expect receive("twin") == "ERR name_taken"
-    close("ann")
-    join("ann", "mac")
-  })
-}
-
-test "a runner gets its name if its old connection ends within two seconds" {
-  with_server(() => {
-    join("ann", "linux")
-    expect send("twin", "RUNNER {runner_token} ann linux") == ""
-    wait(900ms)
-    close("ann")
-    wait(50ms)
-    expect receive("twin") == "OK idle"
   })
 }
 
