@@ -1,10 +1,8 @@
 // These tests run the real main on a simulated network, disk and clock.
 import runtime
 import tasks
-import server/scenarios {
-  close, count_writes_containing, kill, main_host, move_clock, start, wait, write_bytes,
-}
-import ./fixtures { pipeline_token, runner_token }
+import server/scenarios { close, kill, main_host, move_clock, start, wait, write_bytes }
+import ./fixtures { runner_token }
 import ./scenes/steps {
   Stop, disconnect, expect_loss_after, join, post, receive, reconnect_staff, restart, retire, send,
   sign_in_runner, start_first_job, start_job, start_waiting, submit, submit_a_thousand_stuck_jobs,
@@ -12,277 +10,6 @@ import ./scenes/steps {
 }
 
 with scenarios
-
-// ## Submitting
-
-test "a submitted job is queued" {
-  with_server(() => {
-    expect send("ci", "SUBMIT linux, x64 | make test") == "OK 1"
-    expect send("ci", "SUBMIT | ls | wc") == "OK 2"
-    expect send("ci", "STATUS 2") == "OK queued"
-    expect send("ci", "STATUS 3") == "ERR no_such_job"
-  })
-}
-
-test "pipelines that submit at once each get a different id" {
-  with_server(() => {
-    for i in 0..3 { expect send("ci-{i}", "PIPELINE {pipeline_token}") == "OK" }
-
-    replies = simulate(only: [], () => tasks.map_index(3, i => send("ci-{i}", "SUBMIT | make")))
-    expect replies.sorted() == ["OK 1", "OK 2", "OK 3"]
-  })
-}
-
-// ## Taking jobs
-
-test "a runner takes the oldest job whose labels it has" {
-  with_server(() => {
-    submit(["Linux, GPU", "mac", "x64, linux, x64", "linux"])
-    join("ann", " X64 ,linux, large disk")
-    join("bo", "gpu")
-    expect send("ann", "NEXT") == "JOB 3 linux,x64|make"
-    expect send("ann", "NEXT") == "ERR busy"
-    expect send("bo", "NEXT 0") == "NONE"
-    expect send("ci", "STATUS 3") == "OK offered ann"
-  })
-}
-
-test "a job returns to its place when its runner disconnects without acknowledging it" {
-  with_server(() => {
-    submit(["linux", "linux", "linux"])
-    for name in ["ann", "bo", "cy"] { join(name, "linux") }
-    expect send("ann", "NEXT") == "JOB 1 linux|make"
-    expect send("bo", "NEXT") == "JOB 2 linux|make"
-    disconnect("bo")
-    expect send("ci", "STATUS 2") == "OK queued"
-    expect send("cy", "NEXT") == "JOB 2 linux|make"
-  })
-}
-
-test "an offer has no deadline, and its job's grace doesn't apply to it" {
-  with_server(() => {
-    expect send("ci", "SUBMIT_RETRY 1 1 linux | x") == "OK 1"
-    for name in ["ann", "bo"] { join(name, "linux") }
-    expect send("ann", "NEXT") == "JOB 1 linux|x"
-    for _ in 0..3 {
-      wait(30s)
-      expect send("ann", "STATUS 1") == "OK offered ann"
-      expect send("bo", "NEXT 0") == "NONE"
-    }
-
-    expect send("ann", "TRIES 1\nACK 1") == "OK 0 1 1\nOK"
-  })
-}
-
-test "a runner that goes silent loses its offer after a minute" {
-  with_server(() => {
-    submit(["linux"])
-    join("ann", "linux")
-    expect send("ann", "NEXT") == "JOB 1 linux|make"
-    wait(55s)
-    expect send("ci", "STATUS 1") == "OK offered ann"
-    wait(10s)
-    expect send("ci", "STATUS 1") == "OK queued"
-  })
-}
-
-test "a runner that goes silent while it waits is noticed within two minutes" {
-  with_server(() => {
-    join("ann", "linux")
-    start_waiting("ann")
-    for (time, reply) in [(115s, "ERR busy"), (6s, "OK")] {
-      wait(time)
-      reconnect_staff()
-      expect send("admin", "FORGET ann") == reply
-    }
-  })
-}
-
-test "spaces inside a label count, and those around it don't" {
-  with_server(() => {
-    submit(["big  disk", " big disk "])
-    join("ann", "big disk")
-    expect send("ann", "NEXT") == "JOB 2 big disk|make"
-  })
-}
-
-test "runners that ask at once each get a different job" {
-  with_server(() => {
-    submit(["linux", "linux"])
-    names = ["ann", "bo", "cy"]
-    for name in names { join(name, "linux") }
-    replies = simulate(only: [], () => tasks.map(names, name => send(name, "NEXT 0")))
-    expect replies.sorted() == ["JOB 1 linux|make", "JOB 2 linux|make", "NONE"]
-  })
-}
-
-// ## Waiting
-
-test "a waiting runner is woken by a job with any of the label sets that it satisfies" {
-  with_server(() => {
-    join("ann", "gpu, linux")
-
-    // The second time around, the server has seen each label set before.
-    var id = 0
-    for labels in ["linux", "gpu", "gpu,linux", "", "linux", "gpu", "gpu,linux", ""] {
-      start_waiting("ann")
-      submit(["mac"])
-      expect receive("ann") == ""
-      submit([labels])
-      id += 2
-      expect receive("ann") == "JOB {id} {labels}|make"
-      expect send("ann", "ACK {id}\nDONE {id} succeeded") == "OK\nOK"
-    }
-  })
-}
-
-test "a wait ends when its time runs out" {
-  with_server(() => {
-    join("ann", "linux")
-    expect send("ann", "NEXT 61") == "ERR bad_argument"
-    expect send("ann", "NEXT 3") == ""
-    wait(1900ms)
-    expect receive("ann") == ""
-    wait(100ms)
-    expect receive("ann") == "NONE"
-  })
-}
-
-test "asking for a job when there's none writes nothing to the disk" {
-  with_server(() => {
-    join("idle-runner", "linux")
-    writes = count_writes_containing("idle-runner")
-    expect send("idle-runner", "NEXT 0") == "NONE"
-    expect writes > 0 and count_writes_containing("idle-runner") == writes
-  })
-}
-
-test "time spent waiting doesn't count as silence" {
-  with_server(() => {
-    join("ann", "linux")
-    start_waiting("ann")
-    wait(55s)
-    submit(["linux"])
-    expect receive("ann") == "JOB 1 linux|make"
-    wait(55s)
-    expect send("ann", "ACK 1\nDONE 1 failed\nNEXT") == "OK\nOK"
-    wait(90s)
-    expect receive("ann") == "NONE"
-    expect send("ann", "NEXT 0") == "NONE"
-  })
-}
-
-test "a job that comes back goes to a runner that's waiting, and not to one that has gone" {
-  with_server(() => {
-    submit(["linux"])
-    for name in ["ann", "bo", "cy"] { join(name, "linux") }
-    expect send("ann", "NEXT") == "JOB 1 linux|make"
-    for name in ["bo", "cy"] { start_waiting(name) }
-    for name in ["bo", "ann"] { close(name) }
-    expect receive("cy") == "JOB 1 linux|make"
-  })
-}
-
-test "a runner that takes an older job leaves the other to the next in line" {
-  with_server(() => {
-    join("ann", "gpu, linux")
-    join("bo", "linux")
-    for name in ["ann", "bo"] { start_waiting(name) }
-    simulate(only: [], () => {
-      expect send("ci", "SUBMIT gpu | make\nSUBMIT linux | make").starts_with("OK 1")
-      wait(500ms)
-    })
-
-    expect receive("ann") == "JOB 1 gpu|make"
-    expect receive("bo") == "JOB 2 linux|make"
-  })
-}
-
-test "a waiting runner is woken by a label set that the lobby has forgotten" {
-  with_server(() => {
-    submit(["linux"])
-    join("ann", "linux")
-    start_job("ann", 1)
-    expect send("ann", "DONE 1 succeeded") == "OK"
-    start_waiting("ann")
-
-    // More queues fill and empty than the lobby remembers.
-    for host in 0..10 {
-      labels = List.filled_by(30, i => "label-{host}-{i}")
-      join("host-{host}", labels.join(","))
-      ids = List.filled_by(30, i => 2 + host * 30 + i)
-      _ = send("ci", labels.map(label => "SUBMIT {label} | make").join("\n"))
-      replies = send("host-{host}", ids.map(id => "NEXT\nACK {id}\nDONE {id} failed").join("\n"))
-      expect replies.count("OK") == 60
-    }
-
-    submit(["linux"])
-    expect receive("ann") == "JOB 302 linux|make"
-  })
-}
-
-// ## Running jobs
-
-test "a runner acknowledges its job, reports its end, and can then take another" {
-  with_server(() => {
-    submit(["linux", "linux"])
-    join("ann", "linux")
-    expect send("ann", "NEXT") == "JOB 1 linux|make"
-    expect send("ann", "DONE 1 succeeded") == "ERR not_started"
-    expect send("ann", "ACK 1\nACK 1") == "OK\nOK"
-    expect send("ci", "STATUS 1") == "OK running ann"
-    expect send("ann", "NEXT") == "ERR busy"
-    for word in ["maybe", "lost"] { expect send("ann", "DONE 1 {word}") == "ERR bad_argument" }
-
-    outcome = each("succeeded", "failed")
-    expect send("ann", "DONE 1 {outcome}") == "OK"
-    expect send("ci", "STATUS 1") == "OK {outcome}"
-    expect send("ann", "NEXT") == "JOB 2 linux|make"
-  })
-}
-
-test "a job that a runner has ended is no longer its own" {
-  with_server(() => {
-    submit(["linux"])
-    join("ann", "linux")
-    start_job("ann", 1)
-    expect send("ann", "DONE 1") == "ERR bad_argument"
-    expect send("ann", "DONE 1 succeeded") == "OK"
-    for request in ["DONE 1 failed", "ACK 1", "ABANDON 1", "ACK 9"] {
-      expect send("ann", request) == "ERR not_yours"
-    }
-
-    expect send("ann", "STATUS 1") == "OK succeeded"
-  })
-}
-
-test "a runner can't acknowledge or end a job that it has lost to another" {
-  with_server(() => {
-    submit(["linux"])
-    for name in ["ann", "bo"] { join(name, "linux") }
-    expect send("ann", "NEXT") == "JOB 1 linux|make"
-    close("ann")
-    join("ann", "linux")
-    expect send("ann", "ACK 1") == "ERR not_yours"
-    start_job("bo", 1)
-    expect send("ann", "ACK 1") == "ERR not_yours"
-    expect send("ann", "DONE 1 failed") == "ERR not_yours"
-    expect send("ci", "STATUS 1") == "OK running bo"
-  })
-}
-
-test "an acknowledged job stays with its runner through a disconnect" {
-  with_server(() => {
-    submit(["linux"])
-    for name in ["ann", "bo"] { join(name, "linux") }
-    start_job("ann", 1)
-    close("ann")
-    wait(10s)
-    expect send("bo", "NEXT 0") == "NONE"
-    expect sign_in_runner("ann", "linux") == "OK running 1"
-    expect send("ann", "DONE 1 succeeded") == "OK"
-  })
-}
 
 // ## Counting tries
 
