@@ -59,7 +59,7 @@ def recover(runner_count, filler):
     runners = start_jobs(runner_count, labels, payload)
     fill_line(filler)
 
-    # A loaded machine can be slow, so the scenes in main.tests check the two seconds.
+    # A loaded machine can be slow, so src/scenes/graces.tests checks the two seconds.
     died_at = time.monotonic()
     for runner in runners:
         runner.close()

@@ -1,15 +1,13 @@
-// These tests run the real main on a simulated network, disk and clock.
+// A runner that replaces its labels with LABELS.
 import tasks
 import server/scenarios { close, wait, write_bytes }
-import ./fixtures { runner_token }
-import ./scenes/steps {
+import ../fixtures { runner_token }
+import ./steps {
   Stop, join, post, receive, reconnect_staff, restart, send, start_job, start_waiting, submit,
   submit_a_thousand_stuck_jobs, with_server,
 }
 
 with scenarios
-
-// ## Changing labels
 
 test "a runner is judged by its new labels, and keeps the job that it has acknowledged" {
   with_server(() => {
