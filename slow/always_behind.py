@@ -11,7 +11,7 @@ from pathlib import Path
 
 sys.path.insert(0, str(Path(__file__).resolve().parent.parent / "test"))
 from crowds import start_jobs
-from harness import Client, close_all, start_connecting, start_server
+from harness import Client, close_all, new_server, start_connecting
 
 GRACE = 2
 
@@ -22,8 +22,7 @@ def overflow_queue(server):
     server.send_signal(signal.SIGCONT)
 
 
-server = start_server()
-try:
+with new_server("the system's queue keeps overflowing") as server:
     runners, [job] = start_jobs(1, GRACE)
     admin = Client("ADMIN")
     died_at = time.monotonic()
@@ -33,5 +32,3 @@ try:
         overflow_queue(server)
         time.sleep(0.3)
     assert time.monotonic() >= died_at + GRACE + 60, "the try was lost while the server was behind"
-finally:
-    server.kill()

@@ -2,18 +2,11 @@
 import itertools
 import time
 
-from harness import Client, ask_each, close_all
+from harness import Client, ask_each, close_all, in_parallel, submit
 
 CLIENTS = 20  # They share each wait for the disk.
 BATCH = 10
 LONGEST_LABELS = [f"{i:064}" for i in range(32)]
-
-
-def submit(pipeline, request):
-    """Returns the job's id."""
-    reply = pipeline.ask(request)
-    assert reply.startswith("OK "), f"{request[:20]} gave {reply}"
-    return int(reply.removeprefix("OK "))
 
 
 def fill_line(request):
@@ -31,6 +24,25 @@ def fill_line(request):
             time.sleep(0.5)  # A snapshot can make memory short for a moment.
     close_all(pipelines)
     return [int(reply.removeprefix("OK ")) for reply in replies if reply != "ERR full"]
+
+
+def submit_until_refused(label_sets, payload, pipelines):
+    """Has this many pipelines each submit one job at a time, until one of its own is refused.
+
+    They go round the label sets. Returns the id and the labels of each job, oldest first.
+    """
+    requirements = itertools.cycle(label_sets)
+
+    def submit_share(_):
+        pipeline = Client("PIPELINE")
+        for labels in requirements:
+            reply = pipeline.ask(f"SUBMIT {labels} | {payload}")
+            if reply == "ERR full":
+                break
+            yield int(reply.removeprefix("OK ")), labels
+        pipeline.close()
+
+    return sorted(in_parallel(submit_share, range(pipelines)))
 
 
 def work_off(labels="linux"):

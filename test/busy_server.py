@@ -6,7 +6,7 @@ from contextlib import contextmanager, suppress
 from threading import Event
 
 from crowds import slow_down_stuck, start_jobs, wait_for_loss
-from harness import Client, close_all, connect, small_server
+from harness import Client, close_all, connect, new_server
 
 GRACE = 2
 
@@ -39,9 +39,9 @@ def die_during(work, threads):
         wait_for_loss(job, died_at + GRACE + 62)
 
 
-with small_server("a stranger opens and closes connections without a pause", memory="2G"):
+with new_server("a stranger opens and closes connections without a pause", memory="2G"):
     die_during(lambda: connect().close(), threads=1)
 
-with small_server("100 administrators keep asking for a slow page of STUCK", memory="2G"):
+with new_server("100 administrators keep asking for a slow page of STUCK", memory="2G"):
     slow_down_stuck()
     die_during(lambda: Client("ADMIN").ask("STUCK"), threads=100)

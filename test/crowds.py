@@ -1,16 +1,12 @@
 """Has crowds of runners start jobs, leave and return, for the scripts about graces."""
-import resource
 import time
 
 from harness import Client, ask_each, close_all
 
 PIPELINES = 50  # They share each wait for the disk.
 
-_, max_files = resource.getrlimit(resource.RLIMIT_NOFILE)
-resource.setrlimit(resource.RLIMIT_NOFILE, (max_files, max_files))
 
-
-def submit(requests):
+def submit_all(requests):
     pipelines = [Client("PIPELINE") for _ in range(PIPELINES)]
     for first in range(0, len(requests), PIPELINES):
         batch = requests[first : first + PIPELINES]
@@ -28,12 +24,12 @@ def slow_down_stuck():
     """Queues 3,000 stuck jobs, on a farm so large that each page of STUCK takes seconds."""
     labels = ",".join(f"{i:010}" for i in range(31))
     close_all(join([f"r{i} {labels},h{i}" for i in range(9_000)]))
-    submit([f"SUBMIT {labels},x{i % 990} | m" for i in range(3_000)])
+    submit_all([f"SUBMIT {labels},x{i % 990} | m" for i in range(3_000)])
 
 
 def start_jobs(count, grace, label="linux"):
     """Has runners each start a job with one try. Returns their connections and their jobs' ids."""
-    submit([f"SUBMIT_RETRY 1 {grace} {label} | x"] * count)
+    submit_all([f"SUBMIT_RETRY 1 {grace} {label} | x"] * count)
     runners = join([f"{label}-{i} {label}" for i in range(count)])
     jobs = [reply.split()[1] for reply in ask_each(runners, ["NEXT 0"] * count)]
     assert ask_each(runners, [f"ACK {job}" for job in jobs]) == ["OK"] * count

@@ -3,7 +3,7 @@
 import time
 
 from backlogs import fill_line, work_off
-from harness import Client, small_server
+from harness import Client, new_server
 
 REQUEST = "SUBMIT linux | make test"
 
@@ -19,7 +19,7 @@ def fill_and_empty():
     pipeline.close()
 
 
-with small_server("three backlogs", memory="24M"):
+with new_server("three backlogs", memory="24M"):
     for _ in range(3):
         fill_and_empty()
 
@@ -27,7 +27,7 @@ with small_server("three backlogs", memory="24M"):
     count = len(fill_line(f"SUBMIT linux | {'x' * 4096}"))
     assert count > 1_800, f"there was only room for {count} large jobs"
 
-with small_server("a backlog, after 200 runners have come and gone", memory="32M"):
+with new_server("a backlog, after 200 runners have come and gone", memory="32M"):
     labels = ",".join(f"{i:010}" for i in range(31))
     for number in range(200):
         Client("RUNNER", f"r{number} {labels}").close()

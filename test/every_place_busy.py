@@ -10,9 +10,8 @@ from backlogs import (
     leave_label_sets,
     leave_runners,
     longest_description,
-    submit,
 )
-from harness import Client, ask_each, list_stuck_jobs, small_server
+from harness import Client, ask_each, list_stuck_jobs, new_server, submit
 
 PLACES = {16: 64, 20: 112, 24: 160, 32: 256, 48: 384}  # For each limit on memory, in MB.
 LABELS = ",".join(LONGEST_LABELS)
@@ -47,7 +46,7 @@ for megabytes, ended, payload in [
     (32, 65_250, "x" * 4096),
     (48, 0, "x" * 4096),
 ]:
-    with small_server(f"{megabytes} MB, {ended} jobs ended", memory=f"{megabytes}M"):
+    with new_server(f"{megabytes} MB, {ended} jobs ended", memory=f"{megabytes}M"):
         count = PLACES[megabytes] - 1
         end_jobs(ended)
         leave_label_sets()

@@ -3,13 +3,19 @@
 The test runner starts each script in an empty folder, and sets PROGRAM and PORT.
 """
 import os
+import resource
 import shutil
 import socket
 import subprocess
+from concurrent.futures import ThreadPoolExecutor
 from contextlib import contextmanager
 
 PORT = int(os.environ["PORT"])
 TOKENS = {f"{role}_TOKEN": f"{role}-0123456789abcdef" for role in ["PIPELINE", "RUNNER", "ADMIN"]}
+
+# Each connection takes a file here and one in the server, which inherits this limit.
+_, MAX_FILES = resource.getrlimit(resource.RLIMIT_NOFILE)
+resource.setrlimit(resource.RLIMIT_NOFILE, (MAX_FILES, MAX_FILES))
 
 
 class Refused(Exception):
@@ -64,6 +70,28 @@ class Client:
         self.socket.close()
 
 
+def try_sign_in(role, description=""):
+    """Returns the client, or None if the server is full."""
+    try:
+        return Client(role, description)
+    except Refused as refusal:
+        assert str(refusal) == "ERR full", refusal
+        return None
+
+
+def submit(pipeline, request):
+    """Returns the job's id."""
+    reply = pipeline.ask(request)
+    assert reply.startswith("OK "), f"{request[:20]} gave {reply}"
+    return int(reply.removeprefix("OK "))
+
+
+def in_parallel(work, shares):
+    """Calls `work` with each of these at once. Returns all the items that they return or yield."""
+    with ThreadPoolExecutor(len(shares)) as pool:
+        return sum(pool.map(lambda share: list(work(share) or []), shares), [])
+
+
 def ask_each(clients, requests):
     """Has every client send its request before any reads its reply. Returns the replies."""
     for client, request in zip(clients, requests):
@@ -97,20 +125,35 @@ def runner_pages():
     return pages
 
 
-def start_server(**settings):
-    command = [os.environ["PROGRAM"], "--listen", f"127.0.0.1:{PORT}"]
-    server = subprocess.Popen(command, env=os.environ | TOKENS | settings, stdout=subprocess.PIPE)
-    assert server.stdout.readline().startswith(b"listening"), "the server didn't start"
-    return server
+class Server:
+    def __init__(self, memory):
+        self.env = os.environ | TOKENS | ({"STET_MEMORY": memory} if memory else {})
+
+    def start(self):
+        command = [os.environ["PROGRAM"], "--listen", f"127.0.0.1:{PORT}"]
+        self.process = subprocess.Popen(command, env=self.env, stdout=subprocess.PIPE)
+        assert self.process.stdout.readline().startswith(b"listening"), "the server didn't start"
+
+    def send_signal(self, number):
+        self.process.send_signal(number)
+
+    def kill(self):
+        self.process.kill()
+        self.process.wait()
+
+    def shut_down(self):
+        self.process.terminate()
+        assert self.process.wait(30) == 0, "the server didn't stop cleanly"
 
 
 @contextmanager
-def small_server(case, memory="32M"):
+def new_server(case, memory=None):
+    """Prints the case's name, and runs a server that has no data yet until the block ends."""
     print(case, flush=True)
-    server = start_server(STET_MEMORY=memory)
+    server = Server(memory)
     try:
-        yield
+        server.start()
+        yield server
     finally:
         server.kill()
-        server.wait()
-        shutil.rmtree("data")
+        shutil.rmtree("data", ignore_errors=True)

@@ -1,9 +1,9 @@
 #!/usr/bin/env python3
 """Spends the built server's memory on labels, in each way that it can be. Everyone must be served."""
 import itertools
-from concurrent.futures import ThreadPoolExecutor
 
-from harness import Client, Refused, list_stuck_jobs, runner_pages, small_server
+from backlogs import submit_until_refused
+from harness import Client, in_parallel, list_stuck_jobs, new_server, runner_pages, try_sign_in
 
 CLIENTS = 10  # They share each wait for the disk.
 MAX_LABEL_SETS = 1_000
@@ -17,24 +17,8 @@ def labels_of(count, size, variant=0):
     return ",".join(f"{i:0{size}}" for i in [*range(count - 1), 1_000 + variant])
 
 
-def in_parallel(work):
-    with ThreadPoolExecutor(CLIENTS) as pool:
-        return [item for items in pool.map(work, range(CLIENTS)) for item in items]
-
-
 def fill_with_jobs(label_sets):
-    """Submits jobs until one is refused. Returns the id and the labels of each, oldest first."""
-    requirements = itertools.cycle(label_sets)
-
-    def submit_share(_):
-        pipeline = Client("PIPELINE")
-        for labels in requirements:
-            reply = pipeline.ask(f"SUBMIT {labels} | {PAYLOAD}")
-            if reply == "ERR full":
-                return
-            yield int(reply.removeprefix("OK ")), labels
-
-    return sorted(in_parallel(lambda client: list(submit_share(client))))
+    return submit_until_refused(label_sets, PAYLOAD, CLIENTS)
 
 
 def fill_with_runners(labels):
@@ -42,14 +26,13 @@ def fill_with_runners(labels):
 
     def sign_in_share(client):
         for number in range(client, MAX_RUNNERS, CLIENTS):
-            try:
-                Client("RUNNER", f"runner-{number} {labels}").close()
-            except Refused as refusal:
-                assert str(refusal) == "ERR full", refusal
+            runner = try_sign_in("RUNNER", f"runner-{number} {labels}")
+            if runner is None:
                 return
+            runner.close()
             yield number
 
-    return in_parallel(lambda client: list(sign_in_share(client)))
+    return in_parallel(sign_in_share, range(CLIENTS))
 
 
 def serve_everyone(jobs):
@@ -72,14 +55,15 @@ def serve_everyone(jobs):
 
 
 for count, size, sets in itertools.product([1, 32], [4, 64], [1, MAX_LABEL_SETS]):
-    with small_server(f"jobs in {sets} sets of {count} labels of {size} bytes"):
+    with new_server(f"jobs in {sets} sets of {count} labels of {size} bytes", memory="32M"):
         serve_everyone(fill_with_jobs([labels_of(count, size, variant) for variant in range(sets)]))
 
-with small_server("jobs that repeat one label"):
+with new_server("jobs that repeat one label", memory="32M"):
     assert len(fill_with_jobs([",".join(["a"] * 2_000)])) > MIN_JOBS, "the repetitions take up memory"
 
 for is_full in [False, True]:
-    with small_server(f"runners that wait on many long label sets, when is_full is {is_full}"):
+    case = f"runners that wait on many long label sets, when is_full is {is_full}"
+    with new_server(case, memory="32M"):
         own = labels_of(32, 64).split(",")
         pipeline, admin = Client("PIPELINE"), Client("ADMIN")
         for subset in itertools.islice(itertools.combinations(own, 30), 250):
@@ -91,10 +75,9 @@ for is_full in [False, True]:
         # The server knows all the runners that it may, and they take nearly all of its connections.
         known = fill_with_runners(",".join(own))
         runners = [Client("RUNNER", f"runner-{i} {','.join(own)}") for i in known[:240]]
-        with ThreadPoolExecutor(len(runners)) as pool:
-            list(pool.map(lambda runner: runner.expect("NEXT 2", "NONE"), runners))
+        in_parallel(lambda runner: runner.expect("NEXT 2", "NONE"), runners)
 
-with small_server("runners that change to the longest labels when memory is full"):
+with new_server("runners that change to the longest labels when memory is full", memory="32M"):
     known = fill_with_runners(labels_of(32, 64))
     jobs = fill_with_jobs(["mac"])
 
@@ -106,8 +89,7 @@ with small_server("runners that change to the longest labels when memory is full
             runner.expect(f"LABELS {labels_of(32, 64, variant)}", "OK")
         runner.expect("NEXT 1", "NONE")
 
-    with ThreadPoolExecutor(len(runners)) as pool:
-        list(pool.map(change_labels, runners))
+    in_parallel(change_labels, runners)
     assert sum(line.endswith(labels_of(32, 64, 20)) for line in runner_pages()[0]) == len(runners)
     assert list_stuck_jobs() == jobs
 
@@ -118,7 +100,7 @@ ways_to_grow = {
     "large runners": lambda: fill_with_runners(labels_of(32, 64)),
 }
 for order in itertools.permutations(ways_to_grow):
-    with small_server(", then ".join(order)):
+    with new_server(", then ".join(order), memory="32M"):
         Client("RUNNER", "ann").close()
         accepted = {way: ways_to_grow[way]() for way in order}
         assert len(accepted["jobs"]) > MIN_JOBS, "the runners left too little for jobs"
@@ -126,6 +108,6 @@ for order in itertools.permutations(ways_to_grow):
         serve_everyone(accepted["jobs"])
         Client("ADMIN").expect(f"FORGET runner-{accepted['small runners'][0]}", "OK")
 
-with small_server("the most runners, in the least memory that allows them", memory="625M"):
+with new_server("the most runners, in the least memory that allows them", memory="625M"):
     assert len(fill_with_runners(labels_of(32, 64))) == MAX_RUNNERS
     assert sum(len(page) for page in runner_pages()) == MAX_RUNNERS

@@ -1,9 +1,9 @@
 #!/usr/bin/env python3
 """Has runners report to the smallest server when it's full. Each must get its reply."""
 from backlogs import LONGEST_LABELS
-from harness import Client, Refused, ask_each, small_server
+from harness import Client, Refused, ask_each, new_server
 
-with small_server("125 runners end their jobs as the 65,536th ends", memory="16M"):
+with new_server("125 runners end their jobs as the 65,536th ends", memory="16M"):
     pipeline, admin = Client("PIPELINE"), Client("ADMIN")
     for first in range(1, 65_531, 500):
         jobs = range(first, min(first + 500, 65_531))

@@ -4,9 +4,9 @@ import time
 from concurrent.futures import ThreadPoolExecutor
 
 from crowds import expect_jobs_kept, send_sign_ins, slow_down_stuck, start_jobs
-from harness import close_all, list_stuck_jobs, small_server
+from harness import close_all, list_stuck_jobs, new_server
 
-with small_server("300 runners return", memory="2G"), ThreadPoolExecutor() as pool:
+with new_server("300 runners return", memory="2G"), ThreadPoolExecutor() as pool:
     slow_down_stuck()
     runners, jobs = start_jobs(300, grace=2, label="solo")
     left_at = time.monotonic()

@@ -1,40 +1,32 @@
 #!/usr/bin/env python3
 """Has runners return to the built server in a crowd. Those that are in time keep their jobs."""
 import selectors
-import shutil
 import signal
 import time
 from threading import Timer
 
 from crowds import expect_jobs_kept, finish, send_sign_ins, start_jobs, wait_for_loss
-from harness import TOKENS, Client, close_all, connect, small_server, start_connecting, start_server
+from harness import TOKENS, Client, Server, close_all, connect, new_server, start_connecting
 
 
 def return_after_restart(count, grace, stop):
-    print(f"{count} runners after {stop.name}", flush=True)
-    server = start_server()
-    try:
+    with new_server(f"{count} runners after {stop.__name__}") as server:
         runners, jobs = start_jobs(count, grace)
-        server.send_signal(stop)
-        server.wait()
+        stop(server)
         close_all(runners)
         started_at = time.monotonic()
-        server = start_server()
+        server.start()
         runners, in_time = send_sign_ins(jobs, started_at + grace)
         expect_jobs_kept(runners[:in_time], jobs)
         finish(runners[:in_time], jobs)
         close_all(runners)
-    finally:
-        server.kill()
-        server.wait()
-        shutil.rmtree("data")
 
 
-return_after_restart(1_000, 1, signal.SIGTERM)
-return_after_restart(9_000, 5, signal.SIGTERM)
-return_after_restart(9_000, 5, signal.SIGKILL)
+return_after_restart(1_000, 1, Server.shut_down)
+return_after_restart(9_000, 5, Server.shut_down)
+return_after_restart(9_000, 5, Server.kill)
 
-with small_server("3,000 runners return together, and five never do", memory="2G"):
+with new_server("3,000 runners return together, and five never do", memory="2G"):
     runners, jobs = start_jobs(3_005, grace=2)
     left_at = time.monotonic()
     close_all(runners)
@@ -45,7 +37,7 @@ with small_server("3,000 runners return together, and five never do", memory="2G
         wait_for_loss(job, answered_at + 5)
     close_all(runners)
 
-with small_server("a runner returns behind a stranger's silent connections", memory="2G"):
+with new_server("a runner returns behind a stranger's silent connections", memory="2G"):
     runners, jobs = start_jobs(1, grace=2)
     left_at = time.monotonic()
     close_all(runners)
@@ -55,9 +47,7 @@ with small_server("a runner returns behind a stranger's silent connections", mem
     Client("ADMIN").expect("TRIES 1", "OK 1 1 2")
     close_all(strangers)
 
-print("more runners return to a stopped server than the system will queue", flush=True)
-server = start_server()
-try:
+with new_server("more runners return to a stopped server than the system will queue") as server:
     runners, jobs = start_jobs(5_000, grace=2)
     close_all(runners)
     time.sleep(0.1)
@@ -76,5 +66,3 @@ try:
     for runner, job in zip(runners, jobs):
         runner.settimeout(60)
         assert runner.recv(100).decode() == f"OK running {job}\n", "a runner lost its job"
-finally:
-    server.kill()

@@ -13,10 +13,9 @@ from backlogs import (
     fill_line,
     leave_label_sets,
     leave_runners,
-    submit,
     work_off,
 )
-from harness import Client, small_server
+from harness import Client, new_server, submit
 
 MAX_RUNNERS = 256
 REMEMBERED = 100_000
@@ -30,7 +29,7 @@ def cancel(jobs):
     admin.close()
 
 
-with small_server("backlogs of every shape", memory="16M"):
+with new_server("backlogs of every shape", memory="16M"):
     end_jobs(REMEMBERED)
     pipeline = Client("PIPELINE")
     pipeline.expect("STATUS 1", "OK canceled")

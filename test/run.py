@@ -1,18 +1,12 @@
 #!/usr/bin/env python3
 """Tries the built server on real sockets: the largest job, full queues, a kill, many runners."""
-from concurrent.futures import ThreadPoolExecutor
 from pathlib import Path
 
-from harness import Client, list_stuck_jobs, start_server
+from harness import Client, in_parallel, list_stuck_jobs, new_server, submit
 
 MAX_QUEUED_JOBS = 100_000
 CLIENTS = 100
 LINUX_JOBS_PER_CLIENT = 20
-
-
-def in_parallel(work):
-    with ThreadPoolExecutor(CLIENTS) as pool:
-        return [item for items in pool.map(work, range(CLIENTS)) for item in items]
 
 
 def run_largest_job():
@@ -31,14 +25,14 @@ def submit_share(client):
     linux_ids = []
     for i in range(MAX_QUEUED_JOBS // CLIENTS):
         is_linux = i < LINUX_JOBS_PER_CLIENT
-        reply = pipeline.ask(f"SUBMIT {'linux' if is_linux else f'host-{(client + i) % 999}'} | make")
-        assert reply.startswith("OK "), reply
+        labels = "linux" if is_linux else f"host-{(client + i) % 999}"
+        job = submit(pipeline, f"SUBMIT {labels} | make")
         if is_linux:
-            linux_ids.append(int(reply.split()[1]))
+            linux_ids.append(job)
     return linux_ids
 
 
-def work_until_empty(number):
+def drop_once_and_work(number):
     """Drops the first offer, and then runs jobs until none is left. Returns their ids."""
     description = f"runner-{number} linux, x64"
     runner = Client("RUNNER", description)
@@ -62,21 +56,17 @@ def check_data_is_private():
     assert all(path.stat().st_mode & 0o077 == 0 for path in files), "others can read the data"
 
 
-server = start_server()
-try:
+with new_server("the largest job, and then the most jobs") as server:
     run_largest_job()
-    linux_ids = in_parallel(submit_share)
+    linux_ids = in_parallel(submit_share, range(CLIENTS))
     Client("PIPELINE").expect("SUBMIT linux | make", "ERR full")
 
     server.kill()
-    server.wait()
-    server = start_server()
-    assert sorted(in_parallel(work_until_empty)) == sorted(linux_ids), "a job was lost or run twice"
+    server.start()
+    finished = in_parallel(drop_once_and_work, range(CLIENTS))
+    assert sorted(finished) == sorted(linux_ids), "a job was lost or run twice"
     stuck_ids = [job for job, _ in list_stuck_jobs()]
     assert stuck_ids == sorted(set(range(2, MAX_QUEUED_JOBS + 2)) - set(linux_ids))
 
-    server.terminate()
-    assert server.wait(30) == 0, "the server didn't stop cleanly"
+    server.shut_down()
     check_data_is_private()
-finally:
-    server.kill()

@@ -1,8 +1,6 @@
 #!/usr/bin/env python3
 """Fills the built server's memory. It must refuse new jobs, lose none, and serve the rest."""
-from concurrent.futures import ThreadPoolExecutor
-
-from harness import Client, start_server
+from harness import Client, in_parallel, new_server
 
 MEMORY_MB = 32
 PAYLOAD_SIZE = 4096
@@ -14,7 +12,7 @@ def payload(job):
     return str(job).ljust(PAYLOAD_SIZE, "x")
 
 
-def submit_until_refused():
+def fill_with_numbered_jobs():
     """Returns the id of the last job that was accepted."""
     pipeline = Client("PIPELINE")
     for job in range(1, JOBS_TO_FILL_MEMORY):
@@ -61,23 +59,17 @@ def serve_everyone_else(last_job):
     admin.expect(f"CANCEL {last_job}", "OK")
 
 
-server = start_server(STET_MEMORY=f"{MEMORY_MB}M")
-try:
-    last_job = submit_until_refused()
+with new_server("memory is full of jobs", memory=f"{MEMORY_MB}M") as server:
+    last_job = fill_with_numbered_jobs()
     serve_everyone_else(last_job)
 
     # What filled its memory has to load again under the same limit.
     server.kill()
-    server.wait()
-    server = start_server(STET_MEMORY=f"{MEMORY_MB}M")
-    with ThreadPoolExecutor(RUNNERS) as pool:
-        finished = [job for jobs in pool.map(work_until_empty, range(RUNNERS)) for job in jobs]
+    server.start()
+    finished = in_parallel(work_until_empty, range(RUNNERS))
     assert sorted(finished) == list(range(2, last_job)), "a job was lost or run twice"
 
     # There's room again, and the refused job didn't use up an id.
     Client("PIPELINE").expect(f"SUBMIT linux | {payload(0)}", f"OK {last_job + 1}")
 
-    server.terminate()
-    assert server.wait(30) == 0, "the server didn't stop cleanly"
-finally:
-    server.kill()
+    server.shut_down()

@@ -2,24 +2,16 @@
 """Has a runner find every place taken during its grace. It's still away, so its try is lost."""
 import time
 
-from harness import Client, Refused, small_server
+from harness import Client, new_server, try_sign_in
 
 PLACES = 64
-
-
-def try_sign_in(role, description=""):
-    try:
-        return Client(role, description)
-    except Refused as refusal:
-        assert str(refusal) == "ERR full", refusal
-        return None
 
 
 def sleep_until(deadline):
     time.sleep(max(deadline - time.monotonic(), 0))
 
 
-with small_server("pipelines take a runner's place", memory="16M"):
+with new_server("pipelines take a runner's place", memory="16M"):
     pipeline = Client("PIPELINE")
     pipeline.expect("SUBMIT_RETRY 1 5 linux | x", "OK 1")
     ann = Client("RUNNER", "ann linux")
