@@ -3,10 +3,10 @@ import itertools
 import time
 
 from harness import Client, ask_each, close_all, in_parallel, submit
+from limits import LONGEST_LABELS, longest_description
 
 CLIENTS = 20  # They share each wait for the disk.
 BATCH = 10
-LONGEST_LABELS = [f"{i:064}" for i in range(32)]
 
 
 def fill_line(request):
@@ -72,14 +72,10 @@ def end_jobs(count):
 def leave_label_sets():
     """Leaves the server with as many of the longest label sets as it keeps once they're empty."""
     pipeline, admin = Client("PIPELINE"), Client("ADMIN")
-    for subset in itertools.islice(itertools.combinations(LONGEST_LABELS, 30), 250):
+    for subset in itertools.islice(itertools.combinations(LONGEST_LABELS.split(","), 30), 250):
         job = submit(pipeline, f"SUBMIT {','.join(subset)} | x")
         admin.expect(f"CANCEL {job}", "OK")
     close_all([pipeline, admin])
-
-
-def longest_description(number):
-    return f"{number:0128} {','.join(LONGEST_LABELS)}"
 
 
 def leave_runners(count):

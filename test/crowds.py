@@ -2,6 +2,7 @@
 import time
 
 from harness import Client, ask_each, close_all
+from limits import numbered_labels
 
 PIPELINES = 50  # They share each wait for the disk.
 
@@ -22,7 +23,7 @@ def join(descriptions):
 
 def slow_down_stuck():
     """Queues 3,000 stuck jobs, on a farm so large that each page of STUCK takes seconds."""
-    labels = ",".join(f"{i:010}" for i in range(31))
+    labels = numbered_labels(31, 10)
     close_all(join([f"r{i} {labels},h{i}" for i in range(9_000)]))
     submit_all([f"SUBMIT {labels},x{i % 990} | m" for i in range(3_000)])
 

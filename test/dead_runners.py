@@ -4,20 +4,20 @@ import time
 
 from backlogs import submit_until_refused
 from harness import MAX_FILES, Client, close_all, in_parallel, new_server, runner_pages, submit
+from limits import LARGEST_PAYLOAD, LONGEST_LABELS, MAX_RUNNERS, longest_description
 
 CLIENTS = 50  # They share each wait for the disk.
 GRACE = 3
-MAX_RUNNERS = 10_000
 
 
-def start_jobs_with_a_spare_try(count, labels, payload):
+def start_jobs_with_a_spare_try(count):
     """Has this many runners each start a job that has two tries. Returns their connections."""
 
     def start_share(client):
         pipeline = Client("PIPELINE")
         for number in range(client, count, CLIENTS):
-            submit(pipeline, f"SUBMIT_RETRY 2 {GRACE} {labels} | {payload}")
-            runner = Client("RUNNER", f"{number:0128} {labels}")
+            submit(pipeline, f"SUBMIT_RETRY 2 {GRACE} {LONGEST_LABELS} | {LARGEST_PAYLOAD}")
+            runner = Client("RUNNER", longest_description(number))
             runner.expect(f"ACK {runner.ask('NEXT').split()[1]}", "OK")
             yield runner
         pipeline.close()
@@ -30,8 +30,7 @@ def count_running():
 
 
 def recover(runner_count, filler):
-    labels, payload = ",".join(f"{i:064}" for i in range(32)), "x" * 4096
-    runners = start_jobs_with_a_spare_try(runner_count, labels, payload)
+    runners = start_jobs_with_a_spare_try(runner_count)
     submit_until_refused(["mac"], filler, CLIENTS)
 
     # A loaded machine can be slow, so src/scenes/graces.tests checks the two seconds.
@@ -48,15 +47,15 @@ def recover(runner_count, filler):
     for job in range(1, runner_count + 1):
         admin.expect(f"STATUS {job}", "OK queued")
         admin.expect(f"TRIES {job}", f"OK 1 2 {GRACE}")
-    runner = Client("RUNNER", f"{0:0128} {labels}")
-    runner.expect("NEXT 0", f"JOB 1 {labels}|{payload}")
+    runner = Client("RUNNER", longest_description(0))
+    runner.expect("NEXT 0", f"JOB 1 {LONGEST_LABELS}|{LARGEST_PAYLOAD}")
     runner.expect("ACK 1", "OK")
     runner.expect("ABANDON 1", "OK")
     runner.expect("STATUS 1", "OK lost")
 
 
 with new_server("memory is full of jobs", memory="32M"):
-    recover(120, filler="x" * 4096)
+    recover(120, filler=LARGEST_PAYLOAD)
 
 with new_server("the most runners, and the most jobs in line", memory="2G"):
     recover(min(MAX_RUNNERS, MAX_FILES // 2), filler="make")

@@ -4,6 +4,7 @@ import time
 
 from backlogs import fill_line, work_off
 from harness import Client, new_server
+from limits import LARGEST_PAYLOAD, numbered_labels
 
 REQUEST = "SUBMIT linux | make test"
 
@@ -24,11 +25,11 @@ with new_server("three backlogs", memory="24M"):
         fill_and_empty()
 
     # The room isn't only for more of the same. After a restart there's enough for 2,200 of these.
-    count = len(fill_line(f"SUBMIT linux | {'x' * 4096}"))
+    count = len(fill_line(f"SUBMIT linux | {LARGEST_PAYLOAD}"))
     assert count > 1_800, f"there was only room for {count} large jobs"
 
 with new_server("a backlog, after 200 runners have come and gone", memory="32M"):
-    labels = ",".join(f"{i:010}" for i in range(31))
+    labels = numbered_labels(31, 10)
     for number in range(200):
         Client("RUNNER", f"r{number} {labels}").close()
     fill_and_empty()

@@ -1,6 +1,8 @@
 """Starts the built server and talks to it, for the scripts in this folder.
 
-The test runner starts each script in an empty folder, and sets PROGRAM and PORT.
+The test runner starts each script in an empty folder, and sets PROGRAM and PORT. Run them with
+`stet test --thorough --scripts`. Without `--thorough` they get a larger, unoptimized build, whose
+code takes memory that the smallest servers can't spare.
 """
 import os
 import resource

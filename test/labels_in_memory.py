@@ -1,24 +1,23 @@
 #!/usr/bin/env python3
-"""Spends the built server's memory on labels, in each way that it can be. Everyone must be served."""
+"""Spends the built server's memory on labels, in every way. Everyone must be served."""
 import itertools
 
-from backlogs import submit_until_refused
+from backlogs import leave_label_sets, submit_until_refused
 from harness import Client, in_parallel, list_stuck_jobs, new_server, runner_pages, try_sign_in
+from limits import LARGEST_PAYLOAD, LONGEST_LABELS, MAX_RUNNERS
 
 CLIENTS = 10  # They share each wait for the disk.
 MAX_LABEL_SETS = 1_000
-MAX_RUNNERS = 10_000
-PAYLOAD = "x" * 4096
-MIN_JOBS = (32 << 20) // 3 // len(PAYLOAD)  # Their payloads take a third of the memory.
+MIN_JOBS = (32 << 20) // 3 // len(LARGEST_PAYLOAD)  # Their payloads take a third of the memory.
 
 
-def labels_of(count, size, variant=0):
+def label_set(count, size, variant):
     """Returns a normalised list. Those of different variants differ in their last label."""
     return ",".join(f"{i:0{size}}" for i in [*range(count - 1), 1_000 + variant])
 
 
 def fill_with_jobs(label_sets):
-    return submit_until_refused(label_sets, PAYLOAD, CLIENTS)
+    return submit_until_refused(label_sets, LARGEST_PAYLOAD, CLIENTS)
 
 
 def fill_with_runners(labels):
@@ -47,7 +46,7 @@ def serve_everyone(jobs):
     runner.expect(f"LABELS {','.join(['a'] * 4_093)}", "OK")  # That's the longest line.
     runner.expect("NEXT 0", "NONE")
     runner.expect(f"LABELS {labels}", "OK")
-    runner.expect("NEXT", f"JOB {first} {labels}|{PAYLOAD}")
+    runner.expect("NEXT", f"JOB {first} {labels}|{LARGEST_PAYLOAD}")
     runner.expect(f"ACK {first}", "OK")
     runner.expect(f"DONE {first} succeeded", "OK")
     admin.expect(f"CANCEL {last}", "OK")
@@ -56,48 +55,46 @@ def serve_everyone(jobs):
 
 for count, size, sets in itertools.product([1, 32], [4, 64], [1, MAX_LABEL_SETS]):
     with new_server(f"jobs in {sets} sets of {count} labels of {size} bytes", memory="32M"):
-        serve_everyone(fill_with_jobs([labels_of(count, size, variant) for variant in range(sets)]))
+        serve_everyone(fill_with_jobs([label_set(count, size, variant) for variant in range(sets)]))
 
 with new_server("jobs that repeat one label", memory="32M"):
-    assert len(fill_with_jobs([",".join(["a"] * 2_000)])) > MIN_JOBS, "the repetitions take up memory"
+    jobs = fill_with_jobs([",".join(["a"] * 2_000)])
+    assert len(jobs) > MIN_JOBS, "the repetitions take up memory"
 
 for is_full in [False, True]:
     case = f"runners that wait on many long label sets, when is_full is {is_full}"
     with new_server(case, memory="32M"):
-        own = labels_of(32, 64).split(",")
-        pipeline, admin = Client("PIPELINE"), Client("ADMIN")
-        for subset in itertools.islice(itertools.combinations(own, 30), 250):
-            job = pipeline.ask(f"SUBMIT {','.join(subset)} | make").removeprefix("OK ")
-            admin.expect(f"CANCEL {job}", "OK")
+        staff = [Client("PIPELINE"), Client("ADMIN")]  # They keep their places.
+        leave_label_sets()
         if is_full:
             fill_with_jobs(["mac"])
 
         # The server knows all the runners that it may, and they take nearly all of its connections.
-        known = fill_with_runners(",".join(own))
-        runners = [Client("RUNNER", f"runner-{i} {','.join(own)}") for i in known[:240]]
+        known = fill_with_runners(LONGEST_LABELS)
+        runners = [Client("RUNNER", f"runner-{i} {LONGEST_LABELS}") for i in known[:240]]
         in_parallel(lambda runner: runner.expect("NEXT 2", "NONE"), runners)
 
 with new_server("runners that change to the longest labels when memory is full", memory="32M"):
-    known = fill_with_runners(labels_of(32, 64))
+    known = fill_with_runners(LONGEST_LABELS)
     jobs = fill_with_jobs(["mac"])
 
-    # Each connection also keeps the labels that it signed in with.
-    runners = [Client("RUNNER", f"runner-{i} {labels_of(32, 64)}") for i in known[:240]]
+    # They take nearly all of the server's connections.
+    runners = [Client("RUNNER", f"runner-{i} {LONGEST_LABELS}") for i in known[:240]]
 
     def change_labels(runner):
         for variant in range(1, 21):
-            runner.expect(f"LABELS {labels_of(32, 64, variant)}", "OK")
+            runner.expect(f"LABELS {label_set(32, 64, variant)}", "OK")
         runner.expect("NEXT 1", "NONE")
 
     in_parallel(change_labels, runners)
-    assert sum(line.endswith(labels_of(32, 64, 20)) for line in runner_pages()[0]) == len(runners)
+    assert sum(line.endswith(label_set(32, 64, 20)) for line in runner_pages()[0]) == len(runners)
     assert list_stuck_jobs() == jobs
 
 # Runners may add to the memory before or after the jobs do, by a new name or by longer labels.
 ways_to_grow = {
     "jobs": lambda: fill_with_jobs(["mac"]),
     "small runners": lambda: fill_with_runners("linux"),
-    "large runners": lambda: fill_with_runners(labels_of(32, 64)),
+    "large runners": lambda: fill_with_runners(LONGEST_LABELS),
 }
 for order in itertools.permutations(ways_to_grow):
     with new_server(", then ".join(order), memory="32M"):
@@ -109,5 +106,5 @@ for order in itertools.permutations(ways_to_grow):
         Client("ADMIN").expect(f"FORGET runner-{accepted['small runners'][0]}", "OK")
 
 with new_server("the most runners, in the least memory that allows them", memory="625M"):
-    assert len(fill_with_runners(labels_of(32, 64))) == MAX_RUNNERS
+    assert len(fill_with_runners(LONGEST_LABELS)) == MAX_RUNNERS
     assert sum(len(page) for page in runner_pages()) == MAX_RUNNERS

@@ -3,13 +3,11 @@
 import time
 
 from harness import Client, new_server, try_sign_in
-
-MAX_CONNECTIONS = 256  # Half of 32 MB, at 64 KB each.
-
+from limits import PLACES
 
 with new_server("every place is taken", memory="32M"):
     pipeline = Client("PIPELINE")
-    runners = [Client("RUNNER", f"runner-{i}") for i in range(MAX_CONNECTIONS - 1)]
+    runners = [Client("RUNNER", f"runner-{i}") for i in range(PLACES[32] - 1)]
     assert try_sign_in("ADMIN") is None, "there was room for another"
 
     # Nobody who had signed in was pushed out.

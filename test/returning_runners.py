@@ -61,7 +61,8 @@ with new_server("more runners return to a stopped server than the system will qu
         waiting.register(runner, selectors.EVENT_WRITE, i)
     while waiting.get_map():
         for key, _ in waiting.select():
-            key.fileobj.sendall(f"RUNNER {TOKENS['RUNNER_TOKEN']} linux-{key.data} linux\n".encode())
+            sign_in = f"RUNNER {TOKENS['RUNNER_TOKEN']} linux-{key.data} linux\n"
+            key.fileobj.sendall(sign_in.encode())
             waiting.unregister(key.fileobj)
     for runner, job in zip(runners, jobs):
         runner.settimeout(60)

@@ -6,19 +6,11 @@ Whatever their jobs are like, it must accept another as soon as they've ended.
 import random
 import time
 
-from backlogs import (
-    CLIENTS,
-    LONGEST_LABELS,
-    end_jobs,
-    fill_line,
-    leave_label_sets,
-    leave_runners,
-    work_off,
-)
+from backlogs import CLIENTS, end_jobs, fill_line, leave_label_sets, leave_runners, work_off
 from harness import Client, new_server, submit
+from limits import LARGEST_PAYLOAD, LONGEST_LABELS, MAX_REMEMBERED_JOBS
 
-MAX_RUNNERS = 256
-REMEMBERED = 100_000
+QUOTA = 256  # A runner for each 64 KB of 16 MB.
 
 
 def cancel(jobs):
@@ -30,13 +22,13 @@ def cancel(jobs):
 
 
 with new_server("backlogs of every shape", memory="16M"):
-    end_jobs(REMEMBERED)
+    end_jobs(MAX_REMEMBERED_JOBS)
     pipeline = Client("PIPELINE")
     pipeline.expect("STATUS 1", "OK canceled")
-    leave_runners(MAX_RUNNERS - CLIENTS)
+    leave_runners(QUOTA - CLIENTS)
 
-    for labels in [",".join(LONGEST_LABELS), "linux"]:
-        for payload in ["x", "x" * 300, "x" * 4096]:
+    for labels in [LONGEST_LABELS, "linux"]:
+        for payload in ["x", "x" * 300, LARGEST_PAYLOAD]:
             for is_canceled in [False, True]:
                 leave_label_sets()
                 request = f"SUBMIT {labels} | {payload}"
@@ -45,5 +37,5 @@ with new_server("backlogs of every shape", memory="16M"):
                 cancel([submit(pipeline, request)])
 
     time.sleep(2)  # The runtime takes a moment to give back what connections have freed.
-    count = len(fill_line(f"SUBMIT linux | {'x' * 4096}"))
+    count = len(fill_line(f"SUBMIT linux | {LARGEST_PAYLOAD}"))
     assert count > 128, f"there was only room for {count} jobs"

@@ -1,9 +1,10 @@
 #!/usr/bin/env python3
 """Fills the built server's memory. It must refuse new jobs, lose none, and serve the rest."""
 from harness import Client, in_parallel, new_server
+from limits import LARGEST_PAYLOAD
 
 MEMORY_MB = 32
-PAYLOAD_SIZE = 4096
+PAYLOAD_SIZE = len(LARGEST_PAYLOAD)
 RUNNERS = 20  # They share each wait for the disk.
 JOBS_TO_FILL_MEMORY = (MEMORY_MB << 20) // PAYLOAD_SIZE  # That's far below the quota on jobs.
 

@@ -3,8 +3,7 @@
 import time
 
 from harness import Client, new_server, try_sign_in
-
-PLACES = 64
+from limits import PLACES
 
 
 def sleep_until(deadline):
@@ -20,7 +19,7 @@ with new_server("pipelines take a runner's place", memory="16M"):
     ann.close()
     left_at = time.monotonic()
 
-    others = [Client("PIPELINE") for _ in range(PLACES - 2)]
+    others = [Client("PIPELINE") for _ in range(PLACES[16] - 2)]
     while not (last := try_sign_in("PIPELINE")):
         assert time.monotonic() < left_at + 4, "the runner's place wasn't freed"
 

@@ -1,20 +1,18 @@
 #!/usr/bin/env python3
-"""Tries the built server on real sockets: the largest job, full queues, a kill, many runners."""
+"""Runs the largest job, fills the built server's line and kills it. No job may be lost."""
 from pathlib import Path
 
 from harness import Client, in_parallel, list_stuck_jobs, new_server, submit
+from limits import LARGEST_PAYLOAD, LONGEST_LABELS, MAX_QUEUED_JOBS, longest_description
 
-MAX_QUEUED_JOBS = 100_000
 CLIENTS = 100
 LINUX_JOBS_PER_CLIENT = 20
 
 
 def run_largest_job():
-    labels = ",".join(f"{i:064}" for i in range(32))
-    payload = "x" * 4096
-    Client("PIPELINE").expect(f"SUBMIT {labels} | {payload}", "OK 1")
-    runner = Client("RUNNER", f"{'n' * 128} {labels}")
-    runner.expect("NEXT", f"JOB 1 {labels}|{payload}")
+    Client("PIPELINE").expect(f"SUBMIT {LONGEST_LABELS} | {LARGEST_PAYLOAD}", "OK 1")
+    runner = Client("RUNNER", longest_description(0))
+    runner.expect("NEXT", f"JOB 1 {LONGEST_LABELS}|{LARGEST_PAYLOAD}")
     runner.expect("ACK 1", "OK")
     runner.expect("DONE 1 succeeded", "OK")
 
