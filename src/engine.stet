@@ -12,26 +12,40 @@ import ./memory
 import ./refusal { Refusal }
 import ./runners { Attempt, RunnerName, Session, Summary }
 
+// A change to the farm. `apply` hands each to the Farm's method that it's named for.
+//
+// The log saves a command as its case's name and then its values, by position. So cases may be
+// reordered, but the values in a case may not, and a case that's renamed needs its old name below.
 pub type Command =
-  | submit(labels: Labels, payload: Payload)               // Only older builds' logs have this.
-  | join(runner: RunnerName, labels: Labels, now: Moment)  // Only older builds' logs have this.
-  | leave(runner: RunnerName, session: Session, now: Moment)
+  // What a pipeline asks for.
+  | enqueue(labels: Labels, payload: Payload, now: Moment)
+  | enqueue_retry(labels: Labels, payload: Payload, now: Moment, allowance: Allowance)
+  // What a runner asks for, from its sign-in on.
+  | sign_in(runner: RunnerName, labels: Labels, now: Moment, quota: Int)
+  | set_labels(runner: RunnerName, labels: Labels)
   | offer(runner: RunnerName)
   | acknowledge(runner: RunnerName, id: JobId)
   | finish(runner: RunnerName, id: JobId, outcome: Outcome)
-  | cancel(id: JobId)
-  | set_drained(runner: RunnerName, is_drained: Bool)
-  | sign_in(runner: RunnerName, labels: Labels, now: Moment, quota: Int)
-  | enqueue(labels: Labels, payload: Payload, now: Moment)
-  | forget(runner: RunnerName)
-  | enqueue_retry(labels: Labels, payload: Payload, now: Moment, allowance: Allowance)
   | abandon(runner: RunnerName, id: JobId)
-  | take_back(id: JobId)
+  // What an administrator asks for.
+  | cancel(id: JobId)
+  | abandon_as_admin(id: JobId)
+  | set_drained(runner: RunnerName, is_drained: Bool)
+  | forget(runner: RunnerName)
+  // What the server does by itself.
+  | leave(runner: RunnerName, session: Session, now: Moment)
   | expire(Attempt)
   | check_disk  // It changes nothing, but has to be saved like any other.
-  | set_labels(runner: RunnerName, labels: Labels)
+  // What only older builds' logs have.
+  | legacy_enqueue(labels: Labels, payload: Payload)
+  | legacy_sign_in(runner: RunnerName, labels: Labels, now: Moment)
 
-pub Command is Bytes
+// The names that are in the log, where they differ from those above.
+pub Command is Bytes {
+  abandon_as_admin as "take_back"
+  legacy_enqueue as "submit"
+  legacy_sign_in as "join"
+}
 
 pub type Query =
   | status(JobId)
@@ -46,7 +60,7 @@ pub type Query =
 pub type Answer =
   | done
   | submitted(JobId)
-  | joined(running: JobId?)
+  | signed_in(running: JobId?)
   | offered(Job)
   | status(Status?)
   | tries(Tries?)
@@ -80,7 +94,7 @@ pub fn run(folder: Path, serve: concurrent fn() fails error.Error) {
 // When memory is short only new jobs are refused, so that runners can still empty the queues.
 // A sign-in or a change of labels adds to the farm too, and `runners.quota` bounds that.
 fn adds_job(command: Command) -> Bool {
-  command is :enqueue(_, _, _) | :enqueue_retry(_, _, _, _) | :submit(_, _)
+  command is :enqueue(_, _, _) | :enqueue_retry(_, _, _, _) | :legacy_enqueue(_, _)
 }
 
 // After an `error.Error`, the command may or may not have been saved.
@@ -126,15 +140,15 @@ fn apply(edit farm: Farm, command: Command) -> Answer {
   claim if fails { identical(farm, old farm) }
 
   // The farm is given the labels, tries and grace that the client sent.
-  claim before Farm.submit(_, labels, payload, now, allowance) {
+  claim before Farm.enqueue(_, labels, payload, now, allowance) {
     command == :enqueue_retry(labels, payload, now, allowance)
-      or ((command == :enqueue(labels, payload, now) or command == :submit(labels, payload))
+      or ((command == :enqueue(labels, payload, now) or command == :legacy_enqueue(labels, payload))
         and allowance == Allowance { tries: 1, grace_seconds: 600 })
   }
 
-  claim before Farm.join(_, name, labels, now, quota) {
+  claim before Farm.sign_in(_, name, labels, now, quota) {
     command == :sign_in(name, labels, now, quota)
-      or (command == :join(name, labels, now) and quota == 10_000)
+      or (command == :legacy_sign_in(name, labels, now) and quota == 10_000)
   }
 
   claim before Farm.set_labels(_, name, labels) { command == :set_labels(name, labels) }
@@ -147,34 +161,34 @@ fn apply(edit farm: Farm, command: Command) -> Answer {
   claim before Farm.finish(_, name, id, outcome) { command == :finish(name, id, outcome) }
   claim before Farm.cancel(_, id) { command == :cancel(id) }
   claim before Farm.abandon(_, name, id) { command == :abandon(name, id) }
-  claim before Farm.take_back(_, id) { command == :take_back(id) }
+  claim before Farm.abandon_as_admin(_, id) { command == :abandon_as_admin(id) }
   claim before Farm.expire(_, attempt) { command == :expire(attempt) }
 
   match command {
-    :enqueue(labels, payload, now) => return :submitted(farm.submit(labels, payload, now))
+    :enqueue(labels, payload, now) => return :submitted(farm.enqueue(labels, payload, now))
     :enqueue_retry(labels, payload, now, allowance) => {
-      return :submitted(farm.submit(labels, payload, now, allowance))
+      return :submitted(farm.enqueue(labels, payload, now, allowance))
     }
-    :submit(labels, payload) => {
+    :sign_in(name, labels, now, quota) => return :signed_in(farm.sign_in(name, labels, now, quota))
+    :set_labels(name, labels) => farm.set_labels(name, labels)
+    :offer(name) => return :offered(farm.offer(name))
+    :acknowledge(name, id) => farm.acknowledge(name, id)
+    :finish(name, id, outcome) => farm.finish(name, id, outcome)
+    :abandon(name, id) => farm.abandon(name, id)
+    :cancel(id) => farm.cancel(id)
+    :abandon_as_admin(id) => farm.abandon_as_admin(id)
+    :set_drained(name, is_drained) => farm.set_drained(name, is_drained)
+    :forget(name) => farm.forget(name)
+    :leave(name, session, now) => farm.leave(name, session, now)
+    :expire(attempt) => farm.expire(attempt)
+    :check_disk => {}
+    :legacy_enqueue(labels, payload) => {
       // The build that logged this refused it here, so accepting it would shift every later id.
       // Any other job is accepted whatever the time is.
       if farm.is_crowded_for(labels) { fail Refusal.full }
-      return :submitted(farm.submit(labels, payload, Moment.epoch()))
+      return :submitted(farm.enqueue(labels, payload, Moment.epoch()))
     }
-    :sign_in(name, labels, now, quota) => return :joined(farm.join(name, labels, now, quota))
-    :join(name, labels, now) => return :joined(farm.join(name, labels, now))
-    :offer(name) => return :offered(farm.offer(name))
-    :leave(name, session, now) => farm.leave(name, session, now)
-    :set_labels(name, labels) => farm.set_labels(name, labels)
-    :acknowledge(name, id) => farm.acknowledge(name, id)
-    :finish(name, id, outcome) => farm.finish(name, id, outcome)
-    :cancel(id) => farm.cancel(id)
-    :set_drained(name, is_drained) => farm.set_drained(name, is_drained)
-    :forget(name) => farm.forget(name)
-    :abandon(name, id) => farm.abandon(name, id)
-    :take_back(id) => farm.take_back(id)
-    :expire(attempt) => farm.expire(attempt)
-    :check_disk => {}
+    :legacy_sign_in(name, labels, now) => return :signed_in(farm.sign_in(name, labels, now))
   }
 
   :done

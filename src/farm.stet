@@ -55,7 +55,7 @@ pub type Farm {
   }
 
   // A job doesn't vanish, and one that has ended or been canceled never comes back.
-  claim every pub method except [finish, cancel, abandon, expire, take_back] {
+  claim every pub method except [finish, cancel, abandon, expire, abandon_as_admin] {
     every id: JobId {
       if (old self).is_open(id) { @is_open(id) }
     }
@@ -74,12 +74,12 @@ pub type Farm {
       }
     }
   }
-  claim every pub method except [finish, cancel, abandon, expire, take_back, restore] {
+  claim every pub method except [finish, cancel, abandon, expire, abandon_as_admin, restore] {
     identical(@history, old @history)
   }
 
-  // Only `submit` makes a job, and it keeps its labels and payload wherever it goes.
-  claim every pub method except [submit, restore] { @last_id == old @last_id }
+  // Only `enqueue` makes a job, and it keeps its labels and payload wherever it goes.
+  claim every pub method except [enqueue, restore] { @last_id == old @last_id }
   claim every pub method {
     every id: JobId {
       if (old self).is_open(id) and @is_open(id) {
@@ -104,16 +104,17 @@ pub type Farm {
     }
   }
 
-  // Only `join` adds a runner, only it and `set_labels` change its labels, and only it and `forget`
-  // remove one.
-  claim every pub method except [join, set_labels, forget, restore] {
+  // Only `sign_in` adds a runner, only it and `set_labels` change its labels, and only it and
+  // `forget` remove one.
+  claim every pub method except [sign_in, set_labels, forget, restore] {
     every name: RunnerName {
       @runners.get(name)?.labels == (old @runners).get(name)?.labels
     }
   }
 
-  // Only `join` and `leave` change when a runner was last seen, and only `set_drained` drains one.
-  claim every pub method except [join, leave, forget, restore] {
+  // Only `sign_in` and `leave` change when a runner was last seen, and only `set_drained` drains
+  // one.
+  claim every pub method except [sign_in, leave, forget, restore] {
     every name, was in old @runners { @runners.get(name)?.presence == was.presence }
   }
   claim every pub method except [set_drained, restore] {
@@ -127,7 +128,7 @@ pub type Farm {
   claim every pub method except [offer, restore] {
     every id, name in @holders { (old @holders).get(id) == name }
   }
-  claim every pub method except [abandon, expire, take_back] {
+  claim every pub method except [abandon, expire, abandon_as_admin] {
     every name, was in old @runners {
       if was.work is :running(job) and @is_open(job.id) { @runners.get(name)?.work == was.work }
     }
@@ -141,7 +142,7 @@ pub type Farm {
   }
 
   // An offer is only taken back when its own runner leaves, signs in again or can no longer run it.
-  claim every pub method except [join, leave, set_labels] {
+  claim every pub method except [sign_in, leave, set_labels] {
     every id, name in old @holders {
       if @is_open(id) and not (old self).is_running(id) { @holders.get(id) == name }
     }
@@ -206,7 +207,7 @@ pub fn Farm.new() -> Farm { Farm {} }
 
 // ## Pipelines
 
-pub fn Farm.submit(
+pub fn Farm.enqueue(
   edit self,
   labels: Labels,
   payload: Payload,
@@ -295,7 +296,7 @@ pub fn Farm.tries(self, id: JobId) -> Tries? {
 
 // Starts a new session, in place of any earlier one of that name. Returns the job that the runner
 // acknowledged earlier, if it hasn't ended.
-pub fn Farm.join(
+pub fn Farm.sign_in(
   edit self,
   name: RunnerName,
   labels: Labels,
@@ -645,8 +646,9 @@ pub fn Farm.cancel(edit self, id: JobId) {
   }
 }
 
-// Gives up the try of a runner that has left, without waiting for its grace to run out.
-pub fn Farm.take_back(edit self, id: JobId) {
+// An administrator's ABANDON. It gives up the try of a runner that has left, without waiting for
+// its grace to run out.
+pub fn Farm.abandon_as_admin(edit self, id: JobId) {
   spec name = (old @holders)[id]
   claim succeeds == ((old self).is_running(id) and (old @runners)[name].presence is :left_at(_))
   claim if succeeds { @has_lost_try(old self, name) }

@@ -5,18 +5,18 @@ import ./fixtures { labels_of }
 test "with 1,000 label sets queued and no runner, only a job that needs another is refused" {
   var farm = Farm.new()
   for i in 0..1_000 {
-    _ = farm.submit(labels_of("host-{i}"), "make", Moment.epoch())
+    _ = farm.enqueue(labels_of("host-{i}"), "make", Moment.epoch())
   }
 
-  expect farm.submit(labels_of("linux"), "make", Moment.epoch()) fails :full
-  expect farm.submit(labels_of("host-7"), "make", Moment.epoch()) == 1_001
+  expect farm.enqueue(labels_of("linux"), "make", Moment.epoch()) fails :full
+  expect farm.enqueue(labels_of("host-7"), "make", Moment.epoch()) == 1_001
 }
 
 test "a job that has lost a try returns to a line that's at both of its limits" {
   var farm = Farm.new()
   start = Moment.epoch()
-  _ = farm.join("ann", labels_of("gpu"), start)
-  id = farm.submit(labels_of("gpu"), "train", start, Allowance { tries: 2 })
+  _ = farm.sign_in("ann", labels_of("gpu"), start)
+  id = farm.enqueue(labels_of("gpu"), "train", start, Allowance { tries: 2 })
   _ = farm.offer("ann")
   farm.acknowledge("ann", id)
   label_sets = List.filled_by(1_200, i => labels_of("host-{i}"))
@@ -31,10 +31,10 @@ test "a job that has lost a try returns to a line that's at both of its limits" 
 
 test "late news that an old connection ended doesn't affect the new one" {
   var farm = Farm.new()
-  id = farm.submit(labels_of(""), "make", Moment.epoch())
-  _ = farm.join("ann", labels_of(""), Moment.epoch())
+  id = farm.enqueue(labels_of(""), "make", Moment.epoch())
+  _ = farm.sign_in("ann", labels_of(""), Moment.epoch())
   [(_, old_session)] = farm.sessions() else panic("ann is connected")
-  _ = farm.join("ann", labels_of(""), Moment.epoch())
+  _ = farm.sign_in("ann", labels_of(""), Moment.epoch())
   _ = farm.offer("ann")
   farm.leave("ann", old_session, Moment.epoch())
   expect farm.status(id) == :offered("ann")
@@ -43,14 +43,14 @@ test "late news that an old connection ended doesn't affect the new one" {
 test "late news that a grace has run out doesn't affect a runner that has been back since" {
   var farm = Farm.new()
   start = Moment.epoch()
-  id = farm.submit(labels_of(""), "make", start)
-  _ = farm.join("ann", labels_of(""), start)
+  id = farm.enqueue(labels_of(""), "make", start)
+  _ = farm.sign_in("ann", labels_of(""), start)
   _ = farm.offer("ann")
   farm.acknowledge("ann", id)
   farm.leave("ann", farm.last_session, start)
   [attempt] = farm.attempts() else panic("ann has started a job")
 
-  _ = farm.join("ann", labels_of(""), start + 10m)
+  _ = farm.sign_in("ann", labels_of(""), start + 10m)
   if each(false, true) { farm.leave("ann", farm.last_session, start + 10m) }
   farm.expire(attempt)
   expect farm.status(id) == :running("ann")
@@ -59,7 +59,7 @@ test "late news that a grace has run out doesn't affect a runner that has been b
 test "stuck jobs are listed a thousand at a time" {
   var farm = Farm.new()
   for i in 0..1_001 {
-    _ = farm.submit(labels_of("host-{i % 3}"), "make", Moment.epoch())
+    _ = farm.enqueue(labels_of("host-{i % 3}"), "make", Moment.epoch())
   }
 
   expect farm.stuck_jobs(0, Moment.epoch()).map(((id, _)) => id)
@@ -70,7 +70,7 @@ test "stuck jobs are listed a thousand at a time" {
 test "runners are listed a thousand at a time" {
   var farm = Farm.new()
   start = Moment.epoch()
-  for i in reverse 0..1_001 { _ = farm.join(i.zero_pad(4), labels_of(""), start) }
+  for i in reverse 0..1_001 { _ = farm.sign_in(i.zero_pad(4), labels_of(""), start) }
   expect farm.list_runners("", start).map(runner => runner.name)
     == List.filled_by(1_000, i => i.zero_pad(4))
   expect farm.list_runners("0999", start).map(runner => runner.name) == ["1000"]
@@ -79,30 +79,30 @@ test "runners are listed a thousand at a time" {
 test "with the most runners known, one that has gone makes room unless it's drained or working" {
   var farm = Farm.new()
   start = Moment.epoch()
-  for i in 0..10_000 { _ = farm.join("runner-{i}", labels_of(""), start) }
-  id = farm.submit(labels_of(""), "make", Moment.epoch())
+  for i in 0..10_000 { _ = farm.sign_in("runner-{i}", labels_of(""), start) }
+  id = farm.enqueue(labels_of(""), "make", Moment.epoch())
   _ = farm.offer("runner-0")
   farm.acknowledge("runner-0", id)
   farm.set_drained("runner-1", true)
   for (name, session) in farm.sessions().first_items(3) { farm.leave(name, session, start) }
 
-  expect farm.join("ann", labels_of(""), start + 10m) fails :full
-  expect farm.join("ann", labels_of(""), start + 11m) is none
-  expect farm.join("bo", labels_of(""), start + 11m) fails :full
-  expect farm.join("runner-0", labels_of(""), start + 11m) == id
-  expect farm.join("runner-1", labels_of(""), start + 11m) is none
+  expect farm.sign_in("ann", labels_of(""), start + 10m) fails :full
+  expect farm.sign_in("ann", labels_of(""), start + 11m) is none
+  expect farm.sign_in("bo", labels_of(""), start + 11m) fails :full
+  expect farm.sign_in("runner-0", labels_of(""), start + 11m) == id
+  expect farm.sign_in("runner-1", labels_of(""), start + 11m) is none
   expect farm.offer("runner-1") fails :drained
 }
 
 test "a farm that has more runners than its quota serves them, and forgets those that have gone" {
   var farm = Farm.new()
   start = Moment.epoch()
-  for name in ["ann", "bo", "cy"] { _ = farm.join(name, labels_of(""), start) }
-  expect farm.join("ann", labels_of(""), start, quota: 2) is none
-  expect farm.join("di", labels_of(""), start, quota: 2) fails :full
+  for name in ["ann", "bo", "cy"] { _ = farm.sign_in(name, labels_of(""), start) }
+  expect farm.sign_in("ann", labels_of(""), start, quota: 2) is none
+  expect farm.sign_in("di", labels_of(""), start, quota: 2) fails :full
 
   for (name, session) in farm.sessions().last_items(2) { farm.leave(name, session, start) }
-  expect farm.join("di", labels_of(""), start + 11m, quota: 2) is none
+  expect farm.sign_in("di", labels_of(""), start + 11m, quota: 2) is none
   expect farm.runners.keys() == ["ann", "di"]
 }
 
@@ -114,27 +114,27 @@ test "a refused sign-in forgets nobody, even if a snapshot had more than the mos
     farm.restore(:runner("runner-{i}", Runner { labels: labels_of(""), presence: :connected(i) }))
   }
 
-  expect farm.join("ann", labels_of(""), start + 1h) fails :full
+  expect farm.sign_in("ann", labels_of(""), start + 1h) fails :full
   expect farm.runners.has("gone")
 }
 
 test "a runner that signs in again loses its offer, and is judged by its new labels" {
   var farm = Farm.new()
-  gpu_job = farm.submit(labels_of("gpu"), "train", Moment.epoch())
-  mac_job = farm.submit(labels_of("mac"), "sign", Moment.epoch())
-  _ = farm.join("ann", labels_of("gpu"), Moment.epoch())
+  gpu_job = farm.enqueue(labels_of("gpu"), "train", Moment.epoch())
+  mac_job = farm.enqueue(labels_of("mac"), "sign", Moment.epoch())
+  _ = farm.sign_in("ann", labels_of("gpu"), Moment.epoch())
   expect farm.offer("ann").id == gpu_job
-  expect farm.join("ann", labels_of("mac"), Moment.epoch()) is none
+  expect farm.sign_in("ann", labels_of("mac"), Moment.epoch()) is none
   expect farm.offer("ann") == Job { id: mac_job, labels: labels_of("mac"), payload: "sign" }
 
-  _ = farm.join("bo", labels_of("gpu"), Moment.epoch())
+  _ = farm.sign_in("bo", labels_of("gpu"), Moment.epoch())
   expect farm.offer("bo") == Job { id: gpu_job, labels: labels_of("gpu"), payload: "train" }
 }
 
 test "a runner that changes its labels keeps its offer only if it can still run the job" {
   var farm = Farm.new()
-  id = farm.submit(labels_of("gpu"), "train", Moment.epoch())
-  _ = farm.join("ann", labels_of("gpu,linux"), Moment.epoch())
+  id = farm.enqueue(labels_of("gpu"), "train", Moment.epoch())
+  _ = farm.sign_in("ann", labels_of("gpu,linux"), Moment.epoch())
   _ = farm.offer("ann")
   farm.set_labels("ann", labels_of("gpu,mac"))
   expect farm.status(id) == :offered("ann")

@@ -24,7 +24,7 @@ type Step =
   | acknowledge(Who, Id)
   | finish(Who, Id)
   | abandon(Who, Id)
-  | take_back(Id)
+  | abandon_as_admin(Id)
   | grace_runs_out(Who)
   | cancel(Id)
   | set_drained(Who, Bool)
@@ -146,7 +146,7 @@ fn Model.take_step(edit self, step: Step, now: Moment) -> Int? {
       if @jobs[id - 1].status is :offered(_) { fail Refusal.not_started }
       @jobs[id - 1].lose_try()
     }
-    :take_back(id) => {
+    :abandon_as_admin(id) => {
       job = @jobs.get(id - 1) else fail Refusal.no_such_job
       if job.status is :ended(_) { fail Refusal.already_ended }
       :running(name) = job.status else fail Refusal.not_started
@@ -202,11 +202,11 @@ fn labels_from(labels: [Label]) -> Labels { labels_of(labels.map(label => label.
 
 fn take_step(edit real: Farm, step: Step, now: Moment) -> Int? {
   match step {
-    :submit(needs) => return real.submit(labels_from(needs), "make", now)
+    :submit(needs) => return real.enqueue(labels_from(needs), "make", now)
     :submit_retry(needs, tries) => {
-      return real.submit(labels_from(needs), "make", now, Allowance { tries, grace_seconds: 5 })
+      return real.enqueue(labels_from(needs), "make", now, Allowance { tries, grace_seconds: 5 })
     }
-    :join(who, has) => return real.join(who.name, labels_from(has), now)
+    :join(who, has) => return real.sign_in(who.name, labels_from(has), now)
     :set_labels(who, has) => real.set_labels(who.name, labels_from(has))
     :leave(who) => for (name, session) in real.sessions() {
       if name == who.name { real.leave(name, session, now) }
@@ -215,7 +215,7 @@ fn take_step(edit real: Farm, step: Step, now: Moment) -> Int? {
     :acknowledge(who, id) => real.acknowledge(who.name, id)
     :finish(who, id) => real.finish(who.name, id, :succeeded)
     :abandon(who, id) => real.abandon(who.name, id)
-    :take_back(id) => real.take_back(id)
+    :abandon_as_admin(id) => real.abandon_as_admin(id)
     :grace_runs_out(who) => for attempt in real.attempts() {
       if attempt.runner == who.name { real.expire(attempt) }
     }

@@ -46,9 +46,9 @@ spec fn may_ask(role: Role, request: Request) -> Bool {
       is_runner(role, runner) and outcome is :succeeded | :failed
     :execute(:abandon(runner, _) | :set_labels(runner, _)) => is_runner(role, runner)
     :look_up(:stuck_jobs(_, _) | :runners(_, _)) => role is :admin
-    :execute(:cancel(_) | :set_drained(_, _) | :forget(_) | :take_back(_)) => role is :admin
-    :execute(:sign_in(_, _, _, _) | :join(_, _, _) | :leave(_, _, _) | :offer(_)) => false
-    :execute(:submit(_, _) | :expire(_) | :check_disk) => false
+    :execute(:cancel(_) | :set_drained(_, _) | :forget(_) | :abandon_as_admin(_)) => role is :admin
+    :execute(:sign_in(_, _, _, _) | :offer(_) | :leave(_, _, _) | :expire(_) | :check_disk) => false
+    :execute(:legacy_enqueue(_, _) | :legacy_sign_in(_, _, _)) => false
     :look_up(:sessions | :attempts | :queue_sizes | :is_idle) => false
   }
 }
@@ -82,7 +82,7 @@ pub fn parse_request(role: Role, line: [u8], now: Moment) -> Request {
     }
     (:runner(name), "ABANDON") => :execute(:abandon(name, parse_number(rest)))
     (:runner(name), "LABELS") => :execute(:set_labels(name, parse_labels(rest)))
-    (:admin, "ABANDON") => :execute(:take_back(parse_number(rest)))
+    (:admin, "ABANDON") => :execute(:abandon_as_admin(parse_number(rest)))
     (:admin, "STUCK") => :look_up(:stuck_jobs(if rest == "" { 0 } else { parse_number(rest) }, now))
     (:admin, "RUNNERS") => :look_up(:runners(if rest == "" { "" } else { parse_name(rest) }, now))
     (:admin, "CANCEL") => :execute(:cancel(parse_number(rest)))
@@ -154,8 +154,8 @@ pub fn format_answer(answer: Answer) -> Text {
   match answer {
     :done => "OK\n"
     :submitted(id) => "OK {id}\n"
-    :joined(none) => "OK idle\n"
-    :joined(some(id)) => "OK running {id}\n"
+    :signed_in(none) => "OK idle\n"
+    :signed_in(some(id)) => "OK running {id}\n"
     :offered(job) => "JOB {job.id} {job.labels.text()}|{job.payload}\n"
     :status(some(status)) => "OK {format_status(status)}\n"
     :tries(some(tries)) =>

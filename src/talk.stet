@@ -45,7 +45,7 @@ fn run_session(edit connection: listener.Connection, tokens: Tokens) {
   claim before serve_requests(_, role) { Tokens.verify(role: role) returned _ }
   claim before engine.execute(_) { Tokens.verify returned _ }
 
-  // A runner joins with the labels that it signed in with, at the present time.
+  // The farm is given the labels that a runner signed in with, and the present time.
   claim before engine.execute(command) {
     if command is :sign_in(_, labels, now, _) {
       (last protocol.parse_sign_in returned sent and sent.labels == labels)
