@@ -14,8 +14,10 @@ import server/state_machine
 import ./access { Tokens }
 import ./door { Arrivals, Door }
 import ./engine { Engine, StuckTurn }
+import ./graces { GraceTimers, Graces }
 import ./lobby { Lobby, Room }
 import ./memory
+import ./roster { Attendance, Roster }
 import ./talk
 import ./upkeep
 
@@ -53,7 +55,9 @@ fn main() {
   config.reserve_port(options.listen.host, options.listen.port)
   with Engine = state_machine.new(),
       StuckTurn = semaphore.Semaphore.new(1),
+      Roster = Attendance.new(),
       Lobby = Room.new(),
+      GraceTimers = Graces.new(),
       Door = Arrivals.new(Clock.monotonic()) {
     engine.run(folder, () => serve(options.listen, tokens))
   }

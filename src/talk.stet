@@ -5,11 +5,13 @@ import server/listener
 import ./access { Role, Tokens }
 import ./door { Door }
 import ./engine { Answer }
-import ./lobby { Lobby, Seat }
+import ./lobby { Lobby }
 import ./memory
 import ./protocol { Request }
 import ./refusal { Refusal }
+import ./roster
 import ./runners
+import ./seat { Seat, take_seat }
 import ./waiting
 
 const max_line_size = 8_192
@@ -73,7 +75,7 @@ fn admit(edit connection: listener.Connection, tokens: Tokens) -> (Role, Seat?) 
     return (sign_in.role, none)
   }
 
-  seat = lobby.take_seat(name, sign_in.labels) else fail Refusal.name_taken
+  seat = take_seat(name, sign_in.labels) else fail Refusal.name_taken
   quota = runners.quota(memory.limit())
   greeting = engine.execute(:sign_in(seat.name, sign_in.labels, Clock.now(), quota))
   send_answer(edit connection, greeting)
@@ -115,7 +117,7 @@ fn send_answer(edit connection: listener.Connection, answer: Answer) {
 
   if answer is :runners(listed) {
     for runner in listed {
-      connection.send(protocol.format_runner(lobby.corrected(runner)))
+      connection.send(protocol.format_runner(roster.corrected(runner)))
     }
   }
 }
