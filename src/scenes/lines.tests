@@ -30,6 +30,22 @@ test "a line may end in CR LF, which doesn't count toward its size, and may come
   })
 }
 
+test "a sign-in may have 8,192 bytes, end in CR LF and come in pieces too" {
+  with_server(() => {
+    line = "{"PIPELINE {pipeline_token}".pad_end(8_192)}\r\n"
+    cut_at = each(0, 3, 8_192, 8_193)
+    post("other", line[..cut_at])
+    wait(1s)
+    expect send("other", "{line[cut_at..]}SUBMIT | make") == "OK\nOK 1"
+
+    // One that's too long is refused without waiting for its end, but a byte later than a request.
+    post("stranger", "x".repeat(8_193))
+    expect receive("stranger") == ""
+    post("stranger", "x")
+    expect receive("stranger") == "ERR too_long"
+  })
+}
+
 test "a client that takes over 30 seconds to send a line is closed" {
   with_server(() => {
     client = each("ci", "stranger")
@@ -39,6 +55,14 @@ test "a client that takes over 30 seconds to send a line is closed" {
 }
 
 // ## Malformed lines
+
+test "a sign-in that looks like an HTTP request is closed with no reply" {
+  with_server(() => {
+    line = each("GET / HTTP/1.1", "RUNNER {runner_token} HTTP/1.1")
+    reply = write_bytes("browser", "{line}\r\n", 1s)
+    expect reply.bytes().is_empty() and reply.is_closed()
+  })
+}
 
 test "a bad argument is refused, and the connection stays open" {
   with_server(() => {
