@@ -7,14 +7,16 @@ import ./door { Door }
 import ./engine { Answer }
 import ./lobby { Lobby }
 import ./memory
-import ./protocol { Request }
+import ./protocol { Request, SignIn }
+import ./reading { take_line, wait_for_line }
 import ./refusal { Refusal }
 import ./roster
 import ./runners
 import ./seat { Seat, take_seat }
 import ./waiting
 
-const max_line_size = 8_192
+// A sign-in that's one byte too long isn't refused until another byte follows.
+const sign_in_slack = 1
 
 pub const options: listener.Options = listener.Options {
   files_per_connection: 0,
@@ -68,7 +70,7 @@ fn run_session(edit connection: listener.Connection, tokens: Tokens) {
 
 // Answers the first line, and keeps nothing else of it. A runner has its seat until that's dropped.
 fn admit(edit connection: listener.Connection, tokens: Tokens) -> (Role, Seat?) {
-  sign_in = protocol.parse_sign_in(first_line(edit connection))
+  sign_in = read_sign_in(edit connection)
   tokens.verify(connection, sign_in.role, sign_in.token)
   :runner(name) = sign_in.role else {
     send_answer(edit connection, :done)
@@ -122,43 +124,26 @@ fn send_answer(edit connection: listener.Connection, answer: Answer) {
   }
 }
 
-fn first_line(edit connection: listener.Connection) -> List<u8> {
+fn read_sign_in(edit connection: listener.Connection) -> SignIn {
   connection.mark_idle()
-  line = connection.read_line(max_line_size) catch :idle {
+  size = wait_for_line(edit connection, sign_in_slack) catch :idle {
     // If the server was held up, the wait can run out though the line arrived in time.
     if Net.peek(connection.socket) is not :has_input { fail listener.EndReason.idle }
-    connection.read_line(max_line_size)
+    wait_for_line(edit connection, sign_in_slack)
   }
 
   Door.remove(connection.socket)
-  line
+  take_line(edit connection, size, protocol.parse_sign_in)
 }
 
-// This parses the line where it lies. `read_line` would copy it, and a small server hasn't room for
-// every connection to do that at once.
-fn next_request(edit connection: listener.Connection, role: Role) -> Request {
+fn read_request(edit connection: listener.Connection, role: Role) -> Request {
   connection.mark_idle()  // A shutdown doesn't wait for a connection that is between requests.
-  loop {
-    (line, rest) = connection.buffered().cut('\n')
-    size = line.size
-    if (line.strip_suffix("\r") else line).size > max_line_size { fail listener.EndReason.too_long }
-    if rest is none {
-      connection.fill_buffer()
-      continue
-    }
-
-    request = protocol.parse_request(role, line, Clock.now()) catch refusal {
-      connection.skip(size + 1)
-      fail refusal
-    }
-
-    connection.skip(size + 1)
-    return request
-  }
+  size = wait_for_line(edit connection)
+  take_line(edit connection, size, line => protocol.parse_request(role, line, Clock.now()))
 }
 
 fn respond(edit connection: listener.Connection, role: Role) -> Answer {
-  match next_request(edit connection, role) {
+  match read_request(edit connection, role) {
     :execute(command) => {
       answer = engine.execute(command)
       if command is :set_labels(name, labels) { Lobby.set_labels(name, labels) }
