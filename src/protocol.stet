@@ -2,7 +2,7 @@
 // one that isn't UTF-8 is refused by the part that it's in.
 import ./access { Role }
 import ./engine { Answer, Command, Query }
-import ./jobs { Allowance, GraceSeconds, JobId, Outcome, Payload, Status, TryLimit }
+import ./jobs { Allowance, GraceSeconds, Outcome, Payload, Status, TryLimit }
 import ./labels { Labels }
 import ./refusal { Refusal }
 import ./runners { RunnerName, Summary }
@@ -149,27 +149,32 @@ fn parse_outcome(word: [u8]) -> Outcome {
   }
 }
 
-// Returns the reply's first line. A list's is followed by a line for each job or runner in it.
-pub fn format_answer(answer: Answer) -> Text {
+// Passes each line of the reply to `send`, since a page can be 2 MB of text, which is too much to
+// hold at once. Each runner in a list goes through `correct` as its line is written.
+pub fn write_answer<E>(answer: Answer, correct: fn(Summary) -> Summary, send: fn(Str) fails E) {
   match answer {
-    :done => "OK\n"
-    :submitted(id) => "OK {id}\n"
-    :signed_in(none) => "OK idle\n"
-    :signed_in(some(id)) => "OK running {id}\n"
-    :offered(job) => "JOB {job.id} {job.labels.text()}|{job.payload}\n"
-    :status(some(status)) => "OK {format_status(status)}\n"
+    :done => send("OK\n")
+    :submitted(id) => send("OK {id}\n")
+    :signed_in(none) => send("OK idle\n")
+    :signed_in(some(id)) => send("OK running {id}\n")
+    :offered(job) => send("JOB {job.id} {job.labels.text()}|{job.payload}\n")
+    :status(some(status)) => send("OK {format_status(status)}\n")
     :tries(some(tries)) =>
-      "OK {tries.used} {tries.allowance.tries} {tries.allowance.grace_seconds}\n"
-    :status(none) | :tries(none) => format_refusal(:no_such_job)
-    :stuck_jobs(listed) => "OK {listed.size}\n"
-    :runners(listed) => "OK {listed.size}\n"
+      send("OK {tries.used} {tries.allowance.tries} {tries.allowance.grace_seconds}\n")
+    :status(none) | :tries(none) => send(format_refusal(:no_such_job))
+    :stuck_jobs(listed) => {
+      send("OK {listed.size}\n")
+      for (id, labels) in listed { send("{id} {labels.text()}\n") }
+    }
+    :runners(listed) => {
+      send("OK {listed.size}\n")
+      for runner in listed { send(format_runner(correct(runner))) }
+    }
     :sessions(_) | :attempts(_) | :queue_sizes(_) | :is_idle(_) => panic("no request asks for this")
   }
 }
 
-pub fn format_stuck_job(id: JobId, labels: Labels) -> Text { "{id} {labels.text()}\n" }
-
-pub fn format_runner(runner: Summary) -> Text {
+fn format_runner(runner: Summary) -> Text {
   drain = if runner.is_drained { "drained" } else { "active" }
   activity = match runner.activity {
     :idle => "idle"

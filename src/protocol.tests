@@ -30,7 +30,9 @@ test "a job reaches its runner as one line, with the payload that was submitted"
   }
 
   :execute(:enqueue(labels, parsed, _)) = request else panic("that's a SUBMIT")
-  line = format_answer(:offered(Job { id: 7, labels, payload: parsed }))
+  offer = Answer.offered(Job { id: 7, labels, payload: parsed })
+  var line = ""
+  write_answer(offer, runner => runner, text => line.add(text))
   expect line == "JOB 7 gpu,linux|{payload.trim()}\n"
   expect line.count("\n") == 1 and not line.contains("\r")
 }

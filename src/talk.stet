@@ -110,18 +110,7 @@ fn serve_requests(edit connection: listener.Connection, role: Role) {
 }
 
 fn send_answer(edit connection: listener.Connection, answer: Answer) {
-  connection.send(protocol.format_answer(answer))
-
-  // A page can be 2 MB of text, so it's never held all at once.
-  if answer is :stuck_jobs(listed) {
-    for (id, labels) in listed { connection.send(protocol.format_stuck_job(id, labels)) }
-  }
-
-  if answer is :runners(listed) {
-    for runner in listed {
-      connection.send(protocol.format_runner(roster.corrected(runner)))
-    }
-  }
+  protocol.write_answer(answer, roster.corrected, line => connection.send(line))
 }
 
 fn read_sign_in(edit connection: listener.Connection) -> SignIn {
