@@ -6,6 +6,7 @@
 // when a label set turns up that it didn't know to wait on, or it's drained. The lobby only decides
 // who wakes up. Which job a runner gets is always decided by the farm.
 import server/waiters { Waiters }
+import ./engine { Command }
 import ./labels { Labels }
 import ./line { QueueSize }
 import ./memory
@@ -52,6 +53,15 @@ fn Room.enter(edit self, name: RunnerName, labels: Labels) {
 }
 
 fn Room.leave(edit self, name: RunnerName) { @guests.swap_remove(own_key(name)) }
+
+// Call this with each command of a client's that the farm has accepted.
+pub fn note_command(command: Command) {
+  match command {
+    :set_labels(name, labels) => Lobby.set_labels(name, labels)
+    :set_drained(name, true) => Lobby.nudge(name)  // So that it learns that it's drained.
+    else => {}  // What the others do to the queues comes by `update_queues`.
+  }
+}
 
 // A runner makes one request at a time, so it isn't waiting, and its next wait goes by these.
 fn Room.set_labels(edit self, name: RunnerName, labels: Labels) {

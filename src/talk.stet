@@ -5,7 +5,7 @@ import server/listener
 import ./access { Role, Tokens }
 import ./door { Door }
 import ./engine { Answer }
-import ./lobby { Lobby }
+import ./lobby
 import ./memory
 import ./protocol { Request, SignIn }
 import ./reading { take_line, wait_for_line }
@@ -135,10 +135,7 @@ fn respond(edit connection: listener.Connection, role: Role) -> Answer {
   match read_request(edit connection, role) {
     :execute(command) => {
       answer = engine.execute(command)
-      if command is :set_labels(name, labels) { Lobby.set_labels(name, labels) }
-
-      // If the runner is waiting, this ends its wait, so that it learns that it's drained.
-      if command is :set_drained(name, true) { Lobby.nudge(name) }
+      lobby.note_command(command)
       answer
     }
     :look_up(query) => engine.look_up(query)
