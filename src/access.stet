@@ -30,6 +30,9 @@ fn read_token(setting: Literal, is_last_in_line: Bool) -> config.Tokens {
     fail config.invalid(setting, "it's over {max_token_size} bytes")
   }
 
+  // The library refuses a tab too, but doesn't promise to, and `token_text` relies on this.
+  if token.expose().has('\t') { fail config.invalid(setting, "it can't have a tab") }
+
   if token.expose().has(' ') and not is_last_in_line {
     fail config.invalid(setting, "it can't have a space")
   }
@@ -41,16 +44,20 @@ fn shared_token(setting: Literal) -> error.Error {
   config.invalid(setting, "another role has the same token")
 }
 
-pub fn Tokens.verify(self, connection: listener.Connection, role: Role, token: Str) {
+pub fn Tokens.verify(self, connection: listener.Connection, role: Role, token: [u8]) {
   accepted = match role {
     :pipeline => @pipeline
     :runner(_) => @runner
     :admin => @admin
   }
 
-  match auth_throttle.verify_token_text(connection.socket, token, accepted) {
+  match auth_throttle.verify_token_text(connection.socket, token_text(token), accepted) {
     :valid(_) => {}
     :invalid => fail Refusal.bad_token
     :try_later => fail Refusal.try_later
   }
 }
+
+// A token that isn't UTF-8 counts as a wrong guess like any other. The tab keeps it from matching a
+// role's token, since `read_token` allows none there.
+fn token_text(token: [u8]) -> Text { token.utf8() else "{token.utf8_lossy()}\t" }

@@ -11,7 +11,7 @@ import ./runners { RunnerName, Summary }
 const max_wait_seconds = 60
 
 // A connection's first line. Only a runner's has labels.
-pub data SignIn { role: Role, token: Text, labels: Labels = Labels.empty() }
+pub data SignIn { role: Role, token: List<u8>, labels: Labels = Labels.empty() }
 
 pub type Request =
   | execute(Command)
@@ -21,17 +21,13 @@ pub type Request =
 pub fn parse_sign_in(line: [u8]) -> SignIn {
   (command, rest) = first_word(line)
   match command {
-    "PIPELINE" => SignIn { role: :pipeline, token: parse_token(rest) }
+    "PIPELINE" => SignIn { role: :pipeline, token: rest }
     "RUNNER" => {
       (token, description) = first_word(rest)
       (name, labels) = first_word(description)
-      SignIn {
-        role: :runner(parse_name(name)),
-        token: parse_token(token),
-        labels: parse_labels(labels),
-      }
+      SignIn { role: :runner(parse_name(name)), token, labels: parse_labels(labels) }
     }
-    "ADMIN" => SignIn { role: :admin, token: parse_token(rest) }
+    "ADMIN" => SignIn { role: :admin, token: rest }
     else => fail Refusal.unknown_command
   }
 }
@@ -121,9 +117,6 @@ fn parse_job(text: [u8]) -> (Labels, Payload) {
 }
 
 fn parse_text(text: [u8]) -> Str { text.utf8() else fail Refusal.bad_argument }
-
-// One that isn't UTF-8 is just a wrong token. No role's has a tab, so this can't match any.
-fn parse_token(word: [u8]) -> Text { word.utf8() else "{word.utf8_lossy()}\t" }
 
 fn parse_labels(text: [u8]) -> Labels {
   Labels.parse(text.utf8() else fail Refusal.bad_labels) else fail Refusal.bad_labels
