@@ -92,7 +92,7 @@ pub fn run(folder: Path, serve: concurrent fn() fails error.Error) {
 }
 
 // When memory is short only new jobs are refused, so that runners can still empty the queues.
-// A sign-in or a change of labels adds to the farm too, and `runners.quota` bounds that.
+// A sign-in or a change of labels adds to the farm too, and `memory.runner_quota` bounds that.
 fn adds_job(command: Command) -> Bool {
   command is :enqueue(_, _, _) | :enqueue_retry(_, _, _, _) | :legacy_enqueue(_, _)
 }

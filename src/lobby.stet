@@ -28,7 +28,7 @@ pub shared port Lobby = Room {
 pub type WaitKey = List<u8>
 
 // A waiting runner has its own copy of hundreds of these, which have to fit in the memory that
-// `talk.options` allows a connection, however long the labels are.
+// memory.stet allows a connection, however long the labels are.
 type QueueKey = WaitKey where it.size <= 8
 
 data Guest { labels: Labels, should_look_again: Bool = false }

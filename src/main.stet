@@ -16,7 +16,6 @@ import ./door { Arrivals, Door }
 import ./engine { Engine, StuckTurn }
 import ./graces { GraceTimers, Graces }
 import ./lobby { Lobby, Room }
-import ./memory
 import ./roster { Attendance, Roster }
 import ./talk
 import ./upkeep
@@ -39,7 +38,7 @@ fn serve(address: net.Address, tokens: Tokens) {
   Console.line("listening on {address.line_with_port(bound.port)}")
   listener.serve_on(
     socket,
-    listener.Options { ..talk.options, max_connections: memory.max_connections(memory.limit()) },
+    talk.options(),
     () => door.accept(socket),
     connection => talk.handle_connection(edit connection, tokens),
     talk.send_goodbye,

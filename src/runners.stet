@@ -7,26 +7,6 @@ const recent = 10m
 
 pub const max_runners = 10_000
 
-// A runner's name and labels take up to 3.5 KB, so at this rate runners get a 20th of the memory.
-// That fits in the room that jobs have to leave.
-const memory_per_runner = 64 << 10
-
-// The quota as NOTES.md gives it. It's for claims, so it shares nothing with the code.
-pub spec fn promised_quota(memory_limit: Int?) -> Int {
-  if memory_limit is some(bytes) and bytes < 625 * 1_024 * 1_024 { bytes / 65_536 } else { 10_000 }
-}
-
-// Returns how many runners a server with this memory limit may know.
-pub fn quota(memory_limit: Int?) -> Int {
-  claim result == promised_quota(memory_limit)
-
-  bytes = memory_limit else return max_runners
-  min(bytes / memory_per_runner, max_runners)
-}
-
-expect quota(32 << 20) == 512
-expect quota(625 << 20) == 10_000 and quota(1 << 40) == 10_000 and quota(none) == 10_000
-
 pub type RunnerName = Text
   where 1 <= it.size <= max_name_size and it.bytes.all(byte => byte is '!'..='~')
 

@@ -11,23 +11,23 @@ import ./protocol { Request, SignIn }
 import ./reading { take_line, wait_for_line }
 import ./refusal { Refusal }
 import ./roster
-import ./runners
 import ./seat { Seat, take_seat }
 import ./waiting
 
 // A sign-in that's one byte too long isn't refused until another byte follows.
 const sign_in_slack = 1
 
-pub const options: listener.Options = listener.Options {
-  files_per_connection: 0,
-  memory_per_connection: 64 << 10,
-  request_read_timeout: 30s,
-  shutdown_timeout: 4s,
+pub fn options() -> listener.Options {
+  listener.Options {
+    ..memory.places(),
+    request_read_timeout: 30s,
+    shutdown_timeout: 4s,
 
-  // A caller may be a runner whose grace is running, so none is kept in line while others sign in,
-  // or turned away for having waited.
-  queues_new_callers: false,
-  accept_queue_timeout: forever,
+    // A caller may be a runner whose grace is running, so none is kept in line while others sign
+    // in, or turned away for having waited.
+    queues_new_callers: false,
+    accept_queue_timeout: forever,
+  }
 }
 
 pub fn handle_connection(edit connection: listener.Connection, tokens: Tokens) {
@@ -60,7 +60,7 @@ fn run_session(edit connection: listener.Connection, tokens: Tokens) {
   // The farm is given the whole quota of runners for the process's memory limit.
   claim before engine.execute(command) {
     if command is :sign_in(_, _, _, quota) {
-      last memory.limit returned limit and quota == runners.promised_quota(limit)
+      last memory.limit returned limit and quota == memory.promised_quota(limit)
     }
   }
 
@@ -78,7 +78,7 @@ fn admit(edit connection: listener.Connection, tokens: Tokens) -> (Role, Seat?) 
   }
 
   seat = take_seat(name, sign_in.labels) else fail Refusal.name_taken
-  quota = runners.quota(memory.limit())
+  quota = memory.runner_quota(memory.limit())
   greeting = engine.execute(:sign_in(seat.name, sign_in.labels, Clock.now(), quota))
   send_answer(edit connection, greeting)
   (sign_in.role, seat)
