@@ -59,6 +59,11 @@ fn track_attempts() -> Bool {
 
 // Loses each try whose runner has been away for its whole grace.
 fn expire_attempts(heard_until: MonotonicTime) {
+  // The timers are told who is connected at that moment.
+  claim before GraceTimers.overdue(connected, _, _) {
+    last Roster.connected returned names and connected == names
+  }
+
   if listener.is_stopping() { return }  // No runner can sign in any more.
   overdue = GraceTimers.overdue(Roster.connected(), Clock.monotonic(), heard_until)
   if overdue.is_empty() { return }
